@@ -1,0 +1,23 @@
+// A context-free grammar. Names and rules are referred to by their positions in its lists.
+
+pub type Symbol = token(Text) | name(Size)
+
+// One alternative for a name. `number` counts that name's alternatives from 1, and `line` is where
+// this one is in the grammar's file.
+pub data Rule { name: Size, symbols: List<Symbol>, number: Int, line: Int }
+
+pub data Grammar { names: List<Text>, rules: List<Rule>, start: Size = 0 }
+
+// Returns the token as it's written in a grammar.
+pub fn quoted(token: Str) -> Text { `"` + token.replace(`\`, `\\`).replace(`"`, `\"`) + `"` }
+
+// Returns the rule as it's written in a grammar.
+pub fn Grammar.rule_text(self, rule: Rule) -> Text {
+  words = rule.symbols.map(symbol => match symbol {
+    :token(token) => quoted(token)
+    :name(name) => copy @names[name]
+  })
+
+  right_side = if words.is_empty() { "%empty" } else { words.join(" ") }
+  "{@names[rule.name]} -> {right_side}"
+}

@@ -1,0 +1,106 @@
+// A packed forest, which holds any number of parse trees by sharing their common parts.
+//
+// A node stands for all the trees of one part of the grammar over one span, and lists the ways to
+// make them. Every way joins exactly two nodes, so a rule is matched one symbol at a time:
+//
+//     node                          way.left                way.right
+//     a name                        one of its whole rules  the leaf
+//     none of a rule's symbols      the leaf                the leaf
+//     symbols that end in a token   the symbols before it   the leaf
+//     symbols that end in a name    the symbols before it   that name
+import big { Nat }
+import ./count { Count }
+
+// A node's position in its forest.
+pub type Id = u32
+
+// Every forest's first node, which has one tree with nothing in it.
+pub const leaf: Id = 0
+
+// `matched` is how many of the rule's symbols the node covers, from the first.
+pub type Label = leaf | name(Size) | prefix(rule: Size, matched: Size)
+
+// The tokens from index `from` up to, but not including, `to`.
+pub data Span { from: Size, to: Size }
+
+pub data Way { left: Id, right: Id }
+
+// A node's first way only uses earlier nodes, so following first ways always ends in a tree.
+pub data Node { label: Label, span: Span, ways: List<Way> }
+
+pub type Forest {
+  pub readonly nodes: List<Node>,
+  // The nodes that end where the newest one does, by their label and start.
+  newest: Map<(Label, Size), Id>,
+}
+
+pub fn Forest.new() -> Forest {
+  Forest { nodes: [Node { label: :leaf, span: Span { from: 0, to: 0 }, ways: [] }], newest: Map() }
+}
+
+// Adds a way to the node with this label and span, which is created if it's new. Ways have to be
+// added in the order in which their spans end, and each only once.
+pub fn Forest.add(edit self, label: Label, span: Span, way: Way) {
+  require way.left < @nodes.size, way.right < @nodes.size
+  require span.to >= @nodes[@nodes.size - 1].span.to
+
+  if span.to > @nodes[@nodes.size - 1].span.to { @newest.clear() }
+  id = @newest.get_or_insert((label, span.from), Id(@nodes.size))
+  if id == @nodes.size {
+    @nodes.push(Node { label, span, ways: [way] })
+  } else {
+    @nodes[id].ways.push(way)
+  }
+}
+
+// Returns the nodes that the roots' trees use. Each comes after the nodes that it's made of, except
+// for any that leads back to it.
+pub fn Forest.used_by(self, roots: [Id]) -> List<Id> {
+  var order = List<Id>(), is_seen = List.filled(@nodes.size, false)
+
+  // Trees are as deep as their input is long, so this keeps its own stack. An entry is a node and
+  // the first of its ways that may still have an unseen part.
+  var stack = List<(Id, Size)>()
+  for root in roots {
+    if not replace(edit is_seen[root], true) { stack.push((root, 0)) }
+    while stack.pop() is some((id, done)) {
+      ways = @nodes[id].ways
+      skipped = ways[done..].find_where(way => not is_seen[way.left] or not is_seen[way.right])
+      at = done + (skipped else {
+        order.push(id)
+        continue
+      })
+
+      part = if is_seen[ways[at].left] { ways[at].right } else { ways[at].left }
+      is_seen[part] = true
+      stack.push((id, at))
+      stack.push((part, 0))
+    }
+  }
+
+  order
+}
+
+// Counts the trees of each node in `order`, which comes from `used_by`, and returns the counts by
+// Id. Those of other nodes mean nothing.
+pub fn Forest.count_trees(self, order: [Id]) -> List<Count> {
+  // A part that hasn't been counted when it's needed leads back to the node that needs it. Every
+  // node has at least one tree, so such a cycle gives endless ones.
+  var counts = List.filled(@nodes.size, Count.infinite)
+  for id in order {
+    counts[id] = if id == leaf { Count.of(1) } else { count_ways(@nodes[id].ways, counts) }
+  }
+
+  counts
+}
+
+fn count_ways(ways: [Way], counts: [Count]) -> Count {
+  var total = Nat.zero()
+  for way in ways {
+    :finite(left) = counts[way.left] else return :infinite
+    :finite(right) = counts[way.right] else return :infinite
+    total = total.add(left.mul(right))
+  }
+
+  :finite(total)
+}

@@ -21,3 +21,10 @@ pub fn Grammar.rule_text(self, rule: Rule) -> Text {
   right_side = if words.is_empty() { "%empty" } else { words.join(" ") }
   "{@names[rule.name]} -> {right_side}"
 }
+
+// Returns the positions of each name's rules.
+pub fn Grammar.rules_by_name(self) -> List<List<Size>> {
+  var by_name = List.filled(@names.size, List<Size>())
+  for at, rule in @rules { by_name[rule.name].push(at) }
+  by_name
+}

@@ -1,0 +1,111 @@
+// Finds every parse of some tokens by Earley's algorithm, which takes any context-free grammar.
+import ./count { Count }
+import ./forest { Forest, Id, Span, Way, leaf }
+import ./grammar { Grammar }
+
+pub data Chart {
+  forest: Forest,
+  root: Id?,       // The start name over all the tokens, if they have a parse.
+  progress: Size,  // How many tokens were matched before every rule got stuck.
+}
+
+// Returns the number of parses of all the tokens.
+pub fn Chart.count(self) -> Count {
+  root = @root else return Count.of(0)
+  @forest.count_trees(@forest.used_by([root]))[root]
+}
+
+pub fn parse(grammar: Grammar, tokens: [Str]) -> Chart {
+  var parser = Parser { grammar, tokens, rules_by_name: grammar.rules_by_name() }
+  parser.predict(grammar.start)
+  loop {
+    parser.visit_new_nodes()
+    if parser.scanned.is_empty() { break }
+    parser.next_position()
+  }
+
+  whole = Span { from: 0, to: tokens.size }
+  root = parser.forest.nodes.find_last_where(
+    node => node.label == :name(grammar.start) and node.span == whole
+  )
+  Chart { root: root.map(at => Id(at)), progress: parser.position, forest: take parser.forest }
+}
+
+// A node that covers the first `matched` symbols of a rule, starting at `from`.
+type Item { id: Id, rule: Size, matched: Size, from: Size }
+
+type Parser {
+  grammar: read Grammar,
+  tokens: [Str],
+  rules_by_name: List<List<Size>>,
+  forest: Forest = Forest.new(),
+  position: Size = 0,
+  visited: Size = 0,  // How many of the forest's nodes have been visited.
+
+  // By position and name, the items that need that name next. A name has an entry once its rules
+  // have been started there.
+  waiting: Map<(Size, Size), List<Item>> = Map(),
+
+  // The nodes of the names that match nothing at this position.
+  empty_names: Map<Size, Id> = Map(),
+
+  // The items that need the token at this position next.
+  scanned: List<Item> = [],
+}
+
+// An item and a name are joined when the later of the two is visited, so no way is added twice.
+fn Parser.visit_new_nodes(edit self) {
+  while @visited < @forest.nodes.size {
+    id = Id(@visited)
+    from = @forest.nodes[id].span.from
+    @visited += 1
+    match @forest.nodes[id].label {
+      :leaf => {}
+      :name(name) => @visit_name(id, name, from)
+      :prefix(rule, matched) => @visit_item(Item { id, rule, matched, from })
+    }
+  }
+}
+
+fn Parser.visit_name(edit self, id: Id, name: Size, from: Size) {
+  if from == @position { @empty_names[name] = id }
+  for at in 0..@waiting[(from, name)].size { @advance(@waiting[(from, name)][at], id) }
+}
+
+fn Parser.visit_item(edit self, item: Item) {
+  rule = @grammar.rules[item.rule]
+  match rule.symbols.get(item.matched) {
+    none => {
+      span = Span { from: item.from, to: @position }
+      @forest.add(:name(rule.name), span, Way { left: item.id, right: leaf })
+    }
+    some(:token(token)) => if @tokens.get(@position) == token { @scanned.push(item) }
+    some(:name(name)) => {
+      @predict(name)
+      @waiting[(@position, name)].push(item)
+      if @empty_names.get(name) is some(empty) { @advance(item, empty) }
+    }
+  }
+}
+
+// Starts each of the name's rules at this position, unless that's been done.
+fn Parser.predict(edit self, name: Size) {
+  if @waiting.has((@position, name)) { return }
+  @waiting[(@position, name)] = []
+  span = Span { from: @position, to: @position }
+  for rule in @rules_by_name[name] {
+    @forest.add(:prefix(rule, 0), span, Way { left: leaf, right: leaf })
+  }
+}
+
+// Extends the item by its next symbol, which ends at this position and has the node `last`.
+fn Parser.advance(edit self, item: Item, last: Id) {
+  span = Span { from: item.from, to: @position }
+  @forest.add(:prefix(item.rule, item.matched + 1), span, Way { left: item.id, right: last })
+}
+
+fn Parser.next_position(edit self) {
+  @position += 1
+  @empty_names.clear()
+  for item in replace(edit @scanned, []) { @advance(item, leaf) }
+}

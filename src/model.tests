@@ -1,0 +1,119 @@
+// Small grammars for tests, and a slow count of their parses that shares no code with the real one.
+import big { Nat }
+import random
+import ./grammar { Grammar, Rule, Symbol }
+
+// Returns a grammar with up to three names and the tokens a and b. These often have empty rules,
+// repeated rules, cycles, and names that match nothing or are never used.
+pub fn random_grammar(seed: Int) -> Grammar {
+  var rng = random.new(seed), rules = List<Rule>()
+  names: List<Text> = ["s", "t", "u"][..rng.between(1, 3)].map(name => "{name}")
+  for name in 0..names.size {
+    for number in 1..=rng.between(1, 3) {
+      var symbols = List<Symbol>()
+      for _ in 0..[0, 1, 1, 1, 2, 2, 2, 3][rng.below(8)] {
+        symbols.push(match rng.below(6) {
+          0 | 1 => :token("a")
+          2 => :token("b")
+          else => :name(rng.below(names.size))
+        })
+      }
+
+      rules.push(Rule { name, symbols, number, line: rules.size + 1 })
+    }
+  }
+
+  Grammar { names, rules }
+}
+
+// Returns every sequence of a and b with this length.
+pub fn inputs_of_length(length: Size) -> List<List<Str>> {
+  List.filled_by(1 << length, bits => {
+    List<Str>.filled_by(length, at => if ((bits >> at) & 1) == 0 { "a" } else { "b" })
+  })
+}
+
+pub fn inputs_up_to(length: Size) -> List<List<Str>> {
+  List.filled_by(length + 1, each => each).flat_map(each => inputs_of_length(each))
+}
+
+// A name, and the start and end of a span.
+pub type Cell = (Size, Size, Size)
+
+// The trees of one name over one span, by what's directly below the root: each entry has the cells
+// of the names in one rule, for one way to divide the span among its symbols.
+type Divisions = List<List<Cell>>
+
+pub type Model { divisions: Map<Cell, Divisions>, counts: Map<Cell, Nat> }
+
+pub fn Model.new(grammar: Grammar, tokens: [Str]) -> Model {
+  var all = Map<Cell, Divisions>()
+  for rule in grammar.rules {
+    for from in 0..=tokens.size {
+      for to in from..=tokens.size {
+        all.get_or_insert((rule.name, from, to), []).append(divide(rule.symbols, tokens, from, to))
+      }
+    }
+  }
+
+  // A cell has a tree if all the cells in one of its divisions have.
+  var has_tree = Set<Cell>()
+  loop {
+    known = has_tree.size
+    for cell, divisions in all {
+      if divisions.any(cells => cells.all(part => has_tree.has(part))) { has_tree.add(cell) }
+    }
+
+    if has_tree.size == known { break }
+  }
+
+  for _, edit divisions in all {
+    divisions.retain(cells => cells.all(part => has_tree.has(part)))
+  }
+
+  // A cell gets a number once all that's below it has one. The rest have trees of any height.
+  var counts = Map<Cell, Nat>()
+  loop {
+    known = counts.size
+    for cell, divisions in all {
+      if counts.has(cell) or not divisions.all(cells => cells.all(part => counts.has(part))) {
+        continue
+      }
+
+      var total = Nat.zero()
+      for cells in divisions {
+        var product = Nat.from_u64(1)
+        for part in cells { product = product.mul(counts[part]) }
+        total = total.add(product)
+      }
+
+      counts[cell] = total
+    }
+
+    if counts.size == known { break }
+  }
+
+  Model { divisions: all, counts }
+}
+
+fn divide(symbols: [Symbol], tokens: [Str], from: Size, to: Size) -> Divisions {
+  var found: Divisions = []
+  match symbols.first() {
+    none => if from == to { found.push([]) }
+    some(:token(token)) => if from < to and tokens[from] == token {
+      found = divide(symbols[1..], tokens, from + 1, to)
+    }
+    some(:name(name)) => for middle in from..=to {
+      for rest in divide(symbols[1..], tokens, middle, to) {
+        found.push([(name, from, middle)] + rest)
+      }
+    }
+  }
+
+  found
+}
+
+// Returns none if there are infinitely many trees.
+pub fn Model.number(self, cell: Cell) -> Nat? { @counts.get(cell) }
+
+pub fn Model.count(self, cell: Cell) -> Text { @number(cell)?.decimal() else "infinite" }

@@ -1,5 +1,4 @@
 // Finds every parse of some tokens by Earley's algorithm, which takes any context-free grammar.
-import ./count { Count }
 import ./forest { Forest, Id, Span, Way, leaf }
 import ./grammar { Grammar }
 
@@ -7,12 +6,6 @@ pub data Chart {
   forest: Forest,
   root: Id?,       // The start name over all the tokens, if they have a parse.
   progress: Size,  // How many tokens were matched before every rule got stuck.
-}
-
-// Returns the number of parses of all the tokens.
-pub fn Chart.count(self) -> Count {
-  root = @root else return Count.of(0)
-  @forest.count_trees(@forest.used_by([root]))[root]
 }
 
 pub fn parse(grammar: Grammar, tokens: [Str]) -> Chart {

@@ -1,8 +1,13 @@
 import ./model { Model, inputs_up_to, random_grammar }
 import ./notation
 
+fn Chart.count(self) -> Text {
+  root = @root else return "0"
+  "{@forest.count_trees(@forest.used_by([root]))[root]}"
+}
+
 fn count_of(rules: Str, input: Str) -> Text {
-  "{parse(notation.read(rules), input.words().list()).count()}"
+  parse(notation.read(rules), input.words().list()).count()
 }
 
 test "a sum's parses are the Catalan numbers" {
@@ -32,6 +37,6 @@ test "a cycle is infinite just for the inputs that can use it" {
 test "counts agree with the model" {
   grammar = random_grammar(each(0..400))
   for tokens in inputs_up_to(4) {
-    expect "{parse(grammar, tokens).count()}" == Model(grammar, tokens).count((0, 0, tokens.size))
+    expect parse(grammar, tokens).count() == Model(grammar, tokens).count((0, 0, tokens.size))
   }
 }

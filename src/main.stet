@@ -4,6 +4,8 @@ import io
 import system
 import ./grammar { Grammar }
 import ./notation
+import ./report
+import ./verdict { Tally }
 
 // Counts a grammar's parses, locates ambiguity and generates test inputs.
 data Options {
@@ -12,13 +14,21 @@ data Options {
 }
 
 type Command =
+  // count each line's parses, and locate any ambiguity
+  | count(grammar: cli.File, samples: cli.FileOrDash?)
   | rules(grammar: cli.File)  // list the grammar's rules, with the numbers that trees use
 
 Options is cli.Cli { start as "--start NAME", command as "COMMAND" }
 
 table Outcome | exit_code: u8 {
   passed      | 0
+  ambiguous   | 1
   failed      | 2
+  no_parse    | 3
+}
+
+fn outcome_of(tally: Tally) -> Outcome {
+  if tally.ambiguous > 0 { :ambiguous } else if tally.no_parse > 0 { :no_parse } else { :passed }
 }
 
 // A mistake in what the user supplied.
@@ -38,6 +48,29 @@ fn load_grammar(file: cli.File, start: Text?) -> Grammar {
   loaded
 }
 
+// Passes each line's number and tokens to `handle`. With no file, it reads standard input.
+fn each_sample(file: cli.FileOrDash?, handle: fn(Int, [Str])) {
+  var line_number = 0
+  io.reader_or_stdin(file?.path()).each_line(line => {
+    line_number += 1
+    text = line.utf8()
+      else fail BadInput { message: "line {line_number} of the samples isn't UTF-8" }
+    handle(line_number, text.words().list())
+  })
+}
+
+fn count_samples(grammar: Grammar, samples: cli.FileOrDash?) -> Outcome {
+  var tally = Tally {}
+  each_sample(samples, (line_number, tokens) => {
+    found = verdict.of(grammar, tokens)
+    tally.add(found)
+    Console.print("line {line_number}: {report.verdict(grammar, tokens, found)}")
+  })
+
+  Console.print(report.summary(tally))
+  outcome_of(tally)
+}
+
 fn list_rules(grammar: Grammar) -> Outcome {
   for rule in grammar.rules {
     Console.print(
@@ -50,6 +83,7 @@ fn list_rules(grammar: Grammar) -> Outcome {
 
 fn run(options: Options) -> Outcome {
   match options.command {
+    :count(file, samples) => count_samples(load_grammar(file, options.start), samples)
     :rules(file) => list_rules(load_grammar(file, options.start))
   }
 }

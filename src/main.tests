@@ -33,3 +33,68 @@ test "a grammar that can't be used is refused" with scenarios {
     expect run_command("rules g --start product") == refusal("g has no rule for product")
   })
 }
+
+const no_proof =
+  "This doesn't prove that the grammar is unambiguous: other inputs may have several parses.\n"
+
+test "samples that pass aren't called a proof" with scenarios {
+  with_grammar(sums, () => {
+    write_file("samples", "n\r\n  n\t+  n")
+    expect run_command(each("count g samples", "count g", "count g -"), input: "n\nn + n\n")
+      == CommandResult {
+        stdout: """
+          line 1: 1 parse
+          line 2: 1 parse
+          Checked 2 inputs: 2 with one parse, 0 ambiguous, 0 with no parse.
+          {no_proof}
+          """,
+      }
+
+    expect run_command("count g", input: "").stdout.ends_with(no_proof)
+  })
+}
+
+test "a sample with no parse says where it got stuck" with scenarios {
+  with_grammar(sums, () => {
+    expect run_command("count g", input: "n + + n\nn +\n\nn - n\nn \u{1b}[0m\n") == CommandResult {
+      exit_code: 3,
+      stdout: """
+        line 1: no parse: token 3, "+", can't come here
+        line 2: no parse: the input ends too soon
+        line 3: no parse: the input ends too soon
+        line 4: no parse: token 2, "-", isn't in the grammar
+        line 5: no parse: token 2, "\u{fffd}[0m", isn't in the grammar
+        Checked 5 inputs: 0 with one parse, 0 ambiguous, 5 with no parse.
+        {no_proof}
+        """,
+    }
+  })
+}
+
+test "an ambiguous sample decides the exit code" with scenarios {
+  with_grammar(sums, () => {
+    expect run_command("count g", input: "n + n + n + n\n+\n") == CommandResult {
+      exit_code: 1,
+      stdout: """
+        line 1: 5 parses
+        line 2: no parse: token 1, "+", can't come here
+        Checked 2 inputs: 0 with one parse, 1 ambiguous, 1 with no parse.
+
+        """,
+    }
+  })
+}
+
+test "--start chooses the name, and a blank line is the empty input" with scenarios {
+  with_grammar(`s -> "a" t  t -> %empty`, () => {
+    expect run_command("count g --start t", input: "\n").stdout.starts_with("line 1: 1 parse\n")
+  })
+}
+
+test "samples that can't be read are refused" with scenarios {
+  with_grammar(sums, () => {
+    write_file("latin", [0xe9])
+    expect run_command("count g latin") == refusal("line 1 of the samples isn't UTF-8")
+    expect run_command("count g missing") == refusal("missing: no such file or folder")
+  })
+}

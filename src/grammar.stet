@@ -11,6 +11,9 @@ pub data Grammar { names: List<Text>, rules: List<Rule>, start: Size = 0 }
 // Returns the token as it's written in a grammar.
 pub fn quoted(token: Str) -> Text { `"` + token.replace(`\`, `\\`).replace(`"`, `\"`) + `"` }
 
+// Returns what a tree calls the rule, such as sum#2.
+pub fn Grammar.rule_label(self, rule: Rule) -> Text { "{@names[rule.name]}#{rule.number}" }
+
 // Returns the rule as it's written in a grammar.
 pub fn Grammar.rule_text(self, rule: Rule) -> Text {
   words = rule.symbols.map(symbol => match symbol {

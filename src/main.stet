@@ -73,9 +73,7 @@ fn count_samples(grammar: Grammar, samples: cli.FileOrDash?) -> Outcome {
 
 fn list_rules(grammar: Grammar) -> Outcome {
   for rule in grammar.rules {
-    Console.print(
-      "{grammar.names[rule.name]}#{rule.number}, line {rule.line}: {grammar.rule_text(rule)}"
-    )
+    Console.print("{grammar.rule_label(rule)}, line {rule.line}: {grammar.rule_text(rule)}")
   }
 
   :passed

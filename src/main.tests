@@ -71,12 +71,19 @@ test "a sample with no parse says where it got stuck" with scenarios {
   })
 }
 
-test "an ambiguous sample decides the exit code" with scenarios {
+test "an ambiguous sample comes with two trees, and decides the exit code" with scenarios {
   with_grammar(sums, () => {
     expect run_command("count g", input: "n + n + n + n\n+\n") == CommandResult {
       exit_code: 1,
       stdout: """
         line 1: 5 parses
+          shortest ambiguous span: sum over tokens 1-5: n + n + n
+          reading 1: ‹n + n› + ‹n›
+            by sum -> sum "+" sum (grammar line 1)
+            (sum#1 (sum#1 (sum#2 "n") "+" (sum#2 "n")) "+" (sum#2 "n"))
+          reading 2: ‹n› + ‹n + n›
+            by sum -> sum "+" sum (grammar line 1)
+            (sum#1 (sum#2 "n") "+" (sum#1 (sum#2 "n") "+" (sum#2 "n")))
         line 2: no parse: token 1, "+", can't come here
         Checked 2 inputs: 0 with one parse, 1 ambiguous, 1 with no parse.
 
@@ -96,5 +103,22 @@ test "samples that can't be read are refused" with scenarios {
     write_file("latin", [0xe9])
     expect run_command("count g latin") == refusal("line 1 of the samples isn't UTF-8")
     expect run_command("count g missing") == refusal("missing: no such file or folder")
+  })
+}
+
+test "an ambiguous span may be empty, and repeated rules are told apart" with scenarios {
+  with_grammar("s -> 'a' t\nt -> %empty\n  | %empty", () => {
+    expect run_command("count g", input: "a").stdout == """
+      line 1: 2 parses
+        shortest ambiguous span: t over no tokens after token 1
+        reading 1
+          by t -> %empty (grammar line 2)
+          (t#1)
+        reading 2
+          by t -> %empty (grammar line 3)
+          (t#2)
+      Checked 1 input: 0 with one parse, 1 ambiguous, 0 with no parse.
+
+      """
   })
 }

@@ -117,3 +117,20 @@ fn divide(symbols: [Symbol], tokens: [Str], from: Size, to: Size) -> Divisions {
 pub fn Model.number(self, cell: Cell) -> Nat? { @counts.get(cell) }
 
 pub fn Model.count(self, cell: Cell) -> Text { @number(cell)?.decimal() else "infinite" }
+
+// Returns the cells that appear in some tree of `root`.
+pub fn Model.cells_below(self, root: Cell) -> List<Cell> {
+  var found: List<Cell> = [root], at = 0
+  while at < found.size {
+    for cells in @divisions[found[at]] {
+      for part in cells { _ = found.push_unique(part) }
+    }
+
+    at += 1
+  }
+
+  found
+}
+
+// Returns how many different rules and divisions the cell's trees have at their roots.
+pub fn Model.top_choices(self, cell: Cell) -> Int { @divisions[cell].size }

@@ -1,19 +1,57 @@
 // Puts results into words. People count tokens from 1, and a range includes both of its ends.
 import printf
+import ./ambiguity { Ambiguity }
 import ./count { Count }
+import ./forest { Span }
 import ./grammar { Grammar, quoted }
+import ./tree { Tree }
 import ./verdict as verdicts { Tally, Verdict }
 
 pub fn verdict(grammar: Grammar, tokens: [Str], found: Verdict) -> Text {
   match found {
     :no_parse(progress) => "no parse: {obstacle(grammar, tokens, progress)}"
     :one_parse => "1 parse"
-    :ambiguous(count) => parses(count)
+    :ambiguous(count, shortest) => parses(count) + "\n" + readings(grammar, tokens, shortest)
   }
 }
 
 fn parses(count: Count) -> Text {
   if count is :infinite { "infinite parses" } else { "{count} parses" }
+}
+
+fn place(span: Span) -> Text {
+  match span.to - span.from {
+    0 if span.from == 0 => "no tokens at the start"
+    0 => "no tokens after token {span.to}"
+    1 => "token {span.to}"
+    else => "tokens {span.from + 1}-{span.to}"
+  }
+}
+
+fn readings(grammar: Grammar, tokens: [Str], found: Ambiguity) -> Text {
+  heading = "  shortest ambiguous span: {grammar.names[found.name]} over {place(found.span)}"
+  lines = [
+    with_tokens(heading, tokens[found.span.from..found.span.to].join(" ")),
+    reading(grammar, 1, found.first),
+    reading(grammar, 2, found.second),
+  ]
+
+  lines.join("\n")
+}
+
+fn reading(grammar: Grammar, number: Int, shown: Tree) -> Text {
+  top = grammar.rules[shown[0]]
+  lines = [
+    with_tokens("  reading {number}", tree.grouping(grammar, shown)),
+    "    by {grammar.rule_text(top)} (grammar line {top.line})",
+    "    {tree.text(grammar, shown)}",
+  ]
+
+  lines.join("\n")
+}
+
+fn with_tokens(heading: Str, tokens: Str) -> Text {
+  if tokens.is_empty() { heading } else { "{heading}: {tokens}" }
 }
 
 // Says why parsing stopped after `progress` tokens.

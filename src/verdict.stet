@@ -1,4 +1,5 @@
 // Decides what to say about one input.
+import ./ambiguity { Ambiguity }
 import ./chart
 import ./count { Count }
 import ./grammar { Grammar }
@@ -6,14 +7,17 @@ import ./grammar { Grammar }
 pub type Verdict =
   | no_parse(progress: Size)  // Holds how many tokens were matched.
   | one_parse
-  | ambiguous(count: Count)
+  | ambiguous(count: Count, shortest: Ambiguity)
 
 pub fn of(grammar: Grammar, tokens: [Str]) -> Verdict {
+  claim if result is :ambiguous(_, shortest) { shortest.has_two_trees(grammar, tokens) }
+
   parsed = chart.parse(grammar, tokens)
   root = parsed.root else return :no_parse(parsed.progress)
   used = parsed.forest.used_by([root])
   counts = parsed.forest.count_trees(used)
-  if counts[root] == Count.of(1) { :one_parse } else { :ambiguous(counts[root]) }
+  if counts[root] == Count.of(1) { return :one_parse }
+  :ambiguous(counts[root], ambiguity.shortest(grammar, tokens, parsed.forest, used))
 }
 
 // How many inputs had each verdict.
@@ -23,6 +27,6 @@ pub fn Tally.add(edit self, verdict: Verdict) {
   match verdict {
     :no_parse(_) => @no_parse += 1
     :one_parse => @one_parse += 1
-    :ambiguous(_) => @ambiguous += 1
+    :ambiguous(_, _) => @ambiguous += 1
   }
 }

@@ -1,0 +1,49 @@
+import ./model { Model, inputs_up_to, random_grammar }
+import ./notation
+
+fn ambiguous_span(rules: Str, input: Str) -> Text {
+  grammar = notation.read(rules)
+  :ambiguous(_, found) = of(grammar, input.words().list()) else return "none"
+  "{grammar.names[found.name]} {found.span.from}..{found.span.to}"
+}
+
+test "a dangling else is found inside a longer input" {
+  rules = `block -> s | block ";" s  s -> "x" | "if" s | "if" s "else" s`
+  expect ambiguous_span(rules, "x ; if if if x else x ; x") == "s 3..8"
+  expect ambiguous_span(rules, "x ; if if x else x else x") == "none"
+}
+
+test "the shortest span wins, and then the leftmost" {
+  rules = `s -> s s | "a" | t | "b"  t -> "b"`
+  expect ambiguous_span(rules, "a a a a") == "s 0..3"
+  expect ambiguous_span(rules, "a a a b b") == "s 3..4"
+}
+
+test "an ambiguous span that no parse uses is left out" {
+  rules = `s -> t "b" "c" | "a" "b" | s "d" | s "d"  t -> "a" | "a"`
+  expect ambiguous_span(rules, "a b") == "none"
+  expect ambiguous_span(rules, "a b d") == "s 0..3"
+}
+
+test "verdicts and shortest spans agree with the model" {
+  grammar = random_grammar(each(0..400))
+  for tokens in inputs_up_to(4) {
+    expected = Model(grammar, tokens)
+    whole = (0, 0, tokens.size)
+    match of(grammar, tokens) {
+      :no_parse(_) => expect expected.count(whole) == "0"
+      :one_parse => expect expected.count(whole) == "1"
+      :ambiguous(count, found) => {
+        expect "{count}" == expected.count(whole)
+
+        cell = (found.name, found.span.from, found.span.to)
+        used = expected.cells_below(whole)
+        expect used.has(cell) and expected.top_choices(cell) >= 2
+        for (name, from, to) in used {
+          if expected.count((name, from, to)) == "1" { continue }
+          expect (found.span.to - found.span.from, found.span.from) <= (to - from, from)
+        }
+      }
+    }
+  }
+}

@@ -122,3 +122,39 @@ test "an ambiguous span may be empty, and repeated rules are told apart" with sc
       """
   })
 }
+
+// Only inputs that start with "(" can use its cycle.
+const looping = """
+  s -> "x" | "(" list
+  list -> item sign
+  item -> "x" | list
+  sign -> %empty | "!"
+  """
+
+const looping_report = """
+  infinite parses
+    this cycle can repeat without end over token 2:
+      list -> item sign (grammar line 2)
+      item -> list (grammar line 3)
+    shortest ambiguous span: item over token 2: x
+    reading 1: x
+      by item -> "x" (grammar line 3)
+      (item#1 "x")
+    reading 2: ‹x›
+      by item -> list (grammar line 3)
+      (item#2 (list#1 (item#1 "x") (sign#1)))
+  """
+
+test "endless parses are called infinite, and come with their cycle and two trees" with scenarios {
+  with_grammar(looping, () => {
+    expect run_command("count g", input: "x\n( x\n") == CommandResult {
+      exit_code: 1,
+      stdout: """
+        line 1: 1 parse
+        line 2: {looping_report}
+        Checked 2 inputs: 1 with one parse, 1 ambiguous, 0 with no parse.
+
+        """,
+    }
+  })
+}

@@ -1,9 +1,9 @@
 // Puts results into words. People count tokens from 1, and a range includes both of its ends.
 import printf
 import ./ambiguity { Ambiguity }
-import ./count { Count }
+import ./cycle { Cycle }
 import ./forest { Span }
-import ./grammar { Grammar, quoted }
+import ./grammar { Grammar, Rule, quoted }
 import ./tree { Tree }
 import ./verdict as verdicts { Tally, Verdict }
 
@@ -11,12 +11,20 @@ pub fn verdict(grammar: Grammar, tokens: [Str], found: Verdict) -> Text {
   match found {
     :no_parse(progress) => "no parse: {obstacle(grammar, tokens, progress)}"
     :one_parse => "1 parse"
-    :ambiguous(count, shortest) => parses(count) + "\n" + readings(grammar, tokens, shortest)
+    :ambiguous(count, shortest) => "{count} parses\n{readings(grammar, tokens, shortest)}"
+    :infinite(endless, shortest) =>
+      "infinite parses\n{cycle_rules(grammar, endless)}\n{readings(grammar, tokens, shortest)}"
   }
 }
 
-fn parses(count: Count) -> Text {
-  if count is :infinite { "infinite parses" } else { "{count} parses" }
+fn cycle_rules(grammar: Grammar, endless: Cycle) -> Text {
+  var out = "  this cycle can repeat without end over {place(endless.span)}:"
+  for rule in endless.rules { out.add("\n    {cited(grammar, grammar.rules[rule])}") }
+  out
+}
+
+fn cited(grammar: Grammar, rule: Rule) -> Text {
+  "{grammar.rule_text(rule)} (grammar line {rule.line})"
 }
 
 fn place(span: Span) -> Text {
@@ -40,10 +48,9 @@ fn readings(grammar: Grammar, tokens: [Str], found: Ambiguity) -> Text {
 }
 
 fn reading(grammar: Grammar, number: Int, shown: Tree) -> Text {
-  top = grammar.rules[shown[0]]
   lines = [
     with_tokens("  reading {number}", tree.grouping(grammar, shown)),
-    "    by {grammar.rule_text(top)} (grammar line {top.line})",
+    "    by {cited(grammar, grammar.rules[shown[0]])}",
     "    {tree.text(grammar, shown)}",
   ]
 

@@ -1,4 +1,4 @@
-import ./model { Model, inputs_up_to, random_grammar }
+import ./model { Cell, Model, inputs_up_to, random_grammar }
 import ./notation
 
 fn ambiguous_span(rules: Str, input: Str) -> Text {
@@ -25,7 +25,28 @@ test "an ambiguous span that no parse uses is left out" {
   expect ambiguous_span(rules, "a b d") == "s 0..3"
 }
 
-test "verdicts and shortest spans agree with the model" {
+fn expect_shortest(found: Ambiguity, expected: Model, whole: Cell) {
+  cell = (found.name, found.span.from, found.span.to)
+  used = expected.cells_below(whole)
+  expect used.has(cell) and expected.top_choices(cell) >= 2
+  for (name, from, to) in used {
+    if expected.count((name, from, to)) == "1" { continue }
+    expect (found.span.to - found.span.from, found.span.from) <= (to - from, from)
+  }
+}
+
+fn expect_cycle(found: Cycle, grammar: Grammar, expected: Model, whole: Cell) {
+  expect not found.rules.is_empty()
+  for at, position in found.rules {
+    rule = grammar.rules[position]
+    next = grammar.rules[found.rules[(at + 1) % found.rules.size]]
+    cell = (rule.name, found.span.from, found.span.to)
+    expect rule.symbols.has(:name(next.name)) and rule.symbols.all(symbol => symbol is :name(_))
+    expect expected.cells_below(whole).has(cell) and expected.count(cell) == "infinite"
+  }
+}
+
+test "verdicts, shortest spans and cycles agree with the model" {
   grammar = random_grammar(each(0..400))
   for tokens in inputs_up_to(4) {
     expected = Model(grammar, tokens)
@@ -33,16 +54,14 @@ test "verdicts and shortest spans agree with the model" {
     match of(grammar, tokens) {
       :no_parse(_) => expect expected.count(whole) == "0"
       :one_parse => expect expected.count(whole) == "1"
-      :ambiguous(count, found) => {
-        expect "{count}" == expected.count(whole)
-
-        cell = (found.name, found.span.from, found.span.to)
-        used = expected.cells_below(whole)
-        expect used.has(cell) and expected.top_choices(cell) >= 2
-        for (name, from, to) in used {
-          if expected.count((name, from, to)) == "1" { continue }
-          expect (found.span.to - found.span.from, found.span.from) <= (to - from, from)
-        }
+      :ambiguous(count, shortest) => {
+        expect expected.number(whole) == count
+        expect_shortest(shortest, expected, whole)
+      }
+      :infinite(endless, shortest) => {
+        expect expected.number(whole) is none
+        expect_shortest(shortest, expected, whole)
+        expect_cycle(endless, grammar, expected, whole)
       }
     }
   }

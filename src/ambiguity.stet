@@ -17,9 +17,8 @@ pub spec fn Ambiguity.has_two_trees(self, grammar: Grammar, tokens: [Str]) -> Bo
 // A name's node, and the node at which its trees part ways: itself, or a prefix of its one rule.
 type Fork { top: Id, name: Size, span: Span, at: Id }
 
-// Returns the shortest ambiguous span, and the leftmost of those. `used` has the nodes of all the
-// input's parses, and there have to be at least two parses. Other nodes don't count, since a span
-// that no parse uses doesn't make the input ambiguous.
+// Returns the shortest ambiguous span among the nodes in `used`, and the leftmost of those. `used`
+// comes from `Forest.used_by`, and one of its roots has to have at least two trees.
 pub fn shortest(grammar: Grammar, tokens: [Str], parses: Forest, used: [Id]) -> Ambiguity {
   claim result.has_two_trees(grammar, tokens)
 

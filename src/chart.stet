@@ -24,6 +24,18 @@ pub fn parse(grammar: Grammar, tokens: [Str]) -> Chart {
   Chart { root: root.map(at => Id(at)), progress: parser.position, forest: take parser.forest }
 }
 
+// Returns a forest with a node for each name over each span that it matches.
+pub fn parse_every_span(grammar: Grammar, tokens: [Str]) -> Forest {
+  var parser = Parser { grammar, tokens, rules_by_name: grammar.rules_by_name() }
+  for position in 0..=tokens.size {
+    if position > 0 { parser.next_position() }
+    for name in 0..grammar.names.size { parser.predict(name) }
+    parser.visit_new_nodes()
+  }
+
+  take parser.forest
+}
+
 // A node that covers the first `matched` symbols of a rule, starting at `from`.
 type Item { id: Id, rule: Size, matched: Size, from: Size }
 

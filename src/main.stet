@@ -5,6 +5,7 @@ import system
 import ./grammar { Grammar }
 import ./notation
 import ./report
+import ./spans
 import ./verdict { Tally }
 
 // Counts a grammar's parses, locates ambiguity and generates test inputs.
@@ -16,6 +17,8 @@ data Options {
 type Command =
   // count each line's parses, and locate any ambiguity
   | count(grammar: cli.File, samples: cli.FileOrDash?)
+  // count each name's trees over every span of each line
+  | spans(grammar: cli.File, samples: cli.FileOrDash?)
   | rules(grammar: cli.File)  // list the grammar's rules, with the numbers that trees use
 
 Options is cli.Cli { start as "--start NAME", command as "COMMAND" }
@@ -71,6 +74,17 @@ fn count_samples(grammar: Grammar, samples: cli.FileOrDash?) -> Outcome {
   outcome_of(tally)
 }
 
+fn count_spans(grammar: Grammar, samples: cli.FileOrDash?) -> Outcome {
+  var outcome = Outcome.passed
+  each_sample(samples, (line_number, tokens) => {
+    found = spans.count_all(grammar, tokens)
+    if found.shortest is not none { outcome = :ambiguous }
+    Console.print("line {line_number}: {report.span_table(grammar, tokens, found)}")
+  })
+
+  outcome
+}
+
 fn list_rules(grammar: Grammar) -> Outcome {
   for rule in grammar.rules {
     Console.print("{grammar.rule_label(rule)}, line {rule.line}: {grammar.rule_text(rule)}")
@@ -82,6 +96,7 @@ fn list_rules(grammar: Grammar) -> Outcome {
 fn run(options: Options) -> Outcome {
   match options.command {
     :count(file, samples) => count_samples(load_grammar(file, options.start), samples)
+    :spans(file, samples) => count_spans(load_grammar(file, options.start), samples)
     :rules(file) => list_rules(load_grammar(file, options.start))
   }
 }

@@ -158,3 +158,36 @@ test "endless parses are called infinite, and come with their cycle and two tree
     }
   })
 }
+
+test "spans are counted even if the whole sample has no parse" with scenarios {
+  with_grammar(`s -> s "+" t | t  t -> "n" | "m" | "m"`, () => {
+    expect run_command("spans g", input: "? n + n") == CommandResult {
+      stdout: """
+        line 1: 4 tokens
+          s over token 2: 1
+          t over token 2: 1
+          s over token 4: 1
+          t over token 4: 1
+          s over tokens 2-4: 1
+
+        """,
+    }
+
+    expect run_command("spans g", input: "m +") == CommandResult {
+      exit_code: 1,
+      stdout: """
+        line 1: 2 tokens
+          s over token 1: 2
+          t over token 1: 2
+          shortest ambiguous span: t over token 1: m
+          reading 1: m
+            by t -> "m" (grammar line 1)
+            (t#2 "m")
+          reading 2: m
+            by t -> "m" (grammar line 1)
+            (t#3 "m")
+
+        """,
+    }
+  })
+}

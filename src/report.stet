@@ -4,6 +4,7 @@ import ./ambiguity { Ambiguity }
 import ./cycle { Cycle }
 import ./forest { Span }
 import ./grammar { Grammar, Rule, quoted }
+import ./spans
 import ./tree { Tree }
 import ./verdict as verdicts { Tally, Verdict }
 
@@ -15,6 +16,16 @@ pub fn verdict(grammar: Grammar, tokens: [Str], found: Verdict) -> Text {
     :infinite(endless, shortest) =>
       "infinite parses\n{cycle_rules(grammar, endless)}\n{readings(grammar, tokens, shortest)}"
   }
+}
+
+pub fn span_table(grammar: Grammar, tokens: [Str], found: spans.Table) -> Text {
+  var out = tokens.size.with_noun("token", "tokens")
+  for row in found.rows {
+    out.add("\n  {grammar.names[row.name]} over {place(row.span)}: {row.count}")
+  }
+
+  if found.shortest is some(shortest) { out.add("\n{readings(grammar, tokens, shortest)}") }
+  out
 }
 
 fn cycle_rules(grammar: Grammar, endless: Cycle) -> Text {

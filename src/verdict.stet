@@ -18,6 +18,8 @@ pub fn of(grammar: Grammar, tokens: [Str]) -> Verdict {
 
   parsed = chart.parse(grammar, tokens)
   root = parsed.root else return :no_parse(parsed.progress)
+
+  // A span that no whole parse uses doesn't make the input ambiguous.
   used = parsed.forest.used_by([root])
   counts = parsed.forest.count_trees(used)
   if counts[root] == Count.of(1) { return :one_parse }

@@ -1,6 +1,7 @@
 // Finds the rules that give a node infinitely many trees.
 import ./count { Count }
 import ./forest { Forest, Id, Span, Way }
+import ./tree { Tree }
 
 // Rules that each lead to the next, and from the last back to the first, all over the same span.
 pub data Cycle { rules: List<Size>, span: Span }
@@ -19,6 +20,11 @@ pub fn find(trees: Forest, counts: [Count], root: Id) -> Cycle {
   }
 
   Cycle { rules, span: trees.nodes[entry].span }
+}
+
+// Returns one of the root's trees that goes around a cycle. The root's count has to be infinite.
+pub fn tree_through(trees: Forest, counts: [Count], root: Id) -> Tree {
+  trees.tree_with(root, route_around_cycle(trees, counts, root).0)
 }
 
 // Goes from each infinite node to an infinite part of it, until it meets a node again. Returns the

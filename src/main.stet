@@ -3,6 +3,7 @@ import cli
 import io
 import system
 import ./grammar { Grammar }
+import ./lengths { Derivations }
 import ./notation
 import ./report
 import ./spans
@@ -19,8 +20,15 @@ type Command =
   | count(grammar: cli.File, samples: cli.FileOrDash?)
   // count each name's trees over every span of each line
   | spans(grammar: cli.File, samples: cli.FileOrDash?)
+  // count the derivations of each length
+  | lengths(grammar: cli.File, Lengths)
   | rules(grammar: cli.File)  // list the grammar's rules, with the numbers that trees use
 
+data Lengths {
+  up_to: Size,  // the longest length to count, in tokens
+}
+
+Lengths is cli.Cli { up_to as "--up-to N" }
 Options is cli.Cli { start as "--start NAME", command as "COMMAND" }
 
 table Outcome | exit_code: u8 {
@@ -85,6 +93,28 @@ fn count_spans(grammar: Grammar, samples: cli.FileOrDash?) -> Outcome {
   outcome
 }
 
+fn count_lengths(grammar: Grammar, max_length: Size) -> Outcome {
+  derivations = lengths.derive(grammar, max_length)
+  var first_infinite: Size? = none
+  for length in 0..=max_length {
+    count = derivations.count(length)
+    Console.print("length {length}: {count}")
+    if count is :infinite and first_infinite is none { first_infinite = length }
+  }
+
+  length = first_infinite else return :passed
+  Console.print(endless_example(grammar, derivations, length))
+  :ambiguous
+}
+
+// An infinite count is a report of ambiguity, so it needs an input and two trees like any other.
+fn endless_example(grammar: Grammar, derivations: Derivations, length: Size) -> Text {
+  input = derivations.endless_input(length)
+  tokens = input.map(token => token[..])
+  found = report.verdict(grammar, tokens, verdict.of(grammar, tokens))
+  "For example, ‹{tokens.join(" ")}› has {found}"
+}
+
 fn list_rules(grammar: Grammar) -> Outcome {
   for rule in grammar.rules {
     Console.print("{grammar.rule_label(rule)}, line {rule.line}: {grammar.rule_text(rule)}")
@@ -97,6 +127,7 @@ fn run(options: Options) -> Outcome {
   match options.command {
     :count(file, samples) => count_samples(load_grammar(file, options.start), samples)
     :spans(file, samples) => count_spans(load_grammar(file, options.start), samples)
+    :lengths(file, wanted) => count_lengths(load_grammar(file, options.start), wanted.up_to)
     :rules(file) => list_rules(load_grammar(file, options.start))
   }
 }

@@ -70,6 +70,12 @@ fn walk(grammar: Grammar, tree: Tree, visit: fn(Step)) {
   }
 }
 
+pub fn tokens_of(grammar: Grammar, tree: Tree) -> List<Text> {
+  var found = List<Text>()
+  walk(grammar, tree, step => if step is :token(token) { found.push(token) })
+  found
+}
+
 // Returns the whole tree, as in (sum#1 (sum#2 "n") "+" (sum#2 "n")).
 pub fn text(grammar: Grammar, tree: Tree) -> Text {
   var out = ""

@@ -1,0 +1,40 @@
+import big { Nat }
+import ./model { Model, inputs_of_length, random_grammar }
+import ./notation
+
+fn counts_of(rules: Str, max_length: Size) -> Text {
+  grammar = notation.read(rules)
+  all = derive(grammar, max_length)
+  List.filled_by(max_length + 1, length => "{all.count(length)}").join(" ")
+}
+
+test "well-known sequences come out" {
+  expect counts_of(`s -> "(" s ")" s | %empty`, 10) == "1 0 1 0 2 0 5 0 14 0 42"
+  expect counts_of(`s -> "a" s | "b" "b" s | %empty`, 8) == "1 1 2 3 5 8 13 21 34"
+  expect counts_of(`s -> s s | "a"`, 101)
+    .ends_with(" 896519947090131496687170070074100632420837521538745909320")
+}
+
+test "only the lengths that can use a cycle are infinite" {
+  expect counts_of(`s -> "a" | "b" t | "c" "c" "c"  t -> t | "a"  unused -> unused | "a"`, 4)
+    == "0 1 infinite 1 0"
+}
+
+test "a length's count is the total of the model's counts for its inputs" {
+  grammar = random_grammar(each(0..400))
+  all = derive(grammar, 4)
+  for length in 0..=4 {
+    var total: Nat? = Nat.zero()
+    for tokens in inputs_of_length(length) {
+      number = Model(grammar, tokens).number((0, 0, length))
+      total = if total is some(before) and number is some(more) { before.add(more) } else { none }
+    }
+
+    expect "{all.count(length)}" == (total?.decimal() else "infinite")
+    if total is none {
+      endless = all.endless_input(length)
+      expect endless.size == length
+      expect Model(grammar, endless.map(token => token[..])).count((0, 0, length)) == "infinite"
+    }
+  }
+}

@@ -1,7 +1,9 @@
 // Holds all of a grammar's derivations up to some length in one forest. It's like a chart for an
 // input whose tokens match anything, so only a span's length matters, and every span starts at 0.
+import big { Nat }
 import ./count { Count }
 import ./cycle
+import ./draw
 import ./forest { Forest, Id, Label, Span, Way, leaf }
 import ./grammar { Grammar }
 import ./tree
@@ -42,6 +44,12 @@ pub fn Derivations.count(self, length: Size) -> Count {
 
   root = @roots.get(length) else return Count.of(0)
   @counts[root]
+}
+
+// Returns the tokens of one derivation of this length. Each rank below the length's count, which
+// has to be finite, stands for a different derivation.
+pub fn Derivations.input_at(self, length: Size, rank: Nat) -> List<Text> {
+  tree.tokens_of(@grammar, draw.tree_at(@forest, @counts, @roots[length], rank))
 }
 
 // Returns an input of this length that has infinitely many parses. The length's count has to be

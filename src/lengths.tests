@@ -38,3 +38,22 @@ test "a length's count is the total of the model's counts for its inputs" {
     }
   }
 }
+
+test "the ranks give each input once for each of its parses" {
+  grammar = random_grammar(each(0..400))
+  all = derive(grammar, 4)
+  for length in 0..=4 {
+    :finite(count) = all.count(length) else continue
+    var drawn = Map<Text, Int>(), expected = Map<Text, Int>()
+    for rank in 0..(count.to_u64() else panic("it's small")) {
+      drawn.increment(all.input_at(length, Nat.from_u64(rank)).join(" "))
+    }
+
+    for tokens in inputs_of_length(length) {
+      parses = Model(grammar, tokens).count((0, 0, length)).to_int() else panic("it's finite")
+      if parses > 0 { expected[tokens.join(" ")] = parses }
+    }
+
+    expect drawn == expected
+  }
+}

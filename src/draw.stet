@@ -22,7 +22,7 @@ pub fn rank_below(edit rng: Rng, bound: Nat) -> Nat {
 // Returns the root's tree with this rank, which has to be below the root's finite count.
 pub fn tree_at(trees: Forest, counts: [Count], root: Id, rank: Nat) -> Tree {
   var ranks: List<Nat> = [rank]  // One for each node that's still to be built. The next is last.
-  trees.build_tree(root, id => {
+  built = trees.build_tree(root, id => {
     next = ranks.pop() else panic("every node but the leaf gets a rank")
     (way, inner_rank) = way_at(trees.nodes[id].ways, counts, next)
     parts = inner_rank.div_rem(number(counts[way.right])) else panic("every node has a tree")
@@ -30,6 +30,9 @@ pub fn tree_at(trees: Forest, counts: [Count], root: Id, rank: Nat) -> Tree {
     if way.left != leaf { ranks.push(parts.quotient) }
     way
   })
+
+  if not ranks.is_empty() { panic("every rank is used") }
+  built
 }
 
 // Returns the way that the tree with this rank takes, and its rank among that way's trees.

@@ -1,7 +1,9 @@
 // The command line, and all reading and writing. The other modules use no ports.
 import cli
 import io
+import random
 import system
+import ./draw
 import ./grammar { Grammar }
 import ./lengths { Derivations }
 import ./notation
@@ -22,10 +24,22 @@ type Command =
   | spans(grammar: cli.File, samples: cli.FileOrDash?)
   // count the derivations of each length
   | lengths(grammar: cli.File, Lengths)
+  // draw inputs of one length evenly, and check each for ambiguity
+  | generate(grammar: cli.File, Generate)
   | rules(grammar: cli.File)  // list the grammar's rules, with the numbers that trees use
 
 data Lengths {
   up_to: Size,  // the longest length to count, in tokens
+}
+
+data Generate {
+  length: Size,      // how many tokens each input has
+  count: Size = 10,  // how many inputs to draw
+  seed: u64?,        // repeat the draws of an earlier run
+}
+
+Generate is cli.Cli {
+  length as "--length N", count as "-n --count N", seed as "--seed N"
 }
 
 Lengths is cli.Cli { up_to as "--up-to N" }
@@ -115,6 +129,45 @@ fn endless_example(grammar: Grammar, derivations: Derivations, length: Size) -> 
   "For example, ‹{tokens.join(" ")}› has {found}"
 }
 
+// Only the inputs go to standard output, so that it can be used as a file of samples.
+fn generate(grammar: Grammar, wanted: Generate) -> Outcome {
+  length = wanted.length
+  derivations = lengths.derive(grammar, length)
+  :finite(total) = derivations.count(length) else {
+    io.print_error("The derivations of length {length} are infinite, so there's no even draw.")
+    io.print_error(endless_example(grammar, derivations, length))
+    return :ambiguous
+  }
+
+  if total.is_zero() {
+    io.print_error(
+      "No input has length {length}. The lengths command shows which lengths there are."
+    )
+    return :no_parse
+  }
+
+  seed = wanted.seed else Random.bytes(8).load_le64(0)
+  io.print_error("Derivations of length {length}: {total}. Drawing with --seed {seed}.")
+  var rng = random.new(seed), tally = Tally {}
+  for line_number in 1..=wanted.count {
+    input = derivations.input_at(length, draw.rank_below(edit rng, total))
+    tokens = input.map(token => token[..])
+    found = verdict.of(grammar, tokens)
+    if tokens.size != length or found is :no_parse(_) {
+      panic("a derivation of a length has that length, and parses")
+    }
+
+    tally.add(found)
+    Console.print(tokens.join(" "))
+    if found is not :one_parse {
+      io.print_error("line {line_number}: {report.verdict(grammar, tokens, found)}")
+    }
+  }
+
+  io.print_error(report.summary(tally))
+  outcome_of(tally)
+}
+
 fn list_rules(grammar: Grammar) -> Outcome {
   for rule in grammar.rules {
     Console.print("{grammar.rule_label(rule)}, line {rule.line}: {grammar.rule_text(rule)}")
@@ -128,6 +181,7 @@ fn run(options: Options) -> Outcome {
     :count(file, samples) => count_samples(load_grammar(file, options.start), samples)
     :spans(file, samples) => count_spans(load_grammar(file, options.start), samples)
     :lengths(file, wanted) => count_lengths(load_grammar(file, options.start), wanted.up_to)
+    :generate(file, wanted) => generate(load_grammar(file, options.start), wanted)
     :rules(file) => list_rules(load_grammar(file, options.start))
   }
 }

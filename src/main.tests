@@ -217,3 +217,65 @@ test "the first infinite length comes with an input and two trees" with scenario
     }
   })
 }
+
+const brackets = `s -> "(" s ")" s | %empty`
+
+test "generated inputs are drawn evenly, and aren't called a proof" with scenarios {
+  with_grammar(brackets, () => {
+    drawn = run_command("generate g --length 6 -n 1000 --seed 7")
+    expect drawn.exit_code == 0
+    expect drawn.stderr == """
+      Derivations of length 6: 5. Drawing with --seed 7.
+      Checked 1000 inputs: 1000 with one parse, 0 ambiguous, 0 with no parse.
+      {no_proof}
+      """
+
+    var seen = Map<Text, Int>()
+    for line in drawn.stdout.lines() { seen.increment(line) }
+    expect seen.keys().sorted()
+      == ["( ( ( ) ) )", "( ( ) ( ) )", "( ( ) ) ( )", "( ) ( ( ) )", "( ) ( ) ( )"]
+    expect seen.values().all(times => 150 < times < 250)  // Four standard deviations.
+  })
+}
+
+test "the seed that's printed repeats the run, and another seed doesn't" with scenarios {
+  with_grammar(brackets, () => {
+    first = run_command("generate g --length 40")
+    seed = first.stderr.lines()[0].cut_last(' ').1 else panic("the line ends with the seed")
+    expect first.stdout.lines().size == 10
+    expect run_command("generate g --length 40 --seed {seed.trim_suffix(".")}") == first
+    expect run_command("generate g --length 40 --seed 1").stdout
+      != run_command("generate g --length 40 --seed 2").stdout
+  })
+}
+
+test "an ambiguous draw is reported just as count reports it" with scenarios {
+  with_grammar(sums, () => {
+    expect run_command("generate g --length 5 -n 1 --seed 0") == CommandResult {
+      exit_code: 1,
+      stdout: "n + n + n\n",
+      stderr: "Derivations of length 5: 2. Drawing with --seed 0.\n"
+        + run_command("count g", input: "n + n + n\n").stdout,
+    }
+  })
+}
+
+test "nothing is drawn from no derivations, or from infinitely many" with scenarios {
+  with_grammar(looping, () => {
+    expect run_command("generate g --length 0") == CommandResult {
+      exit_code: 3,
+      stderr: "No input has length 0. The lengths command shows which lengths there are.\n",
+    }
+
+    expect run_command("generate g --length 2") == CommandResult {
+      exit_code: 1,
+      stderr: """
+        The derivations of length 2 are infinite, so there's no even draw.
+        For example, ‹( x› has {looping_report}
+
+        """,
+    }
+
+    expect run_command("generate g --length 1 -n 2").stdout == "x\nx\n"
+  })
+}

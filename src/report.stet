@@ -19,7 +19,7 @@ pub fn verdict(grammar: Grammar, tokens: [Str], found: Verdict) -> Text {
 }
 
 pub fn span_table(grammar: Grammar, tokens: [Str], found: spans.Table) -> Text {
-  var out = tokens.size.with_noun("token", "tokens")
+  var out = counted(tokens.size, "token")
   for row in found.rows {
     out.add("\n  {grammar.names[row.name]} over {place(row.span)}: {row.count}")
   }
@@ -36,6 +36,11 @@ fn cycle_rules(grammar: Grammar, endless: Cycle) -> Text {
 
 fn cited(grammar: Grammar, rule: Rule) -> Text {
   "{grammar.rule_text(rule)} (grammar line {rule.line})"
+}
+
+// Unlike `with_noun`, this writes no commas, to match every other number in a report.
+fn counted(number: Int, noun: Str) -> Text {
+  if number == 1 { "1 {noun}" } else { "{number} {noun}s" }
 }
 
 fn place(span: Span) -> Text {
@@ -90,7 +95,7 @@ pub fn summary(tally: Tally) -> Text {
   claim if tally.ambiguous == 0 { result.ends_with(no_proof) }
 
   total = tally.one_parse + tally.ambiguous + tally.no_parse
-  totals = "Checked {total.with_noun("input", "inputs")}: {tally.one_parse} with one parse, "
+  totals = "Checked {counted(total, "input")}: {tally.one_parse} with one parse, "
     + "{tally.ambiguous} ambiguous, {tally.no_parse} with no parse."
   if tally.ambiguous == 0 { totals + "\n" + no_proof } else { totals }
 }

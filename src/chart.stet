@@ -1,6 +1,7 @@
 // Finds every parse of some tokens by Earley's algorithm, which takes any context-free grammar.
 import ./forest { Forest, Id, Span, Way, leaf }
 import ./grammar { Grammar }
+import ./lookahead { Lookahead }
 
 pub data Chart {
   forest: Forest,
@@ -8,9 +9,22 @@ pub data Chart {
   progress: Size,  // How many tokens were matched before every rule got stuck.
 }
 
-pub fn parse(grammar: Grammar, tokens: [Str]) -> Chart {
-  var parser = Parser { grammar, tokens, rules_by_name: grammar.rules_by_name() }
-  parser.predict(grammar.start)
+// What's worked out once for a grammar, and used for every input.
+pub type Plan {
+  pub readonly grammar: read Grammar,
+  rules_by_name: List<List<Size>>,
+  lookahead: Lookahead,
+}
+
+pub fn Plan.new(grammar: Grammar) -> Plan {
+  Plan { grammar, rules_by_name: grammar.rules_by_name(), lookahead: Lookahead(grammar) }
+}
+
+// The forest has every node that a parse of all the tokens uses, but may lack others.
+pub fn parse(plan: Plan, tokens: [Str]) -> Chart {
+  start = plan.grammar.start
+  var parser = Parser.new(plan, tokens)
+  parser.predict(start)
   loop {
     parser.visit_new_nodes()
     if parser.scanned.is_empty() { break }
@@ -18,18 +32,17 @@ pub fn parse(grammar: Grammar, tokens: [Str]) -> Chart {
   }
 
   whole = Span { from: 0, to: tokens.size }
-  root = parser.forest.nodes.find_last_where(
-    node => node.label == :name(grammar.start) and node.span == whole
-  )
+  root =
+    parser.forest.nodes.find_last_where(node => node.label == :name(start) and node.span == whole)
   Chart { root: root.map(at => Id(at)), progress: parser.position, forest: take parser.forest }
 }
 
 // Returns a forest with a node for each name over each span that it matches.
-pub fn parse_every_span(grammar: Grammar, tokens: [Str]) -> Forest {
-  var parser = Parser { grammar, tokens, rules_by_name: grammar.rules_by_name() }
+pub fn parse_every_span(plan: Plan, tokens: [Str]) -> Forest {
+  var parser = Parser.new(plan, tokens, keeps_dead_ends: true)
   for position in 0..=tokens.size {
     if position > 0 { parser.next_position() }
-    for name in 0..grammar.names.size { parser.predict(name) }
+    for name in 0..plan.grammar.names.size { parser.predict(name) }
     parser.visit_new_nodes()
   }
 
@@ -40,9 +53,10 @@ pub fn parse_every_span(grammar: Grammar, tokens: [Str]) -> Forest {
 type Item { id: Id, rule: Size, matched: Size, from: Size }
 
 type Parser {
-  grammar: read Grammar,
+  plan: read Plan,
   tokens: [Str],
-  rules_by_name: List<List<Size>>,
+  keeps_dead_ends: Bool,  // Whether to keep what the next token shows to be useless.
+  next_code: Size?,       // The lookahead's code for what's at this position.
   forest: Forest = Forest.new(),
   position: Size = 0,
   visited: Size = 0,  // How many of the forest's nodes have been visited.
@@ -56,6 +70,10 @@ type Parser {
 
   // The items that need the token at this position next.
   scanned: List<Item> = [],
+}
+
+fn Parser.new(plan: Plan, tokens: [Str], keeps_dead_ends: Bool = false) -> Parser {
+  Parser { plan, tokens, keeps_dead_ends, next_code: plan.lookahead.code(tokens.first()) }
 }
 
 // An item and a name are joined when the later of the two is visited, so no way is added twice.
@@ -78,9 +96,9 @@ fn Parser.visit_name(edit self, id: Id, name: Size, from: Size) {
 }
 
 fn Parser.visit_item(edit self, item: Item) {
-  rule = @grammar.rules[item.rule]
+  rule = @plan.grammar.rules[item.rule]
   match rule.symbols.get(item.matched) {
-    none => {
+    none => if @keeps_dead_ends or @plan.lookahead.can_follow(rule.name, @next_code) {
       span = Span { from: item.from, to: @position }
       @forest.add(:name(rule.name), span, Way { left: item.id, right: leaf })
     }
@@ -98,8 +116,10 @@ fn Parser.predict(edit self, name: Size) {
   if @waiting.has((@position, name)) { return }
   @waiting[(@position, name)] = []
   span = Span { from: @position, to: @position }
-  for rule in @rules_by_name[name] {
-    @forest.add(:prefix(rule, 0), span, Way { left: leaf, right: leaf })
+  for rule in @plan.rules_by_name[name] {
+    if @keeps_dead_ends or @plan.lookahead.can_start(rule, @next_code) {
+      @forest.add(:prefix(rule, 0), span, Way { left: leaf, right: leaf })
+    }
   }
 }
 
@@ -111,6 +131,7 @@ fn Parser.advance(edit self, item: Item, last: Id) {
 
 fn Parser.next_position(edit self) {
   @position += 1
+  @next_code = @plan.lookahead.code(@tokens.get(@position))
   @empty_names.clear()
   for item in replace(edit @scanned, []) { @advance(item, leaf) }
 }

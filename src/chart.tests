@@ -7,7 +7,8 @@ fn Chart.count(self) -> Text {
 }
 
 fn count_of(rules: Str, input: Str) -> Text {
-  parse(notation.read(rules), input.words().list()).count()
+  grammar = notation.read(rules)
+  parse(Plan(grammar), input.words().list()).count()
 }
 
 test "a sum's parses are the Catalan numbers" {
@@ -37,6 +38,31 @@ test "a cycle is infinite just for the inputs that can use it" {
 test "counts agree with the model" {
   grammar = random_grammar(each(0..400))
   for tokens in inputs_up_to(4) {
-    expect parse(grammar, tokens).count() == Model(grammar, tokens).count((0, 0, tokens.size))
+    expect parse(Plan(grammar), tokens).count() == Model(grammar, tokens).count((0, 0, tokens.size))
+  }
+}
+
+test "a long list takes a few nodes for each token, whichever way it recurses" {
+  grammar = notation.read(
+    each(
+      `s -> "x" | s "," "x"`,
+      `s -> "x" | "x" "," s`,
+      `top -> s gap  s -> gap "x" rest  rest -> %empty | "," s  gap -> %empty | "_"`,
+    )
+  )
+  tokens = List<Str>.filled_by(2001, at => if at % 2 == 0 { "x" } else { "," })
+  parsed = parse(Plan(grammar), tokens)
+  expect parsed.count() == "1"
+  expect parsed.forest.nodes.size < 10 * tokens.size
+}
+
+test "no input with a parse starts with the tokens up to the one that got stuck" {
+  grammar = random_grammar(each(0..200))
+  inputs = inputs_up_to(4)
+  accepted = inputs.filter(tokens => Model(grammar, tokens).count((0, 0, tokens.size)) != "0")
+  for tokens in inputs {
+    progress = parse(Plan(grammar), tokens).progress
+    if progress == tokens.size { continue }
+    expect not accepted.any(other => other.first_items(progress + 1) == tokens[..progress + 1])
   }
 }

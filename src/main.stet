@@ -3,6 +3,7 @@ import cli
 import io
 import random
 import system
+import ./chart { Plan }
 import ./draw
 import ./grammar { Grammar }
 import ./lengths { Derivations }
@@ -85,9 +86,10 @@ fn each_sample(file: cli.FileOrDash?, handle: fn(Int, [Str])) {
 }
 
 fn count_samples(grammar: Grammar, samples: cli.FileOrDash?) -> Outcome {
+  plan = Plan(grammar)
   var tally = Tally {}
   each_sample(samples, (line_number, tokens) => {
-    found = verdict.of(grammar, tokens)
+    found = verdict.of(plan, tokens)
     tally.add(found)
     Console.print("line {line_number}: {report.verdict(grammar, tokens, found)}")
   })
@@ -97,9 +99,10 @@ fn count_samples(grammar: Grammar, samples: cli.FileOrDash?) -> Outcome {
 }
 
 fn count_spans(grammar: Grammar, samples: cli.FileOrDash?) -> Outcome {
+  plan = Plan(grammar)
   var outcome = Outcome.passed
   each_sample(samples, (line_number, tokens) => {
-    found = spans.count_all(grammar, tokens)
+    found = spans.count_all(plan, tokens)
     if found.shortest is not none { outcome = :ambiguous }
     Console.print("line {line_number}: {report.span_table(grammar, tokens, found)}")
   })
@@ -125,7 +128,7 @@ fn count_lengths(grammar: Grammar, max_length: Size) -> Outcome {
 fn endless_example(grammar: Grammar, derivations: Derivations, length: Size) -> Text {
   input = derivations.endless_input(length)
   tokens = input.map(token => token[..])
-  found = report.verdict(grammar, tokens, verdict.of(grammar, tokens))
+  found = report.verdict(grammar, tokens, verdict.of(Plan(grammar), tokens))
   "For example, ‹{tokens.join(" ")}› has {found}"
 }
 
@@ -148,11 +151,12 @@ fn generate(grammar: Grammar, wanted: Generate) -> Outcome {
 
   seed = wanted.seed else Random.bytes(8).load_le64(0)
   io.print_error("Derivations of length {length}: {total}. Drawing with --seed {seed}.")
+  plan = Plan(grammar)
   var rng = random.new(seed), tally = Tally {}
   for line_number in 1..=wanted.count {
     input = derivations.input_at(length, draw.rank_below(edit rng, total))
     tokens = input.map(token => token[..])
-    found = verdict.of(grammar, tokens)
+    found = verdict.of(plan, tokens)
     if tokens.size != length or found is :no_parse(_) {
       panic("a derivation of a length has that length, and parses")
     }

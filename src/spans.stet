@@ -1,9 +1,8 @@
 // Counts each name's trees over every span of an input, whether or not a whole parse uses them.
 import ./ambiguity { Ambiguity }
-import ./chart
+import ./chart { Plan }
 import ./count { Count }
 import ./forest { Id, Span }
-import ./grammar { Grammar }
 
 pub data Row { name: Size, span: Span, count: Count }
 
@@ -11,10 +10,10 @@ pub data Row { name: Size, span: Span, count: Count }
 // place where trees part ways, if any row has several.
 pub data Table { rows: List<Row>, shortest: Ambiguity? }
 
-pub fn count_all(grammar: Grammar, tokens: [Str]) -> Table {
-  claim if result.shortest is some(found) { found.has_two_trees(grammar, tokens) }
+pub fn count_all(plan: Plan, tokens: [Str]) -> Table {
+  claim if result.shortest is some(found) { found.has_two_trees(plan.grammar, tokens) }
 
-  trees = chart.parse_every_span(grammar, tokens)
+  trees = chart.parse_every_span(plan, tokens)
   var roots = List<Id>()
   for id, node in trees.nodes {
     if node.label is :name(_) { roots.push(Id(id)) }
@@ -30,5 +29,5 @@ pub fn count_all(grammar: Grammar, tokens: [Str]) -> Table {
   rows.sort_by(row => (row.span.to - row.span.from, row.span.from, row.name))
   one = Count.of(1)
   if rows.all(row => row.count == one) { return Table { rows, shortest: none } }
-  Table { rows, shortest: ambiguity.shortest(grammar, tokens, trees, used) }
+  Table { rows, shortest: ambiguity.shortest(plan.grammar, tokens, trees, used) }
 }

@@ -14,7 +14,7 @@ test "every span's count agrees with the model" {
       }
     }
 
-    found = count_all(grammar, tokens)
+    found = count_all(Plan(grammar), tokens)
     expect found.rows.map(row => (row.name, row.span.from, row.span.to, "{row.count}")) == expected
     expect (found.shortest is none) == expected.all(row => row.3 == "1")
   }

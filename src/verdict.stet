@@ -1,10 +1,9 @@
 // Decides what to say about one input.
 import big { Nat }
 import ./ambiguity { Ambiguity }
-import ./chart
+import ./chart { Plan }
 import ./count { Count }
 import ./cycle { Cycle }
-import ./grammar { Grammar }
 
 pub type Verdict =
   | no_parse(progress: Size)  // Holds how many tokens were matched.
@@ -12,11 +11,11 @@ pub type Verdict =
   | ambiguous(count: Nat, shortest: Ambiguity)
   | infinite(cycle: Cycle, shortest: Ambiguity)
 
-pub fn of(grammar: Grammar, tokens: [Str]) -> Verdict {
-  claim if result is :ambiguous(_, shortest) { shortest.has_two_trees(grammar, tokens) }
-  claim if result is :infinite(_, shortest) { shortest.has_two_trees(grammar, tokens) }
+pub fn of(plan: Plan, tokens: [Str]) -> Verdict {
+  claim if result is :ambiguous(_, shortest) { shortest.has_two_trees(plan.grammar, tokens) }
+  claim if result is :infinite(_, shortest) { shortest.has_two_trees(plan.grammar, tokens) }
 
-  parsed = chart.parse(grammar, tokens)
+  parsed = chart.parse(plan, tokens)
   root = parsed.root else return :no_parse(parsed.progress)
 
   // A span that no whole parse uses doesn't make the input ambiguous.
@@ -24,7 +23,7 @@ pub fn of(grammar: Grammar, tokens: [Str]) -> Verdict {
   counts = parsed.forest.count_trees(used)
   if counts[root] == Count.of(1) { return :one_parse }
 
-  shortest = ambiguity.shortest(grammar, tokens, parsed.forest, used)
+  shortest = ambiguity.shortest(plan.grammar, tokens, parsed.forest, used)
   match counts[root] {
     :finite(count) => :ambiguous(count, shortest)
     :infinite => :infinite(cycle.find(parsed.forest, counts, root), shortest)

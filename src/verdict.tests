@@ -1,9 +1,10 @@
+import ./grammar { Grammar }
 import ./model { Cell, Model, inputs_up_to, random_grammar }
 import ./notation
 
 fn ambiguous_span(rules: Str, input: Str) -> Text {
   grammar = notation.read(rules)
-  :ambiguous(_, found) = of(grammar, input.words().list()) else return "none"
+  :ambiguous(_, found) = of(Plan(grammar), input.words().list()) else return "none"
   "{grammar.names[found.name]} {found.span.from}..{found.span.to}"
 }
 
@@ -51,7 +52,7 @@ test "verdicts, shortest spans and cycles agree with the model" {
   for tokens in inputs_up_to(4) {
     expected = Model(grammar, tokens)
     whole = (0, 0, tokens.size)
-    match of(grammar, tokens) {
+    match of(Plan(grammar), tokens) {
       :no_parse(_) => expect expected.count(whole) == "0"
       :one_parse => expect expected.count(whole) == "1"
       :ambiguous(count, shortest) => {

@@ -82,20 +82,64 @@ pub fn Forest.used_by(self, roots: [Id]) -> List<Id> {
   order
 }
 
+// The definition of a count: how many of the node's trees are at most this many nodes high.
+pub spec fn Forest.trees_within(self, id: Int, height: Int) -> Int {
+  decreases height
+
+  if height <= 0 or not 0 <= id < @nodes.size { return 0 }
+  if id == leaf { return 1 }
+  @nodes[id].ways.sum(
+    way => @trees_within(way.left, height - 1) * @trees_within(way.right, height - 1)
+  )
+}
+
+// A finite count is the node's number of trees within `height`, and within every greater height.
+// A node with endless trees has no such number, since taller ones keep appearing.
+pub spec fn Forest.is_exact(self, id: Int, count: Count, height: Int) -> Bool {
+  if count is :finite(number) {
+    every taller: Int {
+      if taller >= height { @trees_within(id, taller) == number.value() }
+    }
+  } else {
+    true
+  }
+}
+
 // Counts the trees of each node in `order`, which comes from `used_by`, and returns the counts by
 // Id. Those of other nodes mean nothing.
 pub fn Forest.count_trees(self, order: [Id]) -> List<Count> {
+  claim result.size == @nodes.size
+  claim every id, count in result { @is_exact(id, count, order.size) }
+
   // A part that hasn't been counted when it's needed leads back to the node that needs it. Every
   // node has at least one tree, so such a cycle gives endless ones.
   var counts = List.filled(@nodes.size, Count.infinite)
-  for id in order {
+  for done, id in order {
+    invariant counts.size == @nodes.size
+    invariant every other, count in counts { @is_exact(other, count, done) }
+
     counts[id] = if id == leaf { Count.of(1) } else { count_ways(@nodes[id].ways, counts) }
   }
 
   counts
 }
 
+spec fn is_finite_at(counts: [Count], id: Int) -> Bool {
+  0 <= id < counts.size and counts[id] is :finite(_)
+}
+
+spec fn value_at(counts: [Count], id: Int) -> Int {
+  if 0 <= id < counts.size and counts[id] is :finite(number) { number.value() } else { 0 }
+}
+
 fn count_ways(ways: [Way], counts: [Count]) -> Count {
+  claim if result is :finite(total) {
+    total.value() == ways.sum(way => value_at(counts, way.left) * value_at(counts, way.right))
+      and every way in ways {
+        is_finite_at(counts, way.left) and is_finite_at(counts, way.right)
+      }
+  }
+
   var total = Nat.zero()
   for way in ways {
     :finite(left) = counts[way.left] else return :infinite

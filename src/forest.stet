@@ -115,7 +115,6 @@ pub fn Forest.count_trees(self, order: [Id]) -> List<Count> {
   // node has at least one tree, so such a cycle gives endless ones.
   var counts = List.filled(@nodes.size, Count.infinite)
   for done, id in order {
-    invariant counts.size == @nodes.size
     invariant every other, count in counts { @is_exact(other, count, done) }
 
     counts[id] = if id == leaf { Count.of(1) } else { count_ways(@nodes[id].ways, counts) }

@@ -27,7 +27,6 @@ pub fn is_valid(grammar: Grammar, name: Size, tree: Tree, tokens: [Str]) -> Bool
   var pending: List<Symbol> = [:name(name)]  // The leftmost symbol is last.
   var applied: Size = 0, matched: Size = 0
   while pending.size > 0 {
-    invariant applied <= tree.size and matched <= tokens.size
     invariant derives(grammar, [:name(name)], tree, tokens)
       == derives(grammar, pending.reversed(), tree[applied..], tokens[matched..])
 

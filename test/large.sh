@@ -1,0 +1,48 @@
+#!/bin/sh
+# Runs long, deep and very ambiguous inputs through the built program, $PROGRAM. Python supplies the
+# inputs, and the expected counts from their closed forms.
+set -eu
+
+# Runs the program, saves what it prints in the files out and err, and checks its exit code.
+run() {
+  expected_code=$1
+  shift
+  code=0
+  "$PROGRAM" "$@" > out 2> err || code=$?
+  [ "$code" = "$expected_code" ] || { echo "$*: exit code $code: $(head -c 500 err)"; exit 1; }
+}
+
+expect_line() {
+  grep -qxF -- "$1" out || { echo "expected '$1', but got: $(head -c 500 out)"; exit 1; }
+}
+
+catalan() { python3 -c "import math; print(math.comb(2 * $1, $1) // ($1 + 1))"; }
+
+echo 'sum -> sum "+" sum | "n"' > sums
+python3 -c 'print("n" + " + n" * 300)' > sample
+run 1 count sums sample
+expect_line "line 1: $(catalan 300) parses"
+run 1 spans sums sample
+expect_line "  sum over tokens 3-601: $(catalan 299)"
+
+echo 'list -> "x" | "x" "," list' > lists
+python3 -c 'print("x" + " , x" * 200000)' > sample
+run 0 count lists sample
+expect_line "line 1: 1 parse"
+
+# Both readings are 100,000 levels deep.
+echo 's -> nest | nest  nest -> "(" nest ")" | %empty' > nests
+python3 -c 'print("( " * 100000 + ") " * 100000)' > sample
+run 1 count nests sample
+expect_line "line 1: 2 parses"
+
+echo 's -> "(" s ")" s | %empty' > brackets
+run 0 lengths brackets --up-to 2000
+expect_line "length 2000: $(catalan 1000)"
+
+# What's generated can be read back as samples.
+run 0 generate brackets --length 1000 --count 20 --seed 1
+mv out sample
+[ "$(sort -u sample | awk 'NF == 1000' | wc -l)" -eq 20 ]
+run 0 count brackets sample
+expect_line "Checked 20 inputs: 20 with one parse, 0 ambiguous, 0 with no parse."

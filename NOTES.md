@@ -16,3 +16,23 @@
 5. A generated input has the length that I asked for, and every derivation of that length is
    equally likely.
 6. I'm never told that my grammar is unambiguous because some inputs passed.
+
+## Other rules
+- A name is ASCII letters, digits and `_`. One with no rule is an error, and isn't taken for a token.
+- A token can't be empty, or contain a space or a control character. In one, a backslash escapes a
+  quote or a backslash.
+- A rule runs until the next `name ->`, across lines. Defining a name again adds alternatives.
+- A blank alternative is an error, since it's usually a stray `|`.
+- An alternative that's written twice gives two different trees.
+- Names that are never used, or that match nothing, are allowed without a warning.
+- Samples have no comments or quoting, so `#` is a token like any other.
+- `count` only shows a span that some parse of the whole sample uses. Among the shortest it takes
+  the leftmost, and then the first name in the grammar whose readings part ways at the top.
+- A sample shows one ambiguous span, and one cycle if it's infinite, however many it has.
+- `spans` leaves out counts of 0, and shows two trees for the shortest span that has several, but no
+  cycle. It doesn't judge the whole sample, so it never exits with 3.
+- `lengths` counts derivations and not distinct inputs. It shows an input, its cycle and two trees
+  for the first infinite length, and then exits with 1, as `generate` does for such a length.
+- `generate` draws 10 inputs by default. Draws are independent, so an input may repeat, and one with
+  k parses is k times as likely as one with a single parse.
+- Without `--seed`, `generate` picks a seed and prints it.

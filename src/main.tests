@@ -279,3 +279,24 @@ test "nothing is drawn from no derivations, or from infinitely many" with scenar
     expect run_command("generate g --length 1 -n 2").stdout == "x\nx\n"
   })
 }
+
+const json_example: [u8] = embed "../examples/json.bnf"
+const statements_example: [u8] = embed "../examples/statements.bnf"
+
+test "the example grammars do what README.md says" with scenarios {
+  with_grammar(json_example.utf8_lossy(), () => {
+    expect run_command("generate g --length 9 -n 3 --seed 1").stdout == """
+      [ [ null ] , string , true ]
+      [ true , false , true , string ]
+      [ null , [ null ] , false ]
+
+      """
+
+    write_file("statements", statements_example)
+    dangling =
+      run_command("count statements", input: "if ( id ) if ( id ) \{ } else \{ } id = id ;")
+    expect dangling.stdout.starts_with(
+      "line 1: 2 parses\n  shortest ambiguous span: statement over tokens 1-13:"
+    )
+  })
+}

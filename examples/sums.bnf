@@ -1,0 +1,2 @@
+# Nothing says which way a sum groups.
+sum -> sum "+" sum | "n"

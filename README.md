@@ -63,8 +63,8 @@ the report goes to standard error.
     Checked 3 inputs: 3 with one parse, 0 ambiguous, 0 with no parse.
     This doesn't prove that the grammar is unambiguous: other inputs may have several parses.
 
-Take that last line seriously. examples/statements.bnf has a dangling `else`, which 1,000 draws with
-`--length 20 --seed 1` miss, and 20,000 find.
+Take that last line seriously. examples/statements.bnf has a dangling `else`. With
+`-n 1000 --seed 1`, no input of length 20 shows it, and 100 of length 21 do. So try several lengths.
 
 | Exit code | Meaning |
 |-|-|

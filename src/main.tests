@@ -293,6 +293,11 @@ test "the example grammars do what README.md says" with scenarios {
       """
 
     write_file("statements", statements_example)
+    expect run_command("generate statements --length 20 -n 1000 --seed 1").stderr
+      .ends_with(no_proof)
+    expect run_command("generate statements --length 21 -n 1000 --seed 1").stderr
+      .contains(", 100 ambiguous,")
+
     dangling =
       run_command("count statements", input: "if ( id ) if ( id ) \{ } else \{ } id = id ;")
     expect dangling.stdout.starts_with(

@@ -1,5 +1,5 @@
 import big { Nat }
-import ./model { Model, inputs_of_length, random_grammar }
+import ./model { Model, Shape, inputs_of_length, random_grammar }
 import ./notation
 
 fn counts_of(rules: Str, max_length: Size) -> Text {
@@ -21,12 +21,12 @@ test "only the lengths that can use a cycle are infinite" {
 }
 
 test "a length's count is the total of the model's counts for its inputs" {
-  grammar = random_grammar(each(0..400))
+  grammar = random_grammar(each(Shape.all), each(0..400))
   all = derive(grammar, 4)
   for length in 0..=4 {
     var total: Nat? = Nat.zero()
     for tokens in inputs_of_length(length) {
-      number = Model(grammar, tokens).number((0, 0, length))
+      number = Model(grammar, tokens).number((grammar.start, 0, length))
       total = if total is some(before) and number is some(more) { before.add(more) } else { none }
     }
 
@@ -34,23 +34,29 @@ test "a length's count is the total of the model's counts for its inputs" {
     if total is none {
       endless = all.endless_input(length)
       expect endless.size == length
-      expect Model(grammar, endless.map(token => token[..])).count((0, 0, length)) == "infinite"
+      expect Model(grammar, endless.map(token => token[..])).count((grammar.start, 0, length))
+        == "infinite"
     }
   }
 }
 
 test "the ranks give each input once for each of its parses" {
-  grammar = random_grammar(each(0..400))
+  shape = each(Shape.all)
+  grammar = random_grammar(shape, each(0..400))
   all = derive(grammar, 4)
   for length in 0..=4 {
     :finite(count) = all.count(length) else continue
+
+    // Some mixed grammars have millions of derivations of four tokens, too many to list.
+    if shape == :mixed and count.bit_length() > 10 { continue }
     var drawn = Map<Text, Int>(), expected = Map<Text, Int>()
     for rank in 0..(count.to_u64() else panic("it's small")) {
       drawn.increment(all.input_at(length, Nat.from_u64(rank)).join(" "))
     }
 
     for tokens in inputs_of_length(length) {
-      parses = Model(grammar, tokens).count((0, 0, length)).to_int() else panic("it's finite")
+      parses =
+        Model(grammar, tokens).count((grammar.start, 0, length)).to_int() else panic("it's finite")
       if parses > 0 { expected[tokens.join(" ")] = parses }
     }
 

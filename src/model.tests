@@ -1,11 +1,21 @@
 // Small grammars for tests, and a slow count of their parses that shares no code with the real one.
 import big { Nat }
-import random
+import random { Rng }
 import ./grammar { Grammar, Rule, Symbol }
 
-// Returns a grammar with up to three names and the tokens a and b. These often have empty rules,
-// repeated rules, cycles, and names that match nothing or are never used.
-pub fn random_grammar(seed: Int) -> Grammar {
+pub type Shape = tiny | mixed
+
+// Returns a grammar with the tokens a and b. These often have empty rules, repeated rules, cycles,
+// and names that match nothing or are never used.
+pub fn random_grammar(shape: Shape, seed: Int) -> Grammar {
+  match shape {
+    :tiny => tiny_grammar(seed)
+    :mixed => mixed_grammar(seed)
+  }
+}
+
+// It has up to three names, and three symbols in a rule.
+fn tiny_grammar(seed: Int) -> Grammar {
   var rng = random.new(seed), rules = List<Rule>()
   names: List<Text> = ["s", "t", "u"][..rng.between(1, 3)].map(name => "{name}")
   for name in 0..names.size {
@@ -24,6 +34,45 @@ pub fn random_grammar(seed: Int) -> Grammar {
   }
 
   Grammar { names, rules }
+}
+
+// It has up to six names, and six symbols in a rule. Its rules are in any order, and it starts at
+// any name.
+fn mixed_grammar(seed: Int) -> Grammar {
+  var rng = random.new(seed), bodies = List<Body>()
+  name_count = rng.between(2, 6)
+  for name in 0..name_count {
+    // Without a short rule for each name, few long rules would match a short input.
+    bodies.push((name, List.filled(rng.below(2), Symbol.token(["a", "b"][rng.below(2)]))))
+    for _ in 0..rng.between(1, 2) {
+      symbols = List<Symbol>.filled_by(rng.between(1, 6), _ => {
+        if rng.chance(0.3) {
+          :token(["a", "b"][rng.below(2)])
+        } else {
+          :name(rng.below(name_count))
+        }
+      })
+
+      bodies.push((name, symbols))
+    }
+  }
+
+  Grammar { ..shuffled_grammar(edit rng, name_count, bodies), start: rng.below(name_count) }
+}
+
+// A rule's name and symbols.
+pub type Body = (Size, List<Symbol>)
+
+// Returns a grammar with these rules, in a random order.
+pub fn shuffled_grammar(edit rng: Rng, name_count: Size, take bodies: List<Body>) -> Grammar {
+  rng.shuffle(edit bodies)
+  var rules = List<Rule>()
+  for (name, symbols) in bodies {
+    number = rules.count(rule => rule.name == name) + 1
+    rules.push(Rule { name, symbols, number, line: rules.size + 1 })
+  }
+
+  Grammar { names: List.filled_by(name_count, name => "n{name}"), rules }
 }
 
 // Returns every sequence of a and b with this length.

@@ -1,7 +1,7 @@
-import ./model { Model, inputs_up_to, random_grammar }
+import ./model { Model, Shape, inputs_up_to, random_grammar }
 
 test "every span's count agrees with the model" {
-  grammar = random_grammar(each(0..200))
+  grammar = random_grammar(each(Shape.all), each(0..200))
   for tokens in inputs_up_to(4) {
     slow = Model(grammar, tokens)
     var expected = List<(Size, Size, Size, Text)>()

@@ -1,5 +1,5 @@
 import ./grammar { Grammar }
-import ./model { Cell, Model, inputs_up_to, random_grammar }
+import ./model { Cell, Model, Shape, inputs_up_to, random_grammar }
 import ./notation
 
 fn ambiguous_span(rules: Str, input: Str) -> Text {
@@ -48,10 +48,10 @@ fn expect_cycle(found: Cycle, grammar: Grammar, expected: Model, whole: Cell) {
 }
 
 test "verdicts, shortest spans and cycles agree with the model" {
-  grammar = random_grammar(each(0..400))
+  grammar = random_grammar(each(Shape.all), each(0..400))
   for tokens in inputs_up_to(4) {
     expected = Model(grammar, tokens)
-    whole = (0, 0, tokens.size)
+    whole = (grammar.start, 0, tokens.size)
     match of(Plan(grammar), tokens) {
       :no_parse(_) => expect expected.count(whole) == "0"
       :one_parse => expect expected.count(whole) == "1"

@@ -181,5 +181,11 @@ pub fn Model.cells_below(self, root: Cell) -> List<Cell> {
   found
 }
 
-// Returns how many different rules and divisions the cell's trees have at their roots.
-pub fn Model.top_choices(self, cell: Cell) -> Int { @divisions[cell].size }
+// Returns the ambiguity to show among these cells: the shortest span with several trees, then the
+// leftmost, and then the first name whose trees differ in their top rule or division.
+pub fn Model.shortest_ambiguity(self, cells: [Cell]) -> Cell? {
+  several = cells.filter(cell => @count(cell) != "0" and @count(cell) != "1")
+  (_, from, to) = try several.min_by(cell => (cell.2 - cell.1, cell.1))
+  forks = several.filter(cell => cell.1 == from and cell.2 == to and @divisions[cell].size > 1)
+  forks.min_by(cell => cell.0) else panic("readings part ways in the shortest ambiguous span")
+}

@@ -1,6 +1,6 @@
 import ./model { Model, Shape, inputs_up_to, random_grammar }
 
-test "every span's count agrees with the model" {
+test "every span's count, and the shortest ambiguous one, agree with the model" {
   grammar = random_grammar(each(Shape.all), each(0..200))
   for tokens in inputs_up_to(4) {
     slow = Model(grammar, tokens)
@@ -17,5 +17,7 @@ test "every span's count agrees with the model" {
     found = count_all(Plan(grammar), tokens)
     expect found.rows.map(row => (row.name, row.span.from, row.span.to, "{row.count}")) == expected
     expect (found.shortest is none) == expected.all(row => row.3 == "1")
+    expect found.shortest.map(shown => (shown.name, shown.span.from, shown.span.to))
+      == slow.shortest_ambiguity(expected.map(row => (row.0, row.1, row.2)))
   }
 }

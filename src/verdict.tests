@@ -20,6 +20,13 @@ test "the shortest span wins, and then the leftmost" {
   expect ambiguous_span(rules, "a a a b b") == "s 3..4"
 }
 
+test "over one span, the first name whose readings part ways at the top wins" {
+  start = each("s -> t | u", "s -> u | t")
+  expect ambiguous_span(`top -> s  t -> "a" | "a"  u -> "a" | "a"  ` + start, "a") == "t 0..1"
+  expect ambiguous_span(`top -> s  u -> "a" | "a"  t -> "a" | "a"  ` + start, "a") == "u 0..1"
+  expect ambiguous_span("top -> s  " + start + `  t -> "a" | "a"  u -> "a"`, "a") == "s 0..1"
+}
+
 test "an ambiguous span that no parse uses is left out" {
   rules = `s -> t "b" "c" | "a" "b" | s "d" | s "d"  t -> "a" | "a"`
   expect ambiguous_span(rules, "a b") == "none"
@@ -27,13 +34,8 @@ test "an ambiguous span that no parse uses is left out" {
 }
 
 fn expect_shortest(found: Ambiguity, expected: Model, whole: Cell) {
-  cell = (found.name, found.span.from, found.span.to)
-  used = expected.cells_below(whole)
-  expect used.has(cell) and expected.top_choices(cell) >= 2
-  for (name, from, to) in used {
-    if expected.count((name, from, to)) == "1" { continue }
-    expect (found.span.to - found.span.from, found.span.from) <= (to - from, from)
-  }
+  expect expected.shortest_ambiguity(expected.cells_below(whole))
+    == (found.name, found.span.from, found.span.to)
 }
 
 fn expect_cycle(found: Cycle, grammar: Grammar, expected: Model, whole: Cell) {

@@ -1,4 +1,5 @@
 import big { Nat }
+import random
 import ./model { Model, Shape, inputs_of_length, random_grammar }
 import ./notation
 
@@ -62,4 +63,69 @@ test "the ranks give each input once for each of its parses" {
 
     expect drawn == expected
   }
+}
+
+// Returns ranks below the count that would collide if any of their bits were lost: the first, the
+// last, a drawn one, and those that differ from the drawn one in a single bit.
+fn telling_ranks(count: Nat, seed: Int) -> List<Nat> {
+  var rng = random.new(seed)
+  one = Nat.from_u64(1)
+  drawn = draw.rank_below(edit rng, count)
+  var ranks: List<Nat> = [drawn]
+  _ = ranks.push_unique(Nat.zero())
+  _ = ranks.push_unique(count.checked_sub(one) else panic("there's a derivation"))
+  for bit in 0..count.bit_length() {
+    flipped = if drawn.has_bit(bit) {
+      drawn.checked_sub(one.shl(bit))
+    } else {
+      drawn.add(one.shl(bit))
+    }
+
+    if flipped is some(rank) and rank.compare(count) < 0 { _ = ranks.push_unique(rank) }
+  }
+
+  ranks
+}
+
+const json_example: [u8] = embed "../examples/json.bnf"
+
+test "ranks of several words give different inputs of an unambiguous grammar" {
+  grammar = notation.read(
+    each(
+      json_example.utf8_lossy(),
+      `s -> "(" s ")" s | "x" s | %empty`,
+      `s -> s digit | %empty  digit -> "0" | "1" | "2"`,
+      `s -> t t t  t -> u u u u u  u -> d d d d d d d d d  d -> "0" | "1" | "2"`,
+    )
+  )
+  all = derive(grammar, 135)
+  :finite(count) = all.count(135) else panic("it has no cycle")
+  expect count.bit_length() > 128
+
+  ranks = telling_ranks(count, each(0..4))
+  inputs = ranks.map(rank => all.input_at(135, rank))
+  expect inputs.all(input => input.size == 135)
+  expect Set.of(inputs).size == ranks.size
+}
+
+test "ranks give different trees of any grammar, at lengths whose counts outgrow a word" {
+  var beyond_a_word = 0
+  for seed in 0..200 {
+    grammar = random_grammar(Shape.all[seed % 2], seed)
+    all = derive(grammar, 40)
+    :finite(count) = all.count(40) else continue
+    if count.is_zero() { continue }
+    if count.to_u64() is none { beyond_a_word += 1 }
+
+    ranks = telling_ranks(count, seed)
+    trees = ranks.map(rank => draw.tree_at(all.forest, all.counts, all.roots[40], rank))
+    expect Set.of(trees).size == ranks.size
+    for drawn in trees {
+      input = tree.tokens_of(grammar, drawn)
+      expect input.size == 40
+      expect tree.is_valid(grammar, grammar.start, drawn, input.map(token => token[..]))
+    }
+  }
+
+  expect beyond_a_word >= 20
 }

@@ -8,6 +8,8 @@
 //     none of a rule's symbols      the leaf                the leaf
 //     symbols that end in a token   the symbols before it   the leaf
 //     symbols that end in a name    the symbols before it   that name
+part proofs/counting
+
 import big { Nat }
 import ./count { Count }
 import ./tree { Tree }
@@ -34,6 +36,14 @@ pub type Forest {
   // The nodes that end where the newest one does, by their label and start.
   newest: Map<(Label, Size), Id>,
 }
+  claim 0 < @nodes.size <= 1 << 32, @nodes[leaf].ways.size == 0
+  claim every _, id in @newest { leaf < id < @nodes.size }
+  claim every node in @nodes {
+    every way in node.ways { way.left < @nodes.size and way.right < @nodes.size }
+  }
+  claim every id, node in @nodes {
+    id == leaf or (node.ways.size > 0 and node.ways[0].left < id and node.ways[0].right < id)
+  }
 
 pub fn Forest.new() -> Forest {
   Forest { nodes: [Node { label: :leaf, span: Span { from: 0, to: 0 }, ways: [] }], newest: Map() }
@@ -54,20 +64,57 @@ pub fn Forest.add(edit self, label: Label, span: Span, way: Way) {
   }
 }
 
+spec fn Forest.has_part(self, id: Id, inner: Id) -> Bool {
+  id < @nodes.size and any way in @nodes[id].ways { way.left == inner or way.right == inner }
+}
+
+// Each node comes after all of its parts, unless it has endless trees.
+pub spec fn Forest.is_ordered(self, order: [Id]) -> Bool {
+  order.size <= @nodes.size and every at, id in order {
+    id < @nodes.size
+      and (@is_endless(id) or every way in @nodes[id].ways {
+        order[..at].has(way.left) and order[..at].has(way.right)
+      })
+  }
+}
+
 // Returns the nodes that the roots' trees use. Each comes after the nodes that it's made of, except
 // for any that leads back to it.
 pub fn Forest.used_by(self, roots: [Id]) -> List<Id> {
+  claim @is_ordered(result)
+  claim every root in roots { result.has(root) }
+
   var order = List<Id>(), is_seen = List.filled(@nodes.size, false)
 
   // Trees are as deep as their input is long, so this keeps its own stack. An entry is a node and
   // the first of its ways that may still have an unseen part.
   var stack = List<(Id, Size)>()
-  for root in roots {
+  for started, root in roots {
+    invariant order.size == is_seen.count(seen => seen)
+    invariant stack.size == 0, is_seen.size == @nodes.size, @is_ordered(order)
+    invariant every id: Id {
+      if id < is_seen.size and is_seen[id] { order.has(id) }
+    }
+
+    invariant every id in roots[..started] { id < is_seen.size and is_seen[id] }
+
     if not replace(edit is_seen[root], true) { stack.push((root, 0)) }
     while stack.pop() is some((id, done)) {
+      invariant is_seen.size == @nodes.size, @is_ordered(order), @is_path(stack)
+      invariant order.size + stack.size == is_seen.count(seen => seen)
+      invariant every seen: Id {
+        if seen < is_seen.size and is_seen[seen] {
+          order.has(seen) or any entry in stack { entry.0 == seen }
+        }
+      }
+
+      invariant every seen in roots[..=started] { seen < is_seen.size and is_seen[seen] }
+      invariant every entry in stack { @has_seen_parts(entry.0, entry.1, is_seen) }
+
       ways = @nodes[id].ways
       skipped = ways[done..].find_where(way => not is_seen[way.left] or not is_seen[way.right])
       at = done + (skipped else {
+        proof @finishing_keeps_order(order, stack + [(id, done)])
         order.push(id)
         continue
       })
@@ -85,6 +132,7 @@ pub fn Forest.used_by(self, roots: [Id]) -> List<Id> {
 // The definition of a count: how many of the node's trees are at most this many nodes high.
 pub spec fn Forest.trees_within(self, id: Int, height: Int) -> Int {
   decreases height
+  claim result >= 0
 
   if height <= 0 or not 0 <= id < @nodes.size { return 0 }
   if id == leaf { return 1 }
@@ -93,30 +141,54 @@ pub spec fn Forest.trees_within(self, id: Int, height: Int) -> Int {
   )
 }
 
-// A finite count is the node's number of trees within `height`, and within every greater height.
-// A node with endless trees has no such number, since taller ones keep appearing.
-pub spec fn Forest.is_exact(self, id: Int, count: Count, height: Int) -> Bool {
-  if count is :finite(number) {
-    every taller: Int {
-      if taller >= height { @trees_within(id, taller) == number.value() }
-    }
-  } else {
-    true
+// A number that needn't fit in a machine word, so that `every` and `any` cover all the integers.
+pub spec data Unbounded { value: Int }
+
+// The node has this many trees within `height`, and no taller ones.
+pub spec fn Forest.settles_at(self, id: Int, number: Int, height: Int) -> Bool {
+  every taller: Unbounded {
+    if taller.value >= height { @trees_within(id, taller.value) == number }
+  }
+}
+
+pub spec fn Forest.has_tree_above(self, id: Int, height: Int) -> Bool {
+  height < 0 or @trees_within(id, height + @nodes.size) > @trees_within(id, height)
+}
+
+// Whatever the height, the node has a taller tree.
+pub spec fn Forest.is_endless(self, id: Int) -> Bool {
+  every height: Unbounded { @has_tree_above(id, height.value) }
+}
+
+pub spec fn Forest.is_exact(self, id: Int, count: Count) -> Bool {
+  match count {
+    :finite(number) => @settles_at(id, number.value(), @nodes.size)
+    :infinite => @is_endless(id)
+  }
+}
+
+// Every count that's a number is exact.
+pub spec fn Forest.has_numbers(self, counts: [Count], height: Int) -> Bool {
+  counts.size == @nodes.size and every id, count in counts {
+    if count is :finite(number) { @settles_at(id, number.value(), height) }
   }
 }
 
 // Counts the trees of each node in `order`, which comes from `used_by`, and returns the counts by
 // Id. Those of other nodes mean nothing.
 pub fn Forest.count_trees(self, order: [Id]) -> List<Count> {
-  claim result.size == @nodes.size
-  claim every id, count in result { @is_exact(id, count, order.size) }
+  proved require @is_ordered(order)
+  claim @has_numbers(result, @nodes.size)
+  claim every id in order { @is_exact(id, result[id]) }
 
   // A part that hasn't been counted when it's needed leads back to the node that needs it. Every
   // node has at least one tree, so such a cycle gives endless ones.
   var counts = List.filled(@nodes.size, Count.infinite)
   for done, id in order {
-    invariant every other, count in counts { @is_exact(other, count, done) }
+    invariant @has_numbers(counts, done)
+    invariant every other in order[..done] { counts[other] is :finite(_) or @is_endless(other) }
 
+    proof @endless_parts_make_endless(id)
     counts[id] = if id == leaf { Count.of(1) } else { count_ways(@nodes[id].ways, counts) }
   }
 
@@ -137,6 +209,12 @@ fn count_ways(ways: [Way], counts: [Count]) -> Count {
       and every way in ways {
         is_finite_at(counts, way.left) and is_finite_at(counts, way.right)
       }
+  }
+
+  claim if result is :infinite {
+    any way in ways {
+      not is_finite_at(counts, way.left) or not is_finite_at(counts, way.right)
+    }
   }
 
   var total = Nat.zero()

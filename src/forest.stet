@@ -8,7 +8,7 @@
 //     none of a rule's symbols      the leaf                the leaf
 //     symbols that end in a token   the symbols before it   the leaf
 //     symbols that end in a name    the symbols before it   that name
-part proofs/counting
+part proofs/counting, proofs/ranking
 
 import big { Nat }
 import ./count { Count }
@@ -227,23 +227,17 @@ fn count_ways(ways: [Way], counts: [Count]) -> Count {
   :finite(total)
 }
 
-// Returns the tree that's made by taking the way that `choose` gives at each node. It's asked in
-// preorder, and never about the leaf.
-pub fn Forest.build_tree(self, root: Id, choose: fn(Id) -> Way) -> Tree {
+// Returns a tree that takes the given way the first time that it meets each of these nodes, and
+// otherwise takes first ways, so that it ends.
+pub fn Forest.tree_with(self, root: Id, take choices: Map<Id, Way>) -> Tree {
   var rules = List<Size>(), pending: List<Id> = [root]
   while pending.pop() is some(id) {
     if id == leaf { continue }
     if @nodes[id].label is :prefix(rule, 0) { rules.push(rule) }
-    way = choose(id)
+    way = choices.swap_remove(id) else @nodes[id].ways[0]
     pending.push(way.right)
     pending.push(way.left)
   }
 
   rules
-}
-
-// Returns a tree that takes the given way the first time that it meets each of these nodes, and
-// otherwise takes first ways, so that it ends.
-pub fn Forest.tree_with(self, root: Id, take choices: Map<Id, Way>) -> Tree {
-  @build_tree(root, id => choices.swap_remove(id) else @nodes[id].ways[0])
 }

@@ -1,19 +1,23 @@
 // Works out which tokens can come at each end of a rule, so that the parser can skip rules that the
 // next token rules out. Without this, a right-recursive list would take quadratic time and memory,
 // since every item would seem to end all the lists around it.
+part proofs/looking_ahead
+
 import bitset { BitSet }
-import ./grammar { Grammar, Symbol }
+import ./grammar { Grammar, Rule, Symbol }
+import ./meaning { Input }
 
 // The sets hold a code for each token of the grammar, and one for the end of the input.
 const end_code = 0
 
 pub type Lookahead {
-  codes: Map<Text, Size>,
-  starts: List<BitSet>,   // By rule, what can come next where it starts.
-  follows: List<BitSet>,  // By name, what can come after it.
+  sets: Sets,
+  starts: List<BitSet>,  // By rule, what can come next where it starts.
 }
 
 pub fn Lookahead.new(grammar: Grammar) -> Lookahead {
+  claim result.is_settled(grammar)
+
   var sets = Sets {
     codes: token_codes(grammar),
     firsts: List.filled(grammar.names.size, BitSet.new()),
@@ -22,22 +26,28 @@ pub fn Lookahead.new(grammar: Grammar) -> Lookahead {
   }
 
   sets.follows[grammar.start].add(end_code)
-  while sets.grow(grammar) {}
+  while sets.grow(grammar) {
+    invariant has_code(sets.follows, grammar.start, end_code)
+  }
 
   starts = grammar.rules.map(rule => sets.next_at(rule.symbols, sets.follows[rule.name]))
-  Lookahead { codes: take sets.codes, starts, follows: take sets.follows }
+  Lookahead { sets, starts }
 }
 
 // Returns the code for a token, or for the end of the input. A token that's not in the grammar has
 // none.
-pub fn Lookahead.code(self, next: Str?) -> Size? { @codes.get(next else return end_code) }
+pub fn Lookahead.code(self, next: Str?) -> Size? { @sets.codes.get(next else return end_code) }
 
 pub fn Lookahead.can_start(self, rule: Size, next: Size?) -> Bool {
+  claim result == has_code(@starts, rule, next)
+
   next is some(code) and @starts[rule].has(code)
 }
 
 pub fn Lookahead.can_follow(self, name: Size, next: Size?) -> Bool {
-  next is some(code) and @follows[name].has(code)
+  claim result == has_code(@sets.follows, name, next)
+
+  next is some(code) and @sets.follows[name].has(code)
 }
 
 fn token_codes(grammar: Grammar) -> Map<Text, Size> {
@@ -63,34 +73,69 @@ type Sets {
 
 // Applies every rule once, and returns whether that added anything.
 fn Sets.grow(edit self, grammar: Grammar) -> Bool {
-  before = @fact_count()
-  for rule in grammar.rules {
-    if rule.symbols.all(symbol => symbol is :name(name) and @can_be_empty[name]) {
+  claim keeps_ends(old @follows, @follows)
+  claim result or every rule in grammar.rules { @has_applied(rule) }
+
+  var has_grown = false
+  for done, rule in grammar.rules {
+    invariant keeps_ends(old @follows, @follows)
+    invariant has_grown or identical(self, old self)
+    invariant has_grown
+      or every earlier in grammar.rules[..done] { (old self).has_applied(earlier) }
+
+    if not @can_be_empty[rule.name]
+        and rule.symbols.all(symbol => symbol is :name(name) and @can_be_empty[name]) {
       @can_be_empty[rule.name] = true
+      has_grown = true
     }
 
     first = @next_at(rule.symbols, BitSet.new())
-    @firsts[rule.name].add_all(first)
-    for at, symbol in rule.symbols {
-      :name(name) = symbol else continue
-      next = @next_at(rule.symbols[at + 1..], @follows[rule.name])
-      @follows[name].add_all(next)
-    }
+    if merge(edit @firsts[rule.name], first) { has_grown = true }
+    if @grow_follows(rule) { has_grown = true }
   }
 
-  @fact_count() > before
+  has_grown
 }
 
-fn Sets.fact_count(self) -> Int {
-  @firsts.sum(set => set.count())
-    + @follows.sum(set => set.count())
-    + @can_be_empty.count(can => can)
+// Adds what can follow each name in the rule, and returns whether any of that was new.
+fn Sets.grow_follows(edit self, rule: Rule) -> Bool {
+  claim keeps_ends(old @follows, @follows)
+  claim result or (identical(self, old self) and @has_follows(rule, rule.symbols.size))
+
+  var has_grown = false
+  for at, symbol in rule.symbols {
+    invariant keeps_ends(old @follows, @follows)
+    invariant has_grown or (identical(self, old self) and (old self).has_follows(rule, at))
+
+    :name(name) = symbol else continue
+    next = @next_at(rule.symbols[at + 1..], @follows[rule.name])
+    if merge(edit @follows[name], next) { has_grown = true }
+  }
+
+  has_grown
+}
+
+// Adds `more` to the set, and returns whether any of it was new.
+fn merge(edit set: BitSet, more: BitSet) -> Bool {
+  if set.has_all(more) { return false }
+  set.add_all(more)
+  true
 }
 
 // Returns what can come next at the start of these symbols, given what can come after them.
 fn Sets.next_at(self, symbols: [Symbol], after: BitSet) -> BitSet {
+  claim every code: Size? {
+    if @may_begin(symbols, code, holds(after, code)) { holds(result, code) }
+  }
+
   var next = BitSet.new()
-  for symbol in symbols {
+  for at, symbol in symbols {
+    invariant every code: Size? {
+      if @may_begin(symbols, code, holds(after, code)) {
+        holds(next, code) or @may_begin(symbols[at..], code, holds(after, code))
+      }
+    }
+
     match symbol {
       :token(token) => {
         next.add(@codes[token])

@@ -8,7 +8,7 @@
 //     none of a rule's symbols      the leaf                the leaf
 //     symbols that end in a token   the symbols before it   the leaf
 //     symbols that end in a name    the symbols before it   that name
-part proofs/counting, proofs/ranking
+part proofs/adding, proofs/counting, proofs/ranking
 
 import big { Nat }
 import ./count { Count }
@@ -31,19 +31,29 @@ pub data Way { left: Id, right: Id }
 // A node's first way only uses earlier nodes, so following first ways always ends in a tree.
 pub data Node { label: Label, span: Span, ways: List<Way> }
 
+// A way, with the label and span of the node that it belongs to.
+pub data Entry { label: Label, span: Span, way: Way }
+
 pub type Forest {
   pub readonly nodes: List<Node>,
   // The nodes that end where the newest one does, by their label and start.
   newest: Map<(Label, Size), Id>,
+  pub readonly added: ProofOnly<SpecSet<Entry>> = proof_only(SpecSet<Entry>()),
 }
-  claim 0 < @nodes.size <= 1 << 32, @nodes[leaf].ways.size == 0
-  claim every _, id in @newest { leaf < id < @nodes.size }
+  claim 0 < @nodes.size <= 1 << 32, @nodes[leaf].label == :leaf, @nodes[leaf].ways.size == 0
   claim every node in @nodes {
     every way in node.ways { way.left < @nodes.size and way.right < @nodes.size }
   }
   claim every id, node in @nodes {
     id == leaf or (node.ways.size > 0 and node.ways[0].left < id and node.ways[0].right < id)
   }
+  claim are_distinct(@nodes), lists_ways(@nodes, @added), lists_newest(@nodes, @newest)
+
+pub spec fn Forest.has_no_repeats(self) -> Bool {
+  opaque
+
+  every node in @nodes { node.ways.all_distinct(way => way) }
+}
 
 pub fn Forest.new() -> Forest {
   Forest { nodes: [Node { label: :leaf, span: Span { from: 0, to: 0 }, ways: [] }], newest: Map() }
@@ -54,7 +64,25 @@ pub fn Forest.new() -> Forest {
 pub fn Forest.add(edit self, label: Label, span: Span, way: Way) {
   require way.left < @nodes.size, way.right < @nodes.size
   require span.to >= @nodes[@nodes.size - 1].span.to
+  proved require label != :leaf
+  claim if (old self).has_no_repeats() and not (old @added).has(Entry { label, span, way }) {
+    @has_no_repeats()
+  }
 
+  claim every entry: Entry {
+    @added.has(entry) == ((old @added).has(entry) or entry == Entry { label, span, way })
+  }
+
+  claim @nodes.size >= (old @nodes).size
+  claim every id, node in @nodes {
+    if (old @nodes).get(id) is some(before) {
+      node.label == before.label and node.span == before.span
+    } else {
+      node.label == label and node.span == span
+    }
+  }
+
+  @added = proof_only(@added.with_key(Entry { label, span, way }))
   if span.to > @nodes[@nodes.size - 1].span.to { @newest.clear() }
   id = @newest.get_or_insert((label, span.from), Id(@nodes.size))
   if id == @nodes.size {

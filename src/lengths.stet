@@ -127,5 +127,7 @@ fn Builder.advance(edit self, item: Item, last: Id) {
 }
 
 fn Builder.add(edit self, label: Label, way: Way) {
+  proved require label != :leaf
+
   @forest.add(label, Span { from: 0, to: @length }, way)
 }

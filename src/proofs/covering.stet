@@ -26,3 +26,28 @@ pub proof fn covers_is_derives(
     }
   }
 }
+
+pub proof fn Input.join(
+  self,
+  grammar: Grammar,
+  front: [Symbol],
+  back: [Symbol],
+  front_rules: [Size],
+  back_rules: [Size],
+  from: Int,
+  middle: Int,
+  to: Int,
+) {
+  require @covers(grammar, front, front_rules, from, middle)
+  require @covers(grammar, back, back_rules, middle, to)
+  decreases (front_rules.size, front.size)
+  claim @covers(grammar, front + back, front_rules + back_rules, from, to)
+
+  if front.size == 0 { return }
+  if front[0] is :token(_) {
+    @join(grammar, front[1..], back, front_rules, back_rules, from + 1, middle, to)
+  } else {
+    expanded = grammar.rules[front_rules[0]].symbols + front[1..]
+    @join(grammar, expanded, back, front_rules[1..], back_rules, from, middle, to)
+  }
+}

@@ -72,3 +72,14 @@ pub proof fn Forest.parts_are_lower(self, id: Id, height: Int) {
     @grows_with_part(id, inner, height, @nodes.size)
   }
 }
+
+pub proof fn Forest.picks_differ(self, ways: [Way], rank: Int, other: Int, height: Int) {
+  require ways.all_distinct(way => way)
+  require 0 <= rank < @trees_of_ways(ways, height), 0 <= other < @trees_of_ways(ways, height)
+  require @pick(ways, rank, height) == @pick(ways, other, height)
+  decreases ways.size
+  claim rank == other
+
+  size = @trees_of_way(ways[0], height)
+  if rank >= size and other >= size { @picks_differ(ways[1..], rank - size, other - size, height) }
+}

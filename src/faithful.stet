@@ -1,6 +1,6 @@
 // Says which ways a forest has to have, to hold each of a grammar's trees once and nothing else.
 // This is only for claims.
-part proofs/soundness
+part proofs/completeness, proofs/soundness
 
 import ./forest { Entry, Forest, Id, Label, Span, Way, leaf }
 import ./grammar { Grammar, Symbol }

@@ -51,3 +51,45 @@ pub proof fn Input.join(
     @join(grammar, expanded, back, front_rules[1..], back_rules, from, middle, to)
   }
 }
+
+// How many rules and tokens it takes to derive some symbols.
+pub spec data Extent { rules: Int, tokens: Int }
+
+pub spec fn extent(grammar: Grammar, symbols: [Symbol], rules: [Size]) -> Extent {
+  decreases (rules.size, symbols.size)
+  claim 0 <= result.rules <= rules.size, result.tokens >= 0
+
+  if symbols.first() is some(:token(_)) {
+    rest = extent(grammar, symbols[1..], rules)
+    Extent { ..rest, tokens: rest.tokens + 1 }
+  } else if symbols.size > 0 and rules.size > 0 and rules[0] < grammar.rules.size {
+    rest = extent(grammar, grammar.rules[rules[0]].symbols + symbols[1..], rules[1..])
+    Extent { ..rest, rules: rest.rules + 1 }
+  } else {
+    Extent { rules: 0, tokens: 0 }
+  }
+}
+
+pub proof fn Input.split(
+  self,
+  grammar: Grammar,
+  front: [Symbol],
+  back: [Symbol],
+  rules: [Size],
+  from: Int,
+  to: Int,
+) {
+  require @covers(grammar, front + back, rules, from, to)
+  decreases (rules.size, front.size)
+
+  spec cut = extent(grammar, front, rules)
+  claim @covers(grammar, front, rules[..cut.rules], from, from + cut.tokens)
+  claim @covers(grammar, back, rules[cut.rules..], from + cut.tokens, to)
+
+  if front.size == 0 { return }
+  if front[0] is :token(_) {
+    @split(grammar, front[1..], back, rules, from + 1, to)
+  } else {
+    @split(grammar, grammar.rules[rules[0]].symbols + front[1..], back, rules[1..], from, to)
+  }
+}

@@ -83,3 +83,145 @@ pub proof fn Forest.picks_differ(self, ways: [Way], rank: Int, other: Int, heigh
   size = @trees_of_way(ways[0], height)
   if rank >= size and other >= size { @picks_differ(ways[1..], rank - size, other - size, height) }
 }
+
+// The opposite of `pick`.
+spec fn Forest.rank_of(self, ways: [Way], picked: Pick, height: Int) -> Int {
+  decreases ways.size
+
+  if ways.size == 0 or ways[0] == picked.way {
+    picked.left * @trees_within(picked.way.right, height) + picked.right
+  } else {
+    @trees_of_way(ways[0], height) + @rank_of(ways[1..], picked, height)
+  }
+}
+
+proof fn pair_has_rank(left: Int, right: Int, left_count: Int, right_count: Int) {
+  require 0 <= left < left_count, 0 <= right < right_count
+
+  spec rank = left * right_count + right
+  claim 0 <= rank < left_count * right_count,
+    rank / right_count == left,
+    rank % right_count == right
+}
+
+proof fn Forest.pick_has_rank(self, ways: [Way], picked: Pick, height: Int) {
+  require @has_pick(ways, picked, height)
+  decreases ways.size
+
+  spec rank = @rank_of(ways, picked, height)
+  claim 0 <= rank < @trees_of_ways(ways, height), @pick(ways, rank, height) == picked
+
+  if ways[0] == picked.way {
+    pair_has_rank(
+      picked.left,
+      picked.right,
+      @trees_within(picked.way.left, height),
+      @trees_within(picked.way.right, height),
+    )
+  } else {
+    @pick_has_rank(ways[1..], picked, height)
+  }
+}
+
+pub spec fn Forest.holds_within(self, id: Id, rules: [Size], height: Int) -> Bool {
+  any rank: Unbounded {
+    @has_rank(id, rank.value, height) and @tree_of(id, rank.value, height) == rules
+  }
+}
+
+// The node has a tree with these rules.
+pub spec fn Forest.holds(self, id: Id, rules: [Size]) -> Bool {
+  opaque
+
+  any height: Unbounded { @holds_within(id, rules, height.value) }
+}
+
+proof fn Forest.rank_is_held(self, id: Id, rank: Unbounded, height: Unbounded) {
+  require @has_rank(id, rank.value, height.value)
+
+  spec rules = @tree_of(id, rank.value, height.value)
+  claim @holds_within(id, rules, height.value), @holds(id, rules)
+}
+
+pub proof fn Forest.leaf_holds_nothing(self) {
+  claim @holds(leaf, [])
+
+  @rank_is_held(leaf, Unbounded { value: 0 }, Unbounded { value: 1 })
+}
+
+proof fn Forest.joins_within(self, id: Id, way: Way, front: [Size], back: [Size], height: Int) {
+  require id < @nodes.size, @nodes[id].ways.has(way)
+  require @holds_within(way.left, front, height), @holds_within(way.right, back, height)
+
+  spec joined = own_rules(@nodes[id].label) + front + back
+  claim @holds_within(id, joined, height + 1), @holds(id, joined)
+
+  prove every left: Unbounded {
+    every right: Unbounded {
+      if @has_rank(way.left, left.value, height)
+          and @tree_of(way.left, left.value, height) == front
+          and @has_rank(way.right, right.value, height)
+          and @tree_of(way.right, right.value, height) == back {
+        @holds_within(id, joined, height + 1) and @holds(id, joined)
+      }
+    }
+  } by {
+    picked = Pick { way, left: left.value, right: right.value }
+    @pick_has_rank(@nodes[id].ways, picked, height)
+    rank = @rank_of(@nodes[id].ways, picked, height)
+    @rank_is_held(id, Unbounded { value: rank }, Unbounded { value: height + 1 })
+  }
+}
+
+proof fn Forest.rank_stays_held(self, id: Id, rank: Int, low: Int, high: Int) {
+  require @has_rank(id, rank, low), low <= high
+  decreases low
+  claim @holds_within(id, @tree_of(id, rank, low), high)
+
+  if id == leaf {
+    @rank_is_held(leaf, Unbounded { value: 0 }, Unbounded { value: high })
+    return
+  }
+
+  Pick { way, left, right } = @pick(@nodes[id].ways, rank, low - 1)
+  @rank_stays_held(way.left, left, low - 1, high - 1)
+  @rank_stays_held(way.right, right, low - 1, high - 1)
+  front = @tree_of(way.left, left, low - 1)
+  @joins_within(id, way, front, @tree_of(way.right, right, low - 1), high - 1)
+}
+
+pub proof fn Forest.stays_held(self, id: Id, rules: [Size], low: Int, high: Int) {
+  require @holds_within(id, rules, low), low <= high
+  claim @holds_within(id, rules, high)
+
+  prove every rank: Unbounded {
+    if @has_rank(id, rank.value, low) { @holds_within(id, @tree_of(id, rank.value, low), high) }
+  } by {
+    @rank_stays_held(id, rank.value, low, high)
+  }
+}
+
+// A node has each tree that one of its ways makes from its parts' trees.
+pub proof fn Forest.joins(self, id: Id, way: Way, front: [Size], back: [Size]) {
+  require id < @nodes.size,
+    @nodes[id].ways.has(way),
+    @holds(way.left, front),
+    @holds(way.right, back)
+
+  spec joined = own_rules(@nodes[id].label) + front + back
+  claim @holds(id, joined)
+
+  prove every left: Unbounded {
+    every right: Unbounded {
+      if @holds_within(way.left, front, left.value)
+          and @holds_within(way.right, back, right.value) {
+        @holds(id, joined)
+      }
+    }
+  } by {
+    height = max(left.value, right.value)
+    @stays_held(way.left, front, left.value, height)
+    @stays_held(way.right, back, right.value, height)
+    @joins_within(id, way, front, back, height)
+  }
+}

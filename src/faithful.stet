@@ -1,11 +1,12 @@
 // Says which ways a forest has to have, to hold each of a grammar's trees once and nothing else.
 // This is only for claims.
-part proofs/completeness, proofs/soundness
+part proofs/completeness, proofs/exactness, proofs/soundness
 
+import ./count { Count }
 import ./forest { Entry, Forest, Id, Label, Span, Way, leaf }
 import ./grammar { Grammar, Symbol }
 import ./lookahead { Lookahead }
-import ./meaning { Input }
+import ./meaning { Goal, Input, Trees, Unbounded }
 
 // Which trees a forest is built to hold.
 pub spec type Scope =
@@ -128,4 +129,16 @@ pub spec fn Subject.stands_for(
     and from <= to
     and trees.nodes[id].label == label
     and trees.nodes[id].span == @span_of(from, to)
+}
+
+pub spec fn Subject.includes(self, goal: Goal) -> Bool {
+  goal.grammar == @grammar
+    and goal.input == @input()
+    and goal.from <= goal.to <= @input().size()
+    and (@scope is not :whole(_, _)
+      or (goal.name == @grammar.start and goal.from == 0 and goal.to == @input().size()))
+}
+
+pub spec fn Subject.is_node_of(self, trees: Forest, id: Id, goal: Goal) -> Bool {
+  @stands_for(trees, id, :name(goal.name), goal.from, goal.to)
 }

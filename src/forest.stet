@@ -12,6 +12,7 @@ part proofs/adding, proofs/counting, proofs/ranking
 
 import big { Nat }
 import ./count { Count }
+import ./meaning { Unbounded }
 import ./tree { Tree }
 
 // A node's position in its forest.
@@ -168,9 +169,6 @@ pub spec fn Forest.trees_within(self, id: Int, height: Int) -> Int {
     way => @trees_within(way.left, height - 1) * @trees_within(way.right, height - 1)
   )
 }
-
-// A number that needn't fit in a machine word, so that `every` and `any` cover all the integers.
-pub spec data Unbounded { value: Int }
 
 // The node has this many trees within `height`, and no taller ones.
 pub spec fn Forest.settles_at(self, id: Int, number: Int, height: Int) -> Bool {

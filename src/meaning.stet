@@ -1,7 +1,8 @@
-// What it means for a grammar to have a tree. This is only for claims, and says nothing of how
-// trees are found.
+// What it means for a grammar to have a tree, and a number of trees. This is only for claims, and
+// says nothing of how trees are found.
 part proofs/covering
 
+import ./count { Count }
 import ./grammar { Grammar, Symbol }
 import ./tree
 
@@ -43,5 +44,41 @@ pub spec fn Input.covers(
       and rules[0] < grammar.rules.size
       and grammar.rules[rules[0]].name == name
       and @covers(grammar, grammar.rules[rules[0]].symbols + symbols[1..], rules[1..], from, to)
+  }
+}
+
+// The trees of one name over one part of the input.
+pub spec data Goal { grammar: Grammar, input: Input, name: Size, from: Size, to: Size }
+
+pub spec fn Goal.has_tree(self, rules: [Size]) -> Bool {
+  @input.covers(@grammar, [:name(@name)], rules, @from, @to)
+}
+
+// With these, `every` and `any` aren't limited to what fits in a machine.
+pub spec data Unbounded { value: Int }
+pub spec data Trees { list: [[Size]] }
+
+pub spec fn Goal.has_trees(self, trees: Trees) -> Bool {
+  trees.list.all_distinct(rules => rules) and every rules in trees.list { @has_tree(rules) }
+}
+
+pub spec fn Goal.has_at_least(self, number: Int) -> Bool {
+  opaque
+
+  any trees: Trees { trees.list.size >= number and @has_trees(trees) }
+}
+
+pub spec fn Goal.has_exactly(self, number: Int) -> Bool {
+  @has_at_least(number) and not @has_at_least(number + 1)
+}
+
+pub spec fn Goal.is_infinite(self) -> Bool {
+  every number: Unbounded { @has_at_least(number.value) }
+}
+
+pub spec fn Goal.has_count(self, count: Count) -> Bool {
+  match count {
+    :finite(number) => @has_exactly(number.value())
+    :infinite => @is_infinite()
   }
 }

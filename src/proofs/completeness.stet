@@ -145,14 +145,7 @@ proof fn Subject.finishes_rule(self, trees: Forest, done: Progress, rest: [Size]
   }
 }
 
-pub proof fn Subject.finds_tree(
-  self,
-  trees: Forest,
-  name: Size,
-  from: Size,
-  to: Size,
-  rules: [Size],
-) {
+proof fn Subject.finds_tree(self, trees: Forest, name: Size, from: Size, to: Size, rules: [Size]) {
   require @is_held_by(trees), @awaits(heads_of(trees), name, from), to <= @input().size()
   require @lets_end(name, to), @input().covers(@grammar, [:name(name)], rules, from, to)
   decreases (rules.size, 0)

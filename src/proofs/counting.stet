@@ -152,3 +152,13 @@ proof fn Forest.finishing_keeps_order(self, order: [Id], path: [(Id, Size)]) {
     }
   }
 }
+
+pub proof fn Forest.endless_passes(self, id: Id, number: Int) {
+  require @is_endless(id)
+  decreases number
+  claim @trees_within(id, number * @nodes.size) >= number
+
+  if number <= 0 { return }
+  @endless_passes(id, number - 1)
+  prove @has_tree_above(id, Unbounded { value: (number - 1) * @nodes.size }.value)
+}

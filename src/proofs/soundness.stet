@@ -147,22 +147,19 @@ proof fn Subject.starts_with_rule(self, trees: Forest, id: Id, rank: Int, height
   @starts_with_rule(trees, picked.way.left, picked.left, height - 1)
 }
 
-pub proof fn Subject.ranks_are_trees(
+pub proof fn Subject.rank_meets_goal(
   self,
   trees: Forest,
   id: Id,
-  name: Size,
-  from: Size,
-  to: Size,
+  goal: Goal,
   rank: Int,
   height: Int,
 ) {
-  require @is_held_by(trees),
-    @stands_for(trees, id, :name(name), from, to),
-    trees.has_rank(id, rank, height)
-  claim @input().covers(@grammar, [:name(name)], trees.tree_of(id, rank, height), from, to)
+  require @is_held_by(trees), @includes(goal), @is_node_of(trees, id, goal)
+  require trees.has_rank(id, rank, height)
+  claim goal.has_tree(trees.tree_of(id, rank, height))
 
-  @rank_is_a_tree(trees, id, rank, height, from, to)
+  @rank_is_a_tree(trees, id, rank, height, goal.from, goal.to)
 }
 
 pub proof fn Subject.ranks_differ(self, trees: Forest, id: Id, rank: Int, other: Int, height: Int) {

@@ -1,7 +1,11 @@
 // Finds every parse of some tokens by Earley's algorithm, which takes any context-free grammar.
-import ./forest { Forest, Id, Span, Way, leaf }
+part proofs/parsing
+
+import ./faithful { Head, Subject }
+import ./forest { Entry, Forest, Id, Label, Span, Way, leaf }
 import ./grammar { Grammar }
 import ./lookahead { Lookahead }
+import ./meaning
 
 pub data Chart {
   forest: Forest,
@@ -15,6 +19,15 @@ pub type Plan {
   rules_by_name: List<List<Size>>,
   lookahead: Lookahead,
 }
+  claim @grammar.is_listed_in(@rules_by_name, @grammar.rules.size), @lookahead.is_settled(@grammar)
+
+pub spec fn Plan.whole(self, tokens: [Str]) -> Subject {
+  Subject { grammar: @grammar, scope: :whole(tokens, @lookahead) }
+}
+
+pub spec fn Plan.every_span(self, tokens: [Str]) -> Subject {
+  Subject { grammar: @grammar, scope: :every_span(tokens) }
+}
 
 pub fn Plan.new(grammar: Grammar) -> Plan {
   Plan { grammar, rules_by_name: grammar.rules_by_name(), lookahead: Lookahead(grammar) }
@@ -22,15 +35,27 @@ pub fn Plan.new(grammar: Grammar) -> Plan {
 
 // The forest has every node that a parse of all the tokens uses, but may lack others.
 pub fn parse(plan: Plan, tokens: [Str]) -> Chart {
+  spec subject = plan.whole(tokens)
+  spec goal = meaning.parses_of(plan.grammar, tokens)
+  claim subject.is_held_by(result.forest)
+  claim if result.root is some(root) {
+    subject.is_node_of(result.forest, root, goal)
+  } else {
+    every id: Id { not subject.is_node_of(result.forest, id, goal) }
+  }
+
   start = plan.grammar.start
   var parser = Parser.new(plan, tokens)
   parser.predict(start)
   loop {
+    invariant parser.is_up_to(parser.visited), parser.waiting.has((0, start))
+
     parser.visit_new_nodes()
     if parser.scanned.is_empty() { break }
     parser.next_position()
   }
 
+  proof parser.is_finished()
   whole = Span { from: 0, to: tokens.size }
   root =
     parser.forest.nodes.find_last_where(node => node.label == :name(start) and node.span == whole)
@@ -39,13 +64,24 @@ pub fn parse(plan: Plan, tokens: [Str]) -> Chart {
 
 // Returns a forest with a node for each name over each span that it matches.
 pub fn parse_every_span(plan: Plan, tokens: [Str]) -> Forest {
+  claim plan.every_span(tokens).is_held_by(result)
+
   var parser = Parser.new(plan, tokens, keeps_dead_ends: true)
-  for position in 0..=tokens.size {
-    if position > 0 { parser.next_position() }
-    for name in 0..plan.grammar.names.size { parser.predict(name) }
+  loop {
+    invariant parser.is_up_to(parser.visited), parser.has_started_before(parser.position, 0)
+
+    for name in 0..plan.grammar.names.size {
+      invariant parser.is_up_to(parser.visited), parser.has_started_before(parser.position, name)
+
+      parser.predict(name)
+    }
+
     parser.visit_new_nodes()
+    if parser.position == tokens.size { break }
+    parser.next_position()
   }
 
+  proof parser.is_finished()
   take parser.forest
 }
 
@@ -60,6 +96,7 @@ type Parser {
   forest: Forest = Forest.new(),
   position: Size = 0,
   visited: Size = 0,  // How many of the forest's nodes have been visited.
+  seen: ProofOnly<List<Head>> = proof_only([]),  // Their labels and spans.
 
   // By position and name, the items that need that name next. A name has an entry once its rules
   // have been started there.
@@ -71,6 +108,8 @@ type Parser {
   // The items that need the token at this position next.
   scanned: List<Item> = [],
 }
+  claim @next_code == @plan.lookahead.code_at(@tokens, @position)
+  claim @visited == @seen.size, faithful.is_visited(@forest, @seen, @position)
 
 fn Parser.new(plan: Plan, tokens: [Str], keeps_dead_ends: Bool = false) -> Parser {
   Parser { plan, tokens, keeps_dead_ends, next_code: plan.lookahead.code(tokens.first()) }
@@ -78,10 +117,16 @@ fn Parser.new(plan: Plan, tokens: [Str], keeps_dead_ends: Bool = false) -> Parse
 
 // An item and a name are joined when the later of the two is visited, so no way is added twice.
 fn Parser.visit_new_nodes(edit self) {
+  proved require @is_up_to(@visited)
+  claim @is_up_to(@visited), @visited == @forest.nodes.size, keeps_starts(old @waiting, @waiting)
+
   while @visited < @forest.nodes.size {
+    invariant @is_up_to(@visited), keeps_starts(old @waiting, @waiting)
+
     id = Id(@visited)
     from = @forest.nodes[id].span.from
     @visited += 1
+    @seen = proof_only(@seen + [faithful.heads_of(@forest)[id]])
     match @forest.nodes[id].label {
       :leaf => {}
       :name(name) => @visit_name(id, name, from)
@@ -91,11 +136,27 @@ fn Parser.visit_new_nodes(edit self) {
 }
 
 fn Parser.visit_name(edit self, id: Id, name: Size, from: Size) {
+  proved require @is_visiting(id, :name(name), from)
+  claim @is_up_to(@visited)
+
   if from == @position { @empty_names[name] = id }
-  for at in 0..@waiting[(from, name)].size { @advance(@waiting[(from, name)][at], id) }
+  for at in 0..@waiting[(from, name)].size {
+    invariant has_advanced(
+      old @forest.added,
+      @forest.added,
+      @waiting[(from, name)][..at],
+      id,
+      @position,
+    )
+
+    @advance(@waiting[(from, name)][at], id)
+  }
 }
 
 fn Parser.visit_item(edit self, item: Item) {
+  proved require @is_visiting(item.id, :prefix(item.rule, item.matched), item.from)
+  claim @is_up_to(@visited), keeps_starts(old @waiting, @waiting)
+
   rule = @plan.grammar.rules[item.rule]
   match rule.symbols.get(item.matched) {
     none => if @keeps_dead_ends or @plan.lookahead.can_follow(rule.name, @next_code) {
@@ -113,10 +174,24 @@ fn Parser.visit_item(edit self, item: Item) {
 
 // Starts each of the name's rules at this position, unless that's been done.
 fn Parser.predict(edit self, name: Size) {
+  proved require has_starts(@subject(), @forest.added, @waiting)
+  claim has_starts(@subject(), @forest.added, @waiting),
+    has_same_joins(old @forest.added, @forest.added)
+  claim @waiting.has((@position, name)), keeps_starts(old @waiting, @waiting)
+  claim every key: (Size, Size) { items_at(@waiting, key) == items_at(old @waiting, key) }
+
   if @waiting.has((@position, name)) { return }
   @waiting[(@position, name)] = []
   span = Span { from: @position, to: @position }
-  for rule in @plan.rules_by_name[name] {
+  for done, rule in @plan.rules_by_name[name] {
+    invariant has_started(
+      @subject(),
+      old @forest.added,
+      @forest.added,
+      @plan.rules_by_name[name][..done],
+      @position,
+    )
+
     if @keeps_dead_ends or @plan.lookahead.can_start(rule, @next_code) {
       @forest.add(:prefix(rule, 0), span, Way { left: leaf, right: leaf })
     }
@@ -125,13 +200,36 @@ fn Parser.predict(edit self, name: Size) {
 
 // Extends the item by its next symbol, which ends at this position and has the node `last`.
 fn Parser.advance(edit self, item: Item, last: Id) {
+  proved require item.from <= @position
+  proved require every entry: Entry {
+    not (@forest.added.has(entry) and item.leads_to(entry, last, @position))
+  }
+
+  claim every entry: Entry {
+    @forest.added.has(entry)
+      == ((old @forest.added).has(entry) or item.leads_to(entry, last, @position))
+  }
+
   span = Span { from: item.from, to: @position }
   @forest.add(:prefix(item.rule, item.matched + 1), span, Way { left: item.id, right: last })
 }
 
 fn Parser.next_position(edit self) {
+  proved require @is_up_to(@visited), @visited == @forest.nodes.size
+  claim @is_up_to(@visited), @position == old @position + 1
+
   @position += 1
   @next_code = @plan.lookahead.code(@tokens.get(@position))
   @empty_names.clear()
-  for item in replace(edit @scanned, []) { @advance(item, leaf) }
+  for done, item in replace(edit @scanned, []) {
+    invariant has_advanced(
+      old @forest.added,
+      @forest.added,
+      (old @scanned)[..done],
+      leaf,
+      @position,
+    )
+
+    @advance(item, leaf)
+  }
 }

@@ -142,3 +142,15 @@ pub spec fn Subject.includes(self, goal: Goal) -> Bool {
 pub spec fn Subject.is_node_of(self, trees: Forest, id: Id, goal: Goal) -> Bool {
   @stands_for(trees, id, :name(goal.name), goal.from, goal.to)
 }
+
+// While a forest is built, `seen` has its first nodes, and the others end at `position`.
+pub spec fn is_visited(trees: Forest, seen: [Head], position: Size) -> Bool {
+  trees.has_no_repeats() and seen.size <= trees.nodes.size and every id, node in trees.nodes {
+    node.span.from <= node.span.to <= position
+      and if id < seen.size {
+        seen[id] == Head { label: node.label, span: node.span }
+      } else {
+        node.span.to == position
+      }
+  }
+}

@@ -25,9 +25,28 @@ pub fn Grammar.rule_text(self, rule: Rule) -> Text {
   "{@names[rule.name]} -> {right_side}"
 }
 
+// Each of the first `count` rules is listed once, under its name, and nothing else is.
+pub spec fn Grammar.is_listed_in(self, by_name: [List<Size>], count: Int) -> Bool {
+  by_name.size == @names.size
+    and (every at, rule in @rules {
+      at >= count or (rule.name < by_name.size and by_name[rule.name].has(at))
+    })
+    and every name, listed in by_name {
+      listed.all_distinct(at => at)
+        and every at in listed { at < count and @rules.get(at)?.name == name }
+    }
+}
+
 // Returns the positions of each name's rules.
 pub fn Grammar.rules_by_name(self) -> List<List<Size>> {
+  claim @is_listed_in(result, @rules.size)
+
   var by_name = List.filled(@names.size, List<Size>())
-  for at, rule in @rules { by_name[rule.name].push(at) }
+  for at, rule in @rules {
+    invariant @is_listed_in(by_name, at)
+
+    by_name[rule.name].push(at)
+  }
+
   by_name
 }

@@ -50,6 +50,10 @@ pub spec fn Input.covers(
 // The trees of one name over one part of the input.
 pub spec data Goal { grammar: Grammar, input: Input, name: Size, from: Size, to: Size }
 
+pub spec fn parses_of(grammar: Grammar, tokens: [Str]) -> Goal {
+  Goal { grammar, input: :sample(tokens), name: grammar.start, from: 0, to: tokens.size }
+}
+
 pub spec fn Goal.has_tree(self, rules: [Size]) -> Bool {
   @input.covers(@grammar, [:name(@name)], rules, @from, @to)
 }

@@ -1,0 +1,200 @@
+// What a parser keeps true, so that it ends with a faithful forest.
+part of chart
+
+type Waiting = Map<(Size, Size), List<Item>>
+
+spec fn Parser.subject(self) -> Subject {
+  if @keeps_dead_ends { @plan.every_span(@tokens) } else { @plan.whole(@tokens) }
+}
+
+// The parser has done all that its first `count` nodes call for, and nothing else.
+spec fn Parser.is_up_to(self, count: Int) -> Bool {
+  has_starts(@subject(), @forest.added, @waiting)
+    and has_joins(@subject(), @forest.added, @seen, count, @position)
+    and lists_waiting(@subject(), @waiting, @seen, count)
+    and lists_scanned(@subject(), @scanned, @seen, count, @position)
+    and lists_empty_names(@empty_names, @seen, count, @position)
+}
+
+spec fn Parser.is_visiting(self, id: Id, label: Label, from: Size) -> Bool {
+  @seen.size == id + 1
+    and @seen[id] == Head { label, span: Span { from, to: @position } }
+    and @is_up_to(id)
+}
+
+spec fn is_start(subject: Subject, entry: Entry, rule: Size, at: Size) -> Bool {
+  entry.span == Span { from: at, to: at }
+    and entry.way == Way { left: leaf, right: leaf }
+    and subject.lets_start(rule, at)
+}
+
+spec fn has_starts(subject: Subject, added: SpecSet<Entry>, waiting: Waiting) -> Bool {
+  every entry: Entry {
+    if entry.label is :prefix(rule, 0) {
+      added.has(entry)
+        == (rule < subject.grammar.rules.size
+          and waiting.has((entry.span.to, subject.grammar.rules[rule].name))
+          and is_start(subject, entry, rule, entry.span.to))
+    }
+  }
+}
+
+spec fn has_joins(
+  subject: Subject,
+  added: SpecSet<Entry>,
+  seen: [Head],
+  count: Int,
+  position: Size,
+) -> Bool {
+  every entry: Entry {
+    entry.label is :prefix(_, 0)
+      or added.has(entry)
+        == (entry.way.left < count
+          and entry.way.right < count
+          and entry.span.to <= position
+          and subject.allows(seen, entry)
+          and if entry.label is :name(name) { subject.lets_end(name, entry.span.to) } else { true })
+  }
+}
+
+spec fn Item.is_seen(self, seen: [Head], count: Int, to: Size) -> Bool {
+  @id < count
+    and seen.get(@id) == Head { label: :prefix(@rule, @matched), span: Span { from: @from, to } }
+}
+
+spec fn items_at(waiting: Waiting, key: (Size, Size)) -> [Item] { waiting.get(key) else [] }
+
+spec fn lists_waiting(subject: Subject, waiting: Waiting, seen: [Head], count: Int) -> Bool {
+  has_only_those = every key: (Size, Size) {
+    items_at(waiting, key).all_distinct(item => item.id) and every item in items_at(waiting, key) {
+      item.is_seen(seen, count, key.0) and subject.next_symbol(seen[item.id].label) == :name(key.1)
+    }
+  }
+
+  has_only_those and every id, head in seen {
+    if id < count and subject.next_symbol(head.label) is some(:name(name)) {
+      any item in items_at(waiting, (head.span.to, name)) { item.id == id }
+    }
+  }
+}
+
+spec fn takes_token(subject: Subject, head: Head, position: Size) -> Bool {
+  head.span.to == position
+    and subject.next_symbol(head.label) is some(:token(token))
+    and subject.input().takes(position, token)
+}
+
+spec fn lists_scanned(
+  subject: Subject,
+  scanned: [Item],
+  seen: [Head],
+  count: Int,
+  position: Size,
+) -> Bool {
+  has_only_those = scanned.all_distinct(item => item.id) and every item in scanned {
+    item.is_seen(seen, count, position) and takes_token(subject, seen[item.id], position)
+  }
+
+  has_only_those and every id, head in seen {
+    if id < count and takes_token(subject, head, position) {
+      any item in scanned { item.id == id }
+    }
+  }
+}
+
+spec fn lists_empty_names(
+  empty_names: Map<Size, Id>,
+  seen: [Head],
+  count: Int,
+  position: Size,
+) -> Bool {
+  span = Span { from: position, to: position }
+  has_only_those = every name, id in empty_names {
+    id < count and seen.get(id) == Head { label: :name(name), span }
+  }
+
+  has_only_those and every id, head in seen {
+    if id < count and head.span == span and head.label is :name(name) {
+      empty_names.get(name) is some(found) and found == id
+    }
+  }
+}
+
+// The entry extends the item by the node `last`, up to `position`.
+spec fn Item.leads_to(self, entry: Entry, last: Id, position: Size) -> Bool {
+  entry.label is :prefix(rule, matched)
+    and rule == @rule
+    and matched == @matched + 1
+    and entry.span == Span { from: @from, to: position }
+    and entry.way == Way { left: @id, right: last }
+}
+
+spec fn has_advanced(
+  before: SpecSet<Entry>,
+  added: SpecSet<Entry>,
+  items: [Item],
+  last: Id,
+  position: Size,
+) -> Bool {
+  every entry: Entry {
+    added.has(entry)
+      == (before.has(entry) or any item in items { item.leads_to(entry, last, position) })
+  }
+}
+
+spec fn has_started(
+  subject: Subject,
+  before: SpecSet<Entry>,
+  added: SpecSet<Entry>,
+  rules: [Size],
+  position: Size,
+) -> Bool {
+  every entry: Entry {
+    is_new = entry.label is :prefix(rule, 0)
+      and rules.has(rule)
+      and is_start(subject, entry, rule, position)
+    added.has(entry) == (before.has(entry) or is_new)
+  }
+}
+
+spec fn has_same_joins(before: SpecSet<Entry>, added: SpecSet<Entry>) -> Bool {
+  every entry: Entry {
+    entry.label is :prefix(_, 0) or added.has(entry) == before.has(entry)
+  }
+}
+
+spec fn keeps_starts(before: Waiting, waiting: Waiting) -> Bool {
+  every key: (Size, Size) { waiting.has(key) or not before.has(key) }
+}
+
+// Every name has been started at each earlier position, and the first `count` at this one.
+spec fn Parser.has_started_before(self, position: Int, count: Int) -> Bool {
+  every key: (Size, Size) {
+    if key.1 < @plan.grammar.names.size
+        and (key.0 < position or (key.0 == position and key.1 < count)) {
+      @waiting.has(key)
+    }
+  }
+}
+
+proof fn Parser.is_finished(self) {
+  require @is_up_to(@visited), @visited == @forest.nodes.size
+  require if @keeps_dead_ends {
+    @position == @tokens.size and @has_started_before(@position + 1, 0)
+  } else {
+    @scanned.size == 0 and @waiting.has((0, @plan.grammar.start))
+  }
+
+  claim @subject().is_held_by(@forest)
+
+  prove faithful.heads_of(@forest) == @seen
+  prove every entry: Entry {
+    if @forest.added.has(entry) { @subject().allows(@seen, entry) }
+  }
+
+  prove every entry: Entry {
+    if @subject().allows(@seen, entry) and @subject().needs(@seen, entry) {
+      @forest.added.has(entry)
+    }
+  }
+}

@@ -65,6 +65,7 @@ pub fn parse(plan: Plan, tokens: [Str]) -> Chart {
 // Returns a forest with a node for each name over each span that it matches.
 pub fn parse_every_span(plan: Plan, tokens: [Str]) -> Forest {
   claim plan.every_span(tokens).is_held_by(result)
+  claim every node in result.nodes { node.span.from <= node.span.to <= tokens.size }
 
   var parser = Parser.new(plan, tokens, keeps_dead_ends: true)
   loop {

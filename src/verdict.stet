@@ -2,8 +2,8 @@
 import big { Nat }
 import ./ambiguity { Ambiguity }
 import ./chart { Plan }
-import ./count { Count }
 import ./cycle { Cycle }
+import ./meaning
 
 pub type Verdict =
   | no_parse(progress: Size)  // Holds how many tokens were matched.
@@ -12,16 +12,28 @@ pub type Verdict =
   | infinite(cycle: Cycle, shortest: Ambiguity)
 
 pub fn of(plan: Plan, tokens: [Str]) -> Verdict {
+  spec parses = meaning.parses_of(plan.grammar, tokens)
+  claim match result {
+    :no_parse(_) => parses.has_exactly(0)
+    :one_parse => parses.has_exactly(1)
+    :ambiguous(count, _) => parses.has_exactly(count.value()) and count.value() >= 2
+    :infinite(_, _) => parses.is_infinite()
+  }
+
   claim if result is :ambiguous(_, shortest) { shortest.has_two_trees(plan.grammar, tokens) }
   claim if result is :infinite(_, shortest) { shortest.has_two_trees(plan.grammar, tokens) }
 
   parsed = chart.parse(plan, tokens)
-  root = parsed.root else return :no_parse(parsed.progress)
+  root = parsed.root else {
+    proof plan.whole(tokens).no_node_means_no_tree(parsed.forest, parses)
+    return :no_parse(parsed.progress)
+  }
 
   // A span that no whole parse uses doesn't make the input ambiguous.
   used = parsed.forest.used_by([root])
   counts = parsed.forest.count_trees(used)
-  if counts[root] == Count.of(1) { return :one_parse }
+  proof plan.whole(tokens).count_is_exact(parsed.forest, root, parses, counts[root])
+  if counts[root].is_one() { return :one_parse }
 
   shortest = ambiguity.shortest(plan.grammar, tokens, parsed.forest, used)
   match counts[root] {

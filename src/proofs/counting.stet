@@ -22,7 +22,7 @@ pub spec fn Forest.trees_of_way(self, way: Way, height: Int) -> Int {
 }
 
 // Following first ways gives every node a tree.
-proof fn Forest.has_a_tree(self, id: Int, height: Int) {
+pub proof fn Forest.has_a_tree(self, id: Int, height: Int) {
   require 0 <= id < @nodes.size, id < height
   decreases id
   claim @trees_within(id, height) >= 1

@@ -116,8 +116,10 @@ pub proof fn Subject.count_is_exact(self, trees: Forest, id: Id, goal: Goal, cou
     @is_node_of(trees, id, goal),
     trees.is_exact(id, count)
   claim goal.has_count(count)
+  claim if count is :finite(total) { total.value() >= 1 }
 
   if count is :finite(total) {
+    trees.has_a_tree(id, trees.nodes.size)
     prove trees.trees_within(id, Unbounded { value: trees.nodes.size }.value) == total.value()
     @has_ranked_trees(trees, id, goal, trees.nodes.size, total.value())
     prove every found: Trees {

@@ -73,7 +73,7 @@ pub spec fn Subject.allows(self, heads: [Head], entry: Entry) -> Bool {
 // token rules out.
 pub spec fn Subject.needs(self, heads: [Head], entry: Entry) -> Bool {
   at = entry.span.to
-  at <= @input().size() and match entry.label {
+  at <= @size() and match entry.label {
     :name(name) => @lets_end(name, at)
     :prefix(rule, 0) => rule < @grammar.rules.size
       and @lets_start(rule, at)
@@ -104,7 +104,14 @@ pub spec fn Subject.next_symbol(self, label: Label) -> Symbol? {
 pub spec fn Subject.input(self) -> Input {
   match @scope {
     :whole(tokens, _) | :every_span(tokens) => :sample(tokens)
-    :every_length(size) => :anything(size)
+    :every_length(_) => :anything
+  }
+}
+
+pub spec fn Subject.size(self) -> Int {
+  match @scope {
+    :whole(tokens, _) | :every_span(tokens) => tokens.size
+    :every_length(longest) => longest
   }
 }
 
@@ -134,9 +141,9 @@ pub spec fn Subject.stands_for(
 pub spec fn Subject.includes(self, goal: Goal) -> Bool {
   goal.grammar == @grammar
     and goal.input == @input()
-    and goal.from <= goal.to <= @input().size()
+    and goal.from <= goal.to <= @size()
     and (@scope is not :whole(_, _)
-      or (goal.name == @grammar.start and goal.from == 0 and goal.to == @input().size()))
+      or (goal.name == @grammar.start and goal.from == 0 and goal.to == @size()))
 }
 
 pub spec fn Subject.is_node_of(self, trees: Forest, id: Id, goal: Goal) -> Bool {
@@ -152,5 +159,24 @@ pub spec fn is_visited(trees: Forest, seen: [Head], position: Size) -> Bool {
       } else {
         node.span.to == position
       }
+  }
+}
+
+// Apart from the starts of rules, `added` has just the ways that are made of the first `count`
+// nodes and end by `position`.
+pub spec fn Subject.has_joins(
+  self,
+  added: SpecSet<Entry>,
+  seen: [Head],
+  count: Int,
+  position: Size,
+) -> Bool {
+  every entry: Entry {
+    is_due = entry.way.left < count
+      and entry.way.right < count
+      and entry.span.to <= position
+      and @allows(seen, entry)
+      and if entry.label is :name(name) { @lets_end(name, entry.span.to) } else { true }
+    entry.label is :prefix(_, 0) or added.has(entry) == is_due
   }
 }

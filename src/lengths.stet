@@ -1,22 +1,34 @@
 // Holds all of a grammar's derivations up to some length in one forest. It's like a chart for an
 // input whose tokens match anything, so only a span's length matters, and every span starts at 0.
+part proofs/deriving
+
 import big { Nat }
 import ./count { Count }
 import ./cycle
 import ./draw
-import ./forest { Forest, Id, Label, Span, Way, leaf }
+import ./faithful { Head, Subject }
+import ./forest { Entry, Forest, Id, Label, Span, Way, leaf }
 import ./grammar { Grammar }
-import ./tree
+import ./meaning { derivations_of }
+import ./tree { Tree }
 
 pub type Derivations {
-  grammar: read Grammar,
-  max_length: Size,
+  pub readonly grammar: read Grammar,
+  pub readonly max_length: Size,
   forest: Forest,
   roots: Map<Size, Id>,  // The start name's node for each length that has a derivation.
   counts: List<Count>,
 }
+  claim subject_of(@grammar, @max_length).is_held_by(@forest)
+  claim lists_nodes(@roots, @grammar.start, faithful.heads_of(@forest), @forest.nodes.size)
+  claim @forest.has_numbers(@counts, @forest.nodes.size)
+  claim every _, root in @roots {
+    root < @counts.size and @forest.is_exact(root, @counts[root])
+  }
 
 pub fn derive(grammar: Grammar, max_length: Size) -> Derivations {
+  claim result.grammar == grammar, result.max_length == max_length
+
   var builder = Builder {
     grammar,
     names: List.filled(grammar.names.size, Map<Size, Id>()),
@@ -24,15 +36,20 @@ pub fn derive(grammar: Grammar, max_length: Size) -> Derivations {
   }
 
   for rule in 0..grammar.rules.size {
+    invariant has_starts(builder.forest.added, rule), has_only_starts(builder.forest.added)
+
     builder.add(:prefix(rule, 0), Way { left: leaf, right: leaf })
   }
 
   builder.visit_new_nodes()
-  for _ in 0..max_length {
+  for length in 0..max_length {
+    invariant builder.length == length, builder.is_caught_up()
+
     builder.next_length()
     builder.visit_new_nodes()
   }
 
+  proof builder.is_finished()
   roots = builder.names[grammar.start]
   counts = builder.forest.count_trees(builder.forest.used_by(roots.values()))
   Derivations { grammar, max_length, forest: take builder.forest, roots, counts }
@@ -41,15 +58,59 @@ pub fn derive(grammar: Grammar, max_length: Size) -> Derivations {
 // Returns how many derivations have exactly this many tokens. An ambiguous input has several.
 pub fn Derivations.count(self, length: Size) -> Count {
   require length <= @max_length
+  spec goal = derivations_of(@grammar, length)
+  claim goal.has_count(result)
 
-  root = @roots.get(length) else return Count.of(0)
+  root = @roots.get(length) else {
+    proof subject_of(@grammar, @max_length).no_node_means_no_tree(@forest, goal)
+    return Count.of(0)
+  }
+
+  proof subject_of(@grammar, @max_length).count_is_exact(@forest, root, goal, @counts[root])
   @counts[root]
 }
 
-// Returns the tokens of one derivation of this length. Each rank below the length's count, which
-// has to be finite, stands for a different derivation.
+// The length's count is finite, and the rank is below it.
+pub spec fn Derivations.has_rank(self, length: Size, rank: Nat) -> Bool {
+  length <= @max_length and @count(length) is :finite(total) and rank.value() < total.value()
+}
+
+// Returns the derivation of this length that a rank stands for.
+pub fn Derivations.tree_at(self, length: Size, rank: Nat) -> Tree {
+  spec goal = derivations_of(@grammar, length)
+  claim if @has_rank(length, rank) { goal.has_tree(result) }
+
+  root = @roots[length]
+  proof if @has_rank(length, rank) {
+    subject_of(@grammar, @max_length)
+      .rank_meets_goal(@forest, root, goal, rank.value(), @forest.nodes.size)
+  }
+
+  draw.tree_at(@forest, @counts, root, rank)
+}
+
+// There are as many ranks as derivations, so each derivation has exactly one.
+pub proof fn ranks_give_different_derivations(
+  all: Derivations,
+  length: Size,
+  rank: Nat,
+  other: Nat,
+) {
+  require all.has_rank(length, rank), all.has_rank(length, other), rank != other
+  claim if all.tree_at(length, rank) returns first and all.tree_at(length, other) returns second {
+    first != second
+  }
+
+  rank.equals_by_value(other)
+  subject_of(all.grammar, all.max_length)
+    .ranks_differ(all.forest, all.roots[length], rank.value(), other.value(), all.forest.nodes.size)
+}
+
+// Returns the tokens of the derivation that a rank stands for.
 pub fn Derivations.input_at(self, length: Size, rank: Nat) -> List<Text> {
-  tree.tokens_of(@grammar, draw.tree_at(@forest, @counts, @roots[length], rank))
+  proved require @has_rank(length, rank)
+
+  tree.tokens_of(@grammar, @tree_at(length, rank))
 }
 
 // Returns an input of this length that has infinitely many parses. The length's count has to be
@@ -66,6 +127,7 @@ type Builder {
   forest: Forest = Forest.new(),
   length: Size = 0,
   visited: Size = 0,  // How many of the forest's nodes have been visited.
+  seen: ProofOnly<List<Head>> = proof_only([]),  // Their labels and spans.
 
   // For each name, its nodes by length.
   names: List<Map<Size, Id>>,
@@ -76,25 +138,59 @@ type Builder {
   // The items of this length that need a token next.
   scanned: List<Item> = [],
 }
+  claim @visited == @seen.size, faithful.is_visited(@forest, @seen, @length)
+  claim @names.size == @waiting.size, every node in @forest.nodes { node.span.from == 0 }
 
 // Moves on by one token, and adds the ways whose parts are both shorter than the new length.
 fn Builder.next_length(edit self) {
+  proved require @is_caught_up()
+  claim @is_up_to(@visited), @length == old @length + 1
+
   @length += 1
-  for item in replace(edit @scanned, []) { @advance(item, leaf) }
+  for done, item in replace(edit @scanned, []) {
+    invariant has_advanced(old @forest.added, @forest.added, (old @scanned)[..done], leaf, @length)
+
+    @advance(item, leaf)
+  }
+
   for name in 0..@names.size {
-    for at in 0..@waiting[name].size {
-      item = @waiting[name][at]
-      if @names[name].get(@length - item.length) is some(last) { @advance(item, last) }
-    }
+    invariant @has_joined_names(name)
+
+    @join_shorter(name)
+  }
+}
+
+// Extends each item that needs this name by the name's node that makes up the new length.
+fn Builder.join_shorter(edit self, name: Size) {
+  proved require @has_joined_names(name)
+  claim @has_joined_names(name + 1)
+
+  for at in 0..@waiting[name].size {
+    invariant has_filled(
+      old @forest.added,
+      @forest.added,
+      @waiting[name][..at],
+      @names[name],
+      @length,
+    )
+
+    item = @waiting[name][at]
+    if @names[name].get(@length - item.length) is some(last) { @advance(item, last) }
   }
 }
 
 // Adds the ways in which one part has the whole length, and the other is empty. An item and a name
 // are joined when the later of the two is visited, so no way is added twice.
 fn Builder.visit_new_nodes(edit self) {
+  proved require @is_up_to(@visited)
+  claim @is_caught_up()
+
   while @visited < @forest.nodes.size {
+    invariant @is_up_to(@visited)
+
     id = Id(@visited)
     @visited += 1
+    @seen = proof_only(@seen + [faithful.heads_of(@forest)[id]])
     match @forest.nodes[id].label {
       :leaf => {}
       :name(name) => @visit_name(id, name)
@@ -104,12 +200,22 @@ fn Builder.visit_new_nodes(edit self) {
 }
 
 fn Builder.visit_name(edit self, id: Id, name: Size) {
+  proved require @is_visiting(id, :name(name))
+  claim @is_up_to(@visited)
+
   @names[name][@length] = id
   empty_count = @waiting[name].partition_point(item => item.length == 0)
-  for at in 0..empty_count { @advance(@waiting[name][at], id) }
+  for at in 0..empty_count {
+    invariant has_advanced(old @forest.added, @forest.added, @waiting[name][..at], id, @length)
+
+    @advance(@waiting[name][at], id)
+  }
 }
 
 fn Builder.visit_item(edit self, item: Item) {
+  proved require @is_visiting(item.id, :prefix(item.rule, item.matched)), item.length == @length
+  claim @is_up_to(@visited)
+
   rule = @grammar.rules[item.rule]
   match rule.symbols.get(item.matched) {
     none => @add(:name(rule.name), Way { left: item.id, right: leaf })
@@ -123,11 +229,21 @@ fn Builder.visit_item(edit self, item: Item) {
 
 // Extends the item by its next symbol, whose node is `last`.
 fn Builder.advance(edit self, item: Item, last: Id) {
+  proved require every entry: Entry {
+    not (@forest.added.has(entry) and item.leads_to(entry, last, @length))
+  }
+
+  claim every entry: Entry {
+    @forest.added.has(entry)
+      == ((old @forest.added).has(entry) or item.leads_to(entry, last, @length))
+  }
+
   @add(:prefix(item.rule, item.matched + 1), Way { left: item.id, right: last })
 }
 
 fn Builder.add(edit self, label: Label, way: Way) {
   proved require label != :leaf
+  proved require not @forest.added.has(Entry { label, span: Span { from: 0, to: @length }, way })
 
   @forest.add(label, Span { from: 0, to: @length }, way)
 }

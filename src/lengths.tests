@@ -118,7 +118,7 @@ test "ranks give different trees of any grammar, at lengths whose counts outgrow
     if count.to_u64() is none { beyond_a_word += 1 }
 
     ranks = telling_ranks(count, seed)
-    trees = ranks.map(rank => draw.tree_at(all.forest, all.counts, all.roots[40], rank))
+    trees = ranks.map(rank => all.tree_at(40, rank))
     expect Set.of(trees).size == ranks.size
     for drawn in trees {
       input = tree.tokens_of(grammar, drawn)

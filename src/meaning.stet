@@ -6,20 +6,13 @@ import ./count { Count }
 import ./grammar { Grammar, Symbol }
 import ./tree
 
-// What's matched: a sample, or this many places that each take any token.
-pub spec type Input = sample([Str]) | anything(Int)
-
-pub spec fn Input.size(self) -> Int {
-  match self {
-    :sample(tokens) => tokens.size
-    :anything(size) => size
-  }
-}
+// What's matched: a sample, or any tokens at all.
+pub spec type Input = sample([Str]) | anything
 
 pub spec fn Input.takes(self, at: Int, token: Text) -> Bool {
   match self {
     :sample(tokens) => 0 <= at < tokens.size and tokens[at] == token
-    :anything(_) => true
+    :anything => true
   }
 }
 
@@ -52,6 +45,10 @@ pub spec data Goal { grammar: Grammar, input: Input, name: Size, from: Size, to:
 
 pub spec fn parses_of(grammar: Grammar, tokens: [Str]) -> Goal {
   Goal { grammar, input: :sample(tokens), name: grammar.start, from: 0, to: tokens.size }
+}
+
+pub spec fn derivations_of(grammar: Grammar, length: Size) -> Goal {
+  Goal { grammar, input: :anything, name: grammar.start, from: 0, to: length }
 }
 
 pub spec fn Goal.has_tree(self, rules: [Size]) -> Bool {

@@ -46,7 +46,7 @@ spec data Progress { rule: Size, matched: Size, from: Size, to: Size, rules: [Si
 spec fn Subject.reaches(self, trees: Forest, done: Progress) -> Bool {
   done.rule < @grammar.rules.size
     and done.matched <= @grammar.rules[done.rule].symbols.size
-    and done.from <= done.to <= @input().size()
+    and done.from <= done.to <= @size()
     and @finds(trees, :prefix(done.rule, done.matched), done.from, done.to, done.rules)
 }
 
@@ -55,7 +55,7 @@ proof fn Subject.steps_alone(self, trees: Forest, done: Progress, label: Label, 
   spec before = Label.prefix(done.rule, done.matched)
   spec name = @grammar.rules[done.rule].name
 
-  require @is_held_by(trees), @reaches(trees, done), to <= @input().size()
+  require @is_held_by(trees), @reaches(trees, done), to <= @size()
   require match @next_symbol(before) {
     none => label == :name(name) and to == done.to and @lets_end(name, to)
     some(:token(token)) => label == :prefix(done.rule, done.matched + 1)
@@ -87,7 +87,7 @@ proof fn Subject.steps_over_name(
   spec before = Label.prefix(done.rule, done.matched)
   spec next = Label.prefix(done.rule, done.matched + 1)
 
-  require @is_held_by(trees), @reaches(trees, done), to <= @input().size()
+  require @is_held_by(trees), @reaches(trees, done), to <= @size()
   require @next_symbol(before) == :name(name), @finds(trees, :name(name), done.to, to, inner)
 
   claim @finds(trees, next, done.from, to, done.rules + inner)
@@ -109,7 +109,7 @@ proof fn Subject.steps_over_name(
 proof fn Subject.finishes_rule(self, trees: Forest, done: Progress, rest: [Size], to: Size) {
   spec rule = @grammar.rules[done.rule]
 
-  require @is_held_by(trees), @reaches(trees, done), to <= @input().size(), @lets_end(rule.name, to)
+  require @is_held_by(trees), @reaches(trees, done), to <= @size(), @lets_end(rule.name, to)
   require @input().covers(@grammar, rule.symbols[done.matched..], rest, done.to, to)
   decreases (rest.size, 1 + rule.symbols.size - done.matched)
 
@@ -146,7 +146,7 @@ proof fn Subject.finishes_rule(self, trees: Forest, done: Progress, rest: [Size]
 }
 
 proof fn Subject.finds_tree(self, trees: Forest, name: Size, from: Size, to: Size, rules: [Size]) {
-  require @is_held_by(trees), @awaits(heads_of(trees), name, from), to <= @input().size()
+  require @is_held_by(trees), @awaits(heads_of(trees), name, from), to <= @size()
   require @lets_end(name, to), @input().covers(@grammar, [:name(name)], rules, from, to)
   decreases (rules.size, 0)
   claim @finds(trees, :name(name), from, to, rules)

@@ -10,7 +10,7 @@ spec fn Parser.subject(self) -> Subject {
 // The parser has done all that its first `count` nodes call for, and nothing else.
 spec fn Parser.is_up_to(self, count: Int) -> Bool {
   has_starts(@subject(), @forest.added, @waiting)
-    and has_joins(@subject(), @forest.added, @seen, count, @position)
+    and @subject().has_joins(@forest.added, @seen, count, @position)
     and lists_waiting(@subject(), @waiting, @seen, count)
     and lists_scanned(@subject(), @scanned, @seen, count, @position)
     and lists_empty_names(@empty_names, @seen, count, @position)
@@ -36,24 +36,6 @@ spec fn has_starts(subject: Subject, added: SpecSet<Entry>, waiting: Waiting) ->
           and waiting.has((entry.span.to, subject.grammar.rules[rule].name))
           and is_start(subject, entry, rule, entry.span.to))
     }
-  }
-}
-
-spec fn has_joins(
-  subject: Subject,
-  added: SpecSet<Entry>,
-  seen: [Head],
-  count: Int,
-  position: Size,
-) -> Bool {
-  every entry: Entry {
-    entry.label is :prefix(_, 0)
-      or added.has(entry)
-        == (entry.way.left < count
-          and entry.way.right < count
-          and entry.span.to <= position
-          and subject.allows(seen, entry)
-          and if entry.label is :name(name) { subject.lets_end(name, entry.span.to) } else { true })
   }
 }
 

@@ -86,6 +86,10 @@ fn each_sample(file: cli.FileOrDash?, handle: fn(Int, [Str])) {
 }
 
 fn count_samples(grammar: Grammar, samples: cli.FileOrDash?) -> Outcome {
+  claim if succeeds and result != :ambiguous {
+    any Console.print(text) returned _ { text.ends_with(report.no_proof) }
+  }
+
   plan = Plan(grammar)
   var tally = Tally {}
   each_sample(samples, (line_number, tokens) => {
@@ -134,6 +138,10 @@ fn endless_example(grammar: Grammar, derivations: Derivations, length: Size) -> 
 
 // Only the inputs go to standard output, so that it can be used as a file of samples.
 fn generate(grammar: Grammar, wanted: Generate) -> Outcome {
+  claim if result == :passed {
+    any io.print_error(text) returned _ { text.ends_with(report.no_proof) }
+  }
+
   length = wanted.length
   derivations = lengths.derive(grammar, length)
   :finite(total) = derivations.count(length) else {

@@ -87,7 +87,7 @@ fn obstacle(grammar: Grammar, tokens: [Str], progress: Size) -> Text {
   "token {progress + 1}, {printf.replace_control_chars(quoted(token))}, {problem}"
 }
 
-const no_proof =
+pub const no_proof =
   "This doesn't prove that the grammar is unambiguous: other inputs may have several parses."
 
 pub fn summary(tally: Tally) -> Text {

@@ -46,6 +46,9 @@ pub fn of(plan: Plan, tokens: [Str]) -> Verdict {
 pub data Tally { one_parse: Int = 0, ambiguous: Int = 0, no_parse: Int = 0 }
 
 pub fn Tally.add(edit self, verdict: Verdict) {
+  // Only a real ambiguity takes the warning out of a summary.
+  claim @ambiguous == old @ambiguous + if verdict is :no_parse(_) | :one_parse { 0 } else { 1 }
+
   match verdict {
     :no_parse(_) => @no_parse += 1
     :one_parse => @one_parse += 1

@@ -260,6 +260,15 @@ test "an ambiguous draw is reported just as count reports it" with scenarios {
   })
 }
 
+test "a token that a grammar may have is read back from what's generated" with scenarios {
+  token = each("a\u{feff}", "\u{200b}", "#", "é", `"`, "-")
+  with_grammar("s -> '{token}'", () => {
+    drawn = run_command("generate g --length 1 -n 1").stdout
+    expect drawn == "{token}\n"
+    expect run_command("count g", input: drawn).stdout.starts_with("line 1: 1 parse\n")
+  })
+}
+
 test "nothing is drawn from no derivations, or from infinitely many" with scenarios {
   with_grammar(looping, () => {
     expect run_command("generate g --length 0") == CommandResult {

@@ -96,6 +96,12 @@ fn read_token(edit input: Scanner) -> Text {
       fail input.error_at(at, "a token can't contain a space or a control character")
     }
 
+    // The mark is dropped from the start of the samples, so such a token would lose its parses
+    // there.
+    if token.is_empty() and char == '\u{feff}' {
+      fail input.error_at(at, "a token can't start with a byte-order mark")
+    }
+
     token.push_char(char)
   }
 

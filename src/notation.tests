@@ -43,6 +43,7 @@ test "each mistake is reported where it is" {
   expect mistake_in("s -> 'a'*") == "1:9: expected a name, a quoted token, %empty or |"
   expect mistake_in(each("s -> 'a", "s -> 'a\n'", `s -> 'a\`)) == "1:6: this quote isn't closed"
   expect mistake_in("s -> ''") == "1:6: a token can't be empty: write %empty"
+  expect mistake_in("s -> '\u{feff}a'") == "1:7: a token can't start with a byte-order mark"
   expect mistake_in("s -> 'a b'") == "1:8: a token can't contain a space or a control character"
   expect mistake_in(`s -> '\n'`) == "1:7: a backslash can only come before a quote or a backslash"
 }

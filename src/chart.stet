@@ -48,8 +48,6 @@ pub fn parse(plan: Plan, tokens: [Str]) -> Chart {
   var parser = Parser.new(plan, tokens)
   parser.predict(start)
   loop {
-    invariant parser.is_up_to(parser.visited), parser.waiting.has((0, start))
-
     parser.visit_new_nodes()
     if parser.scanned.is_empty() { break }
     parser.next_position()

@@ -42,11 +42,6 @@ pub fn Grammar.rules_by_name(self) -> List<List<Size>> {
   claim @is_listed_in(result, @rules.size)
 
   var by_name = List.filled(@names.size, List<Size>())
-  for at, rule in @rules {
-    invariant @is_listed_in(by_name, at)
-
-    by_name[rule.name].push(at)
-  }
-
+  for at, rule in @rules { by_name[rule.name].push(at) }
   by_name
 }

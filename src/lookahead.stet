@@ -26,9 +26,7 @@ pub fn Lookahead.new(grammar: Grammar) -> Lookahead {
   }
 
   sets.follows[grammar.start].add(end_code)
-  while sets.grow(grammar) {
-    invariant has_code(sets.follows, grammar.start, end_code)
-  }
+  while sets.grow(grammar) {}
 
   starts = grammar.rules.map(rule => sets.next_at(rule.symbols, sets.follows[rule.name]))
   Lookahead { sets, starts }
@@ -77,11 +75,9 @@ fn Sets.grow(edit self, grammar: Grammar) -> Bool {
   claim result or every rule in grammar.rules { @has_applied(rule) }
 
   var has_grown = false
-  for done, rule in grammar.rules {
-    invariant keeps_ends(old @follows, @follows)
+  for rule in grammar.rules {
+    // A round that adds nothing tries every rule on the same sets.
     invariant has_grown or identical(self, old self)
-    invariant has_grown
-      or every earlier in grammar.rules[..done] { (old self).has_applied(earlier) }
 
     if not @can_be_empty[rule.name]
         and rule.symbols.all(symbol => symbol is :name(name) and @can_be_empty[name]) {
@@ -104,7 +100,6 @@ fn Sets.grow_follows(edit self, rule: Rule) -> Bool {
 
   var has_grown = false
   for at, symbol in rule.symbols {
-    invariant keeps_ends(old @follows, @follows)
     invariant has_grown or (identical(self, old self) and (old self).has_follows(rule, at))
 
     :name(name) = symbol else continue

@@ -47,13 +47,3 @@ pub proof fn Forest.is_one_node(self, id: Id, other: Id) {
   require @nodes[id].label == @nodes[other].label, @nodes[id].span == @nodes[other].span
   claim id == other
 }
-
-pub proof fn Forest.way_was_added(self, id: Id, way: Way) {
-  require id < @nodes.size, @nodes[id].ways.has(way)
-  claim @added.has(Entry { label: @nodes[id].label, span: @nodes[id].span, way })
-}
-
-pub proof fn Forest.entry_has_node(self, entry: Entry) {
-  require @added.has(entry)
-  claim any node in @nodes { node.has_entry(entry) }
-}

@@ -33,10 +33,8 @@ proof fn Subject.finds_by_way(
 
   claim @finds(trees, label, from, to, forest.own_rules(label) + front + back)
 
-  trees.entry_has_node(entry)
   if trees.nodes.find_where(node => node.has_entry(entry)) is some(id) {
     trees.joins(Id(id), way, front, back)
-    prove @stands_for(trees, Id(id), label, from, to)
   }
 }
 
@@ -66,7 +64,6 @@ proof fn Subject.steps_alone(self, trees: Forest, done: Progress, label: Label, 
 
   claim @finds(trees, label, done.from, to, done.rules)
 
-  trees.leaf_holds_nothing()
   prove every left: Id {
     if @stands_for(trees, left, before, done.from, done.to) and trees.holds(left, done.rules) {
       @finds(trees, label, done.from, to, done.rules)
@@ -130,7 +127,6 @@ proof fn Subject.finishes_rule(self, trees: Forest, done: Progress, rest: [Size]
       sets.allows_rest(@grammar, tokens, done.rule, matched, later, middle, to)
     }
 
-    prove @awaits(heads_of(trees), name, done.to)
     @finds_tree(trees, name, done.to, middle, inner)
     @steps_over_name(trees, done, name, middle, inner)
     @finishes_rule(
@@ -140,6 +136,7 @@ proof fn Subject.finishes_rule(self, trees: Forest, done: Progress, rest: [Size]
       to,
     )
   } else {
+    // The next symbol is a token.
     @steps_alone(trees, done, :prefix(done.rule, matched), done.to + 1)
     @finishes_rule(trees, Progress { ..done, matched, to: done.to + 1 }, rest, to)
   }

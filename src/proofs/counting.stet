@@ -31,17 +31,12 @@ pub proof fn Forest.has_a_tree(self, id: Int, height: Int) {
   first = @nodes[id].ways[0]
   @has_a_tree(first.left, height - 1)
   @has_a_tree(first.right, height - 1)
-  sum_is_less(@nodes[id].ways, 0, _ => 0, way => @trees_of_way(way, height - 1))
 }
 
 proof fn sum_is_less(ways: [Way], at: Int, low: fn(Way) -> Int, high: fn(Way) -> Int) {
   require 0 <= at < ways.size, low(ways[at]) < high(ways[at])
   require every way in ways { low(way) <= high(way) }
   claim ways.sum(low) < ways.sum(high)
-
-  sum_without(ways, at, low)
-  sum_without(ways, at, high)
-  sum_le(ways.without(at), low, high)
 }
 
 proof fn product_is_less(a: Int, b: Int, more_a: Int, more_b: Int) {
@@ -92,7 +87,6 @@ proof fn Forest.endless_part_makes_endless(self, id: Id, inner: Id) {
   claim @is_endless(id)
 
   prove every height: Unbounded { @has_tree_above(id, height.value) } by {
-    prove @has_tree_above(inner, Unbounded { value: height.value - 1 }.value)
     @is_taller_than_part(id, inner, height.value)
   }
 }
@@ -160,5 +154,4 @@ pub proof fn Forest.endless_passes(self, id: Id, number: Int) {
 
   if number <= 0 { return }
   @endless_passes(id, number - 1)
-  prove @has_tree_above(id, Unbounded { value: (number - 1) * @nodes.size }.value)
 }

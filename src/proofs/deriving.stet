@@ -172,13 +172,4 @@ proof fn Builder.is_finished(self) {
   require @is_caught_up()
 
   claim faithful.heads_of(@forest) == @seen, subject.is_held_by(@forest)
-
-  prove faithful.heads_of(@forest) == @seen
-  prove every entry: Entry {
-    if @forest.added.has(entry) { subject.allows(@seen, entry) }
-  }
-
-  prove every entry: Entry {
-    if subject.allows(@seen, entry) and subject.needs(@seen, entry) { @forest.added.has(entry) }
-  }
 }

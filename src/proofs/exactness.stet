@@ -28,14 +28,13 @@ proof fn Subject.has_ranked_trees(
   } by {
     @ranks_differ(trees, id, rank, other, height)
   }
-
-  prove goal.has_trees(ranked)
 }
 
 proof fn Subject.holds_tree(self, trees: Forest, goal: Goal, rules: [Size]) {
   require @is_held_by(trees), @includes(goal), goal.has_tree(rules)
   claim any id: Id { @is_node_of(trees, id, goal) and trees.holds(id, rules) }
 
+  // The lookahead lets the start name end where the input does.
   if @scope is :whole(tokens, sets) { sets.allows_whole(@grammar, tokens) }
   @finds_tree(trees, goal.name, goal.from, goal.to, rules)
 }
@@ -85,12 +84,6 @@ proof fn Subject.has_no_more(self, trees: Forest, id: Id, goal: Goal, number: In
   require trees.settles_at(id, number, trees.nodes.size), goal.has_trees(found)
   claim found.list.size <= number
 
-  prove every other: Id {
-    if @is_node_of(trees, other, goal) { other == id }
-  } by {
-    trees.is_one_node(id, other)
-  }
-
   prove every rules in found.list { trees.holds(id, rules) } by { @holds_tree(trees, goal, rules) }
 
   share_a_height(trees, id, found.list)
@@ -120,7 +113,6 @@ pub proof fn Subject.count_is_exact(self, trees: Forest, id: Id, goal: Goal, cou
 
   if count is :finite(total) {
     trees.has_a_tree(id, trees.nodes.size)
-    prove trees.trees_within(id, Unbounded { value: trees.nodes.size }.value) == total.value()
     @has_ranked_trees(trees, id, goal, trees.nodes.size, total.value())
     prove every found: Trees {
       if goal.has_trees(found) { found.list.size <= total.value() }

@@ -106,7 +106,6 @@ proof fn Lookahead.foresees(
 
   if symbols.size > 0 and symbols[0] is :name(_) {
     rule = grammar.rules[rules[0]]
-    prove @sets.has_applied(rule)
     @foresees(grammar, tokens, rule.symbols + symbols[1..], rules[1..], from, to, may_follow)
     @sets.split_beginning(rule.symbols, symbols[1..], @code_at(tokens, from), may_follow)
   }
@@ -142,7 +141,6 @@ pub proof fn Lookahead.allows_rest(
     @lets_end(name, tokens, from)
   }
 
-  unfold @is_settled(grammar)
   @foresees(
     grammar,
     tokens,

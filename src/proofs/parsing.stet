@@ -169,7 +169,6 @@ proof fn Parser.is_finished(self) {
 
   claim @subject().is_held_by(@forest)
 
-  prove faithful.heads_of(@forest) == @seen
   prove every entry: Entry {
     if @forest.added.has(entry) { @subject().allows(@seen, entry) }
   }

@@ -95,15 +95,6 @@ spec fn Forest.rank_of(self, ways: [Way], picked: Pick, height: Int) -> Int {
   }
 }
 
-proof fn pair_has_rank(left: Int, right: Int, left_count: Int, right_count: Int) {
-  require 0 <= left < left_count, 0 <= right < right_count
-
-  spec rank = left * right_count + right
-  claim 0 <= rank < left_count * right_count,
-    rank / right_count == left,
-    rank % right_count == right
-}
-
 proof fn Forest.pick_has_rank(self, ways: [Way], picked: Pick, height: Int) {
   require @has_pick(ways, picked, height)
   decreases ways.size
@@ -111,16 +102,7 @@ proof fn Forest.pick_has_rank(self, ways: [Way], picked: Pick, height: Int) {
   spec rank = @rank_of(ways, picked, height)
   claim 0 <= rank < @trees_of_ways(ways, height), @pick(ways, rank, height) == picked
 
-  if ways[0] == picked.way {
-    pair_has_rank(
-      picked.left,
-      picked.right,
-      @trees_within(picked.way.left, height),
-      @trees_within(picked.way.right, height),
-    )
-  } else {
-    @pick_has_rank(ways[1..], picked, height)
-  }
+  if ways[0] != picked.way { @pick_has_rank(ways[1..], picked, height) }
 }
 
 pub spec fn Forest.holds_within(self, id: Id, rules: [Size], height: Int) -> Bool {
@@ -221,7 +203,7 @@ pub proof fn Forest.joins(self, id: Id, way: Way, front: [Size], back: [Size]) {
   } by {
     height = max(left.value, right.value)
     @stays_held(way.left, front, left.value, height)
-    @stays_held(way.right, back, right.value, height)
+    @stays_held(way.right, back, right.value, height)  // Now both are within one height.
     @joins_within(id, way, front, back, height)
   }
 }

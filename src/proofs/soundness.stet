@@ -9,8 +9,6 @@ proof fn Subject.way_is_allowed(self, trees: Forest, id: Id, way: Way) {
     span: trees.nodes[id].span,
     way,
   })
-
-  trees.way_was_added(id, way)
 }
 
 // These rules are a name's tree, or a rule and then the trees of its first symbols.

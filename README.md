@@ -88,22 +88,39 @@ with the square of the length to count or generate. Long counts add to the time.
 
 ## What's proved, checked and tested
 
-Trees are counted in a packed forest, which shares their common parts (src/forest.stet).
+Trees are counted in a packed forest, which shares their common parts (src/forest.stet). The claims
+on counts don't take the forest on trust. They use src/meaning.stet, which defines a tree as a
+leftmost derivation, and a count as the number of different ones. src/faithful.stet says what a
+forest has to contain for the two to agree, and src/proofs/ has the reasons.
 
-**Proved**
-- A number that's counted for a forest is exactly how many trees it holds, so a forest with endless
-  trees never gets one. Building the right forest for a grammar is only tested, and so is saying
-  "infinite" only when that's true.
+**Proved,** for any grammar and input
+- A sample's verdict is right: no parse, one parse, exactly so many, or infinitely many. So endless
+  parses never get a number, nothing else is called infinite, and looking ahead loses no parse.
+- Each row of `spans` has the exact count, and a name has no tree over a span with no row for it.
+  The table comes with an ambiguity exactly when some row's count isn't 1.
+- A length's count is its exact number of derivations, or infinite if there are endlessly many.
+- `generate` draws a rank below the length's count. Each such rank gives a derivation of that length,
+  and no two give the same one.
 - The check on a tree accepts it exactly when its rules derive the given tokens.
-- A summary with no ambiguous input ends by saying that it's no proof. Printing it is only tested.
+- When `count` finds no ambiguity, or `generate` passes, it prints that this is no proof.
+
+The proofs of counts start from the grammar and tokens as they were read, and stop at the values
+that are handed over to be printed. No proof says that a run finishes, or that it doesn't panic.
 
 **Checked on every call**
 - The two trees of an ambiguity differ, and both pass that check for the span that's shown. It's
-  proved that no ambiguous or infinite verdict skips this. Printing the trees is only tested.
+  proved that no ambiguous or infinite verdict skips this.
 - A generated input has the length that was asked for, and parses.
 
-**Tested** against a slow model, on hundreds of small random grammars and every input of up to four
-tokens: the counts for samples, spans and lengths, which of them are infinite, the cycles, that the
-span is the shortest, and that each derivation has exactly one of the ranks that are drawn from.
-That ranks are drawn evenly is tested statistically. Large counts are compared with the Catalan
-numbers. Reading grammars, the reports' wording and the exit codes are tested by examples.
+**Only tested**
+- Which span is shown, with its ties, and which cycle. These are compared with a slow model, on
+  hundreds of random grammars of up to six names, and every input of up to four tokens. So are the
+  example for an infinite length, and that no parse gets past the token where a sample is stuck.
+- That the printed trees differ and are valid. Reports on such grammars are read back, and checked
+  against the text of the grammar and the sample.
+- That ranks are drawn evenly, which is tested statistically, and turning a derivation into tokens.
+- Reading grammars and samples, the reports' wording and the exit codes, mostly by examples.
+
+The proved counts are tested too, in case a definition is wrong: against the model, on those
+grammars and on ones with 48 names and over 128 tokens, and against the Catalan numbers. Ranks are
+tested at counts beyond 2^128.

@@ -19,8 +19,8 @@
 
 ## Other rules
 - A name is ASCII letters, digits and `_`. One with no rule is an error, and isn't taken for a token.
-- A token can't be empty, start with a byte-order mark, or contain a space or a control character. In
-  one, a backslash escapes a quote or a backslash.
+- A token can't be empty, start with a byte-order mark, or contain a space or a control character.
+  In one, a backslash escapes a quote or a backslash.
 - A rule runs until the next `name ->`, across lines. Defining a name again adds alternatives.
 - A blank alternative is an error, since it's usually a stray `|`.
 - An alternative that's written twice gives two different trees.

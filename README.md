@@ -99,10 +99,11 @@ forest has to contain for the two to agree, and src/proofs/ has the reasons.
 - Each row of `spans` has the exact count, and a name has no tree over a span with no row for it.
   The table comes with an ambiguity exactly when some row's count isn't 1.
 - A length's count is its exact number of derivations, or infinite if there are endlessly many.
-- `generate` draws a rank below the length's count. Each such rank gives a derivation of that length,
-  and no two give the same one.
+- `generate` draws a rank below the length's count. Each such rank gives a derivation of that
+  length, and no two give the same one.
 - The check on a tree accepts it exactly when its rules derive the given tokens.
-- When `count` finds no ambiguity, or `generate` passes, it prints that this is no proof.
+- `count` and `generate` never pass without printing that this is no proof. Whether they should pass,
+  given their verdicts, is only tested.
 
 The proofs of counts start from the grammar and tokens as they were read, and stop at the values
 that are handed over to be printed. No proof says that a run finishes, or that it doesn't panic.

@@ -314,3 +314,18 @@ test "the example grammars do what README.md says" with scenarios {
     )
   })
 }
+
+const lone_return = "a carriage return with no line feed after it: end lines with LF or CR LF"
+
+test "a comment doesn't hide the rules after a lone carriage return" with scenarios {
+  with_grammar("s -> 'a' # The first.\r  | 'a'\r", () => {
+    expect run_command("count g", input: "a\n") == refusal("g:1:22: this is {lone_return}")
+  })
+}
+
+test "samples aren't joined at a lone carriage return" with scenarios {
+  with_grammar(sums, () => {
+    expect run_command("count g", input: "n +\rn\r")
+      == refusal("line 1 of the samples has {lone_return}")
+  })
+}

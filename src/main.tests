@@ -329,3 +329,51 @@ test "samples aren't joined at a lone carriage return" with scenarios {
       == refusal("line 1 of the samples has {lone_return}")
   })
 }
+
+table Ending | text: Str {
+  lf         | "\n"
+  cr_lf      | "\r\n"
+  cr         | "\r"
+}
+
+// Expects a file to mean just what an editor shows of it. Only a lone CR may get it refused.
+fn expect_read_as_shown(command: Str, text: Str) {
+  usual = text.replace("\r\n", "\n")
+  write_file("file", usual.replace("\r", "\n"))
+  expected = run_command(command)
+  expect expected.exit_code != 2
+
+  write_file("file", text)
+  found = run_command(command)
+  if usual.has('\r') {
+    expect found.exit_code == 2 and found.stderr.ends_with("{lone_return}\n")
+  } else {
+    expect found == expected
+  }
+}
+
+table GrammarLine | text: Str {
+  blank           | ""
+  comment         | "# s -> 'hidden'"
+  rule            | "t -> s"
+  alternative     | "  | 'b' # Another."
+  more            | "  'c'"
+}
+
+test "no line of a grammar is lost, however it ends" (lines: List<(Ending, GrammarLine)>)
+    with scenarios {
+  text = "s -> 'a'" + lines.map(((ending, line)) => ending.text + line.text).join("")
+  with_grammar(sums, () => expect_read_as_shown("rules file", text))
+}
+
+table SampleLine | text: Str {
+  blank          | ""
+  unfinished     | "n +"
+  single         | "n"
+  ambiguous      | "n + n + n"
+}
+
+test "no sample is lost, however its line ends" (lines: List<(SampleLine, Ending)>) with scenarios {
+  text = lines.map(((line, ending)) => line.text + ending.text).join("")
+  with_grammar(sums, () => expect_read_as_shown(each("count g file", "spans g file"), text))
+}

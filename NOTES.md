@@ -18,6 +18,7 @@
 6. I'm never told that my grammar is unambiguous because some inputs passed.
 
 ## Other rules
+- In grammars and samples, a line ends with LF or CR LF. A CR anywhere else is an error.
 - A name is ASCII letters, digits and `_`. One with no rule is an error, and isn't taken for a token.
 - A token can't be empty, start with a byte-order mark, or contain a space or a control character.
   In one, a backslash escapes a quote or a backslash.

@@ -81,6 +81,10 @@ fn each_sample(file: cli.FileOrDash?, handle: fn(Int, [Str])) {
     line_number += 1
     text = line.utf8()
       else fail BadInput { message: "line {line_number} of the samples isn't UTF-8" }
+    if text.has('\r') {
+      fail BadInput { message: "line {line_number} of the samples has {notation.lone_return}" }
+    }
+
     handle(line_number, text.words().list())
   })
 }

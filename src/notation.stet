@@ -9,8 +9,17 @@ import ./grammar { Grammar, Rule, Symbol }
 
 const name_bytes = ascii_set_where(c => c is 'a'..='z' | 'A'..='Z' | '0'..='9' | '_')
 
+// Some editors show this as the end of a line and others don't, so it's refused in every file.
+pub const lone_return = "a carriage return with no line feed after it: end lines with LF or CR LF"
+
 // Returns the grammar, which starts at the first name that it defines.
 pub fn read(text: Str) -> Grammar {
+  for at, byte in text.bytes {
+    if byte == '\r' and text.get(at + 1) != '\n' {
+      fail scan.new(text).error_at(at, "this is {lone_return}")
+    }
+  }
+
   words = split_words(text)
   names = defined_names(words)
   if words.first()?.kind is not :definition(_) {

@@ -98,6 +98,28 @@ test "--start chooses the name, and a blank line is the empty input" with scenar
   })
 }
 
+test "--start does what putting that name's rules first does" with scenarios {
+  with_grammar(`s -> "a" t  t -> "b" | "c" | "b" t`, () => {
+    write_file("moved", `t -> "b" | "c" | "b" t  s -> "a" t`)
+    (command, options) =
+      each(("count", ""), ("lengths", " --up-to 3"), ("generate", " --length 3 --seed 1"))
+    expected = run_command("{command} moved{options}", input: "b c\n")
+    expect run_command("{command} g{options} --start t", input: "b c\n") == expected
+    expect run_command("{command} g{options}", input: "b c\n") != expected
+  })
+}
+
+test "the worst sample decides the exit code, wherever it comes" with scenarios {
+  with_grammar(`s -> "one" | "two" | "two" | t  t -> t | "endless"`, () => {
+    lines = List<Str>.filled_by(3, _ => each("one", "two", "endless", "none"))
+    is_ambiguous = lines.has("two") or lines.has("endless")
+    expect run_command("count g", input: lines.join("\n")).exit_code
+      == if is_ambiguous { 1 } else if lines.has("none") { 3 } else { 0 }
+    expect run_command("spans g", input: lines.join("\n")).exit_code
+      == if is_ambiguous { 1 } else { 0 }
+  })
+}
+
 test "samples that can't be read are refused" with scenarios {
   with_grammar(sums, () => {
     write_file("latin", [0xe9])
@@ -257,6 +279,16 @@ test "an ambiguous draw is reported just as count reports it" with scenarios {
       stderr: "Derivations of length 5: 2. Drawing with --seed 0.\n"
         + run_command("count g", input: "n + n + n\n").stdout,
     }
+  })
+}
+
+test "every ambiguous draw is reported, under the line that it's printed on" with scenarios {
+  with_grammar(`s -> t t  t -> "a" | "b" | "c" | "c"`, () => {
+    drawn = run_command("generate g --length 2 -n 20 --seed {each(0..4)}")
+    counted = run_command("count g", input: drawn.stdout).stdout.lines()
+    reports = counted.filter(line => not line.ends_with(": 1 parse"))
+    expect 0 < counted.size - reports.size < 19
+    expect drawn.exit_code == 1 and drawn.stderr.lines()[1..] == reports
   })
 }
 

@@ -112,11 +112,12 @@ that are handed over to be printed. No proof says that a run finishes, or that i
 - The two trees of an ambiguity differ, and both pass that check for the span that's shown. It's
   proved that no ambiguous or infinite verdict skips this.
 - A generated input has the length that was asked for, and parses.
+- The example for an infinite length has that length, and infinitely many parses.
 
 **Only tested**
 - Which span is shown, with its ties, and which cycle. These are compared with a slow model, on
-  hundreds of random grammars of up to six names, and every input of up to four tokens. So are the
-  example for an infinite length, and that no parse gets past the token where a sample is stuck.
+  hundreds of random grammars of up to six names, and every input of up to four tokens. It's
+  tested on those too that no parse gets past the token where a sample is stuck.
 - That the printed trees differ and are valid. Reports on such grammars are read back, and checked
   against the text of the grammar and the sample.
 - That ranks are drawn evenly, which is tested statistically, and turning a derivation into tokens.

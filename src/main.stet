@@ -136,8 +136,12 @@ fn count_lengths(grammar: Grammar, max_length: Size) -> Outcome {
 fn endless_example(grammar: Grammar, derivations: Derivations, length: Size) -> Text {
   input = derivations.endless_input(length)
   tokens = input.map(token => token[..])
-  found = report.verdict(grammar, tokens, verdict.of(Plan(grammar), tokens))
-  "For example, ‹{tokens.join(" ")}› has {found}"
+  found = verdict.of(Plan(grammar), tokens)
+  if tokens.size != length or found is not :infinite(_, _) {
+    panic("an infinite length's example has that length, and infinite parses")
+  }
+
+  "For example, ‹{tokens.join(" ")}› has {report.verdict(grammar, tokens, found)}"
 }
 
 // Only the inputs go to standard output, so that it can be used as a file of samples.

@@ -7,6 +7,16 @@
   lengths whose parses can pass through it. Any other input still gets its exact count.
 - **What does an even draw mean among infinitely many derivations?** Nothing, so `generate` refuses
   such a length and shows the cycle.
+- **How long may a sample be?** The spec gives no size. A right-recursive list with a trailing comma
+  takes gigabytes at a few thousand items (README.md, Size). Leo's extension of Earley's algorithm
+  would make it linear, but the parser and its proofs would need reworking.
+- **May a huge tree be abbreviated?** Today it's built in full, so empty rules that double at dozens
+  of levels exhaust memory before the count is printed. Repeated subtrees could be shown just once.
+- **Should a name that matches nothing get a warning?** Today it doesn't. If `list -> "x" "," list`
+  lacks its base case, `generate` never draws a list, and `count` says that `x ,` "ends too soon",
+  though no longer input would parse. It can likewise blame too late a token.
+- **Should a run that checks no input pass?** Today it exits with 0, and says "Checked 0 inputs". So
+  `generate … | count` passes when `generate` fails, unless the shell has `pipefail`.
 
 ## Rules that must always hold
 1. A count is the exact number of parse trees, however large it is.

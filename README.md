@@ -72,19 +72,30 @@ Take that last line seriously. examples/statements.bnf has a dangling `else`. Wi
 | 1 | An ambiguity was found |
 | 2 | The command line is wrong, or a file can't be read or understood |
 | 3 | No ambiguity was found, but a sample has no parse, or no input has the length to generate |
+| 101, 102 | Standard output couldn't be written, the program met a bug, or memory ran out |
 
 ## Size
 
-There are no limits but time and memory. At worst, both grow with the cube of a sample's length, and
-with the square of the length to count or generate. Long counts add to the time.
+There are no limits but time and memory. At worst, both grow with the square of the length for
+`lengths`, and with the cube of an input's length for the other commands. That includes `generate`,
+which parses each input that it draws. Long counts add to both.
 
 | Run | Time | Memory |
 |-|-|-|
 | `count`, a JSON array of 1,000,000 tokens | 1.4 s | 800 MB |
+| `count`, one of 16,001 tokens, if the grammar allows a trailing comma | 6 s | 7.4 GB |
 | `count`, a sum of 1,001 tokens, whose count has 297 digits | 4 s | 330 MB |
 | `count`, a sum of 2,001 tokens | 60 s | 2.3 GB |
 | `generate`, examples/statements.bnf at length 1,000 | 0.4 s | 30 MB |
 | `generate`, the same at length 5,000 | 50 s | 640 MB |
+| `generate`, ten sums of 1,001 tokens | 45 s | 330 MB |
+
+Two kinds of grammar cost more than you might expect:
+- A right-recursive list, such as `items -> item | item "," items`, grows with the square of its
+  length if what continues it may also follow it, as a trailing comma does. Write
+  `items -> item | items "," item`, and it stays as cheap as the first row.
+- The trees that are shown or drawn are built in full, and empty rules can make one huge, however
+  short its input is. With `a -> b b`, `b -> c c` and so on down to `%empty`, 24 levels take 1.5 GB.
 
 ## What's proved, checked and tested
 
@@ -102,8 +113,8 @@ forest has to contain for the two to agree, and src/proofs/ has the reasons.
 - `generate` draws a rank below the length's count. Each such rank gives a derivation of that
   length, and no two give the same one.
 - The check on a tree accepts it exactly when its rules derive the given tokens.
-- `count` and `generate` never pass without printing that this is no proof. Whether they should pass,
-  given their verdicts, is only tested.
+- `count` and `generate` never pass without printing their warning that this is no proof. Its
+  wording, and whether they should pass, given their verdicts, are only tested.
 
 The proofs of counts start from the grammar and tokens as they were read, and stop at the values
 that are handed over to be printed. No proof says that a run finishes, or that it doesn't panic.

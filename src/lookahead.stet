@@ -1,6 +1,7 @@
 // Works out which tokens can come at each end of a rule, so that the parser can skip rules that the
 // next token rules out. Without this, a right-recursive list would take quadratic time and memory,
-// since every item would seem to end all the lists around it.
+// since every item would seem to end all the lists around it. It still does if the token that
+// continues the list can also follow it, anywhere in the grammar.
 part proofs/looking_ahead
 
 import bitset { BitSet }

@@ -409,3 +409,24 @@ test "no sample is lost, however its line ends" (lines: List<(SampleLine, Ending
   text = lines.map(((line, ending)) => line.text + ending.text).join("")
   with_grammar(sums, () => expect_read_as_shown(each("count g file", "spans g file"), text))
 }
+
+test "no samples at all are refused, but a blank line is a sample" with scenarios {
+  with_grammar(`s -> "x" s | %empty`, () => {
+    command = each("count", "spans")
+    write_file("none", "")
+    write_file("marked", "\u{feff}")
+    expect run_command("{command} {each("g", "g -", "g none", "g marked")}", input: "")
+      == refusal("there are no samples to check")
+
+    blank = run_command("{command} g", input: each("\n", "\r\n", " "))
+    expect blank.exit_code == 0 and blank.stdout.starts_with("line 1: ")
+  })
+}
+
+test "drawing no inputs is refused, whatever the length" with scenarios {
+  with_grammar(looping, () => {
+    // These lengths have no derivation, one, and infinitely many.
+    expect run_command("generate g --length {each(0..3)} {each("-n", "--count")} 0")
+      == refusal("the number of inputs to draw must be at least 1")
+  })
+}

@@ -197,6 +197,11 @@ fn list_rules(grammar: Grammar) -> Outcome {
 }
 
 fn run(options: Options) -> Outcome {
+  // A command that checks inputs never passes without having checked one.
+  claim if succeeds and result == :passed and options.command is not :lengths(_, _) | :rules(_) {
+    verdict.of returned _ or spans.count_all returned _
+  }
+
   match options.command {
     :count(file, samples) => count_samples(load_grammar(file, options.start), samples)
     :spans(file, samples) => count_spans(load_grammar(file, options.start), samples)

@@ -15,8 +15,6 @@
 - **Should a name that matches nothing get a warning?** Today it doesn't. If `list -> "x" "," list`
   lacks its base case, `generate` never draws a list, and `count` says that `x ,` "ends too soon",
   though no longer input would parse. It can likewise blame too late a token.
-- **Should a run that checks no input pass?** Today it exits with 0, and says "Checked 0 inputs". So
-  `generate … | count` passes when `generate` fails, unless the shell has `pipefail`.
 
 ## Rules that must always hold
 1. A count is the exact number of parse trees, however large it is.
@@ -26,6 +24,7 @@
 5. A generated input has the length that I asked for, and every derivation of that length is
    equally likely.
 6. I'm never told that my grammar is unambiguous because some inputs passed.
+7. `count`, `spans` and `generate` never exit with 0 without having checked an input.
 
 ## Other rules
 - In grammars and samples, a line ends with LF or CR LF. A CR anywhere else is an error.
@@ -37,6 +36,7 @@
 - An alternative that's written twice gives two different trees.
 - Names that are never used, or that match nothing, are allowed without a warning.
 - Samples have no comments or quoting, so `#` is a token like any other.
+- Samples that hold just a byte-order mark have no lines, like an empty file.
 - `count` only shows a span that some parse of the whole sample uses. Among the shortest it takes
   the leftmost, and then the first name in the grammar whose readings part ways at the top.
 - A sample shows one ambiguous span, and one cycle if it's infinite, however many it has.

@@ -70,9 +70,12 @@ Take that last line seriously. examples/statements.bnf has a dangling `else`. Wi
 |-|-|
 | 0 | No ambiguity was found in what was tried |
 | 1 | An ambiguity was found |
-| 2 | The command line is wrong, or a file can't be read or understood |
+| 2 | The command line is wrong, a file can't be read or understood, or there's nothing to check |
 | 3 | No ambiguity was found, but a sample has no parse, or no input has the length to generate |
 | 101, 102 | Standard output couldn't be written, the program met a bug, or memory ran out |
+
+`count` and `spans` refuse samples with no lines at all, and `generate` refuses `-n 0`. So
+`generate … | count` fails if `generate` draws nothing.
 
 ## Size
 
@@ -115,6 +118,8 @@ forest has to contain for the two to agree, and src/proofs/ has the reasons.
 - The check on a tree accepts it exactly when its rules derive the given tokens.
 - `count` and `generate` never pass without printing their warning that this is no proof. Its
   wording, and whether they should pass, given their verdicts, are only tested.
+- `count`, `spans` and `generate` never pass without having checked an input. Turning a pass into
+  exit code 0, and a refusal into 2, is only tested.
 
 The proofs of counts start from the grammar and tokens as they were read, and stop at the values
 that are handed over to be printed. No proof says that a run finishes, or that it doesn't panic.

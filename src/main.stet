@@ -60,9 +60,11 @@ fn outcome_of(tally: Tally) -> Outcome {
 // A mistake in what the user supplied.
 type BadInput { message: Text }
 
+const byte_order_mark = "\u{feff}"
+
 fn load_grammar(file: cli.File, start: Text?) -> Grammar {
   text = io.read_text(file.path())
-  var loaded = notation.read(text.trim_prefix("\u{feff}")) catch e {
+  var loaded = notation.read(text.trim_prefix(byte_order_mark)) catch e {
     fail BadInput { message: "{file.text()}:{e.line}:{e.column}: {e.message}" }
   }
 
@@ -74,10 +76,18 @@ fn load_grammar(file: cli.File, start: Text?) -> Grammar {
   loaded
 }
 
+// An editor may save an empty file with a byte-order mark, which would be read as a blank line.
+fn is_only_mark(edit input: io.Reader) -> Bool {
+  mark = byte_order_mark.bytes
+  input.fill(1) > 0 and input.buffered() == mark and input.fill(mark.size + 1) == mark.size
+}
+
 // Passes each line's number and tokens to `handle`. With no file, it reads standard input.
 fn each_sample(file: cli.FileOrDash?, handle: fn(Int, [Str])) {
-  var line_number = 0
-  io.reader_or_stdin(file?.path()).each_line(line => {
+  no_samples = BadInput { message: "there are no samples to check" }
+  var input = io.reader_or_stdin(file?.path()), line_number = 0
+  if is_only_mark(edit input) { fail no_samples }
+  input.each_line(line => {
     line_number += 1
     text = line.utf8()
       else fail BadInput { message: "line {line_number} of the samples isn't UTF-8" }
@@ -87,6 +97,8 @@ fn each_sample(file: cli.FileOrDash?, handle: fn(Int, [Str])) {
 
     handle(line_number, text.words().list())
   })
+
+  if line_number == 0 { fail no_samples }
 }
 
 fn count_samples(grammar: Grammar, samples: cli.FileOrDash?) -> Outcome {
@@ -146,8 +158,12 @@ fn endless_example(grammar: Grammar, derivations: Derivations, length: Size) -> 
 
 // Only the inputs go to standard output, so that it can be used as a file of samples.
 fn generate(grammar: Grammar, wanted: Generate) -> Outcome {
-  claim if result == :passed {
+  claim if succeeds and result == :passed {
     any io.print_error(text) returned _ { text.ends_with(report.no_proof) }
+  }
+
+  if wanted.count == 0 {
+    fail BadInput { message: "the number of inputs to draw must be at least 1" }
   }
 
   length = wanted.length

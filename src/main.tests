@@ -49,8 +49,6 @@ test "samples that pass aren't called a proof" with scenarios {
           {no_proof}
           """,
       }
-
-    expect run_command("count g", input: "").stdout.ends_with(no_proof)
   })
 }
 
@@ -407,7 +405,15 @@ table SampleLine | text: Str {
 
 test "no sample is lost, however its line ends" (lines: List<(SampleLine, Ending)>) with scenarios {
   text = lines.map(((line, ending)) => line.text + ending.text).join("")
-  with_grammar(sums, () => expect_read_as_shown(each("count g file", "spans g file"), text))
+  with_grammar(sums, () => {
+    command = each("count g file", "spans g file")
+    if lines.is_empty() {
+      write_file("file", text)
+      expect run_command(command) == refusal("there are no samples to check")
+    } else {
+      expect_read_as_shown(command, text)
+    }
+  })
 }
 
 test "no samples at all are refused, but a blank line is a sample" with scenarios {

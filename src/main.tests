@@ -436,3 +436,95 @@ test "drawing no inputs is refused, whatever the length" with scenarios {
       == refusal("the number of inputs to draw must be at least 1")
   })
 }
+
+const no_base_case = """
+  value -> "n" | "[" items "]"
+  items -> value "," items
+  """
+
+const items_warning = "parses: warning: items matches nothing (grammar line 2)\n"
+
+test "a forgotten base case gets a warning, and the first hopeless token is blamed" with scenarios {
+  with_grammar(no_base_case, () => {
+    expect run_command("count g", input: "[ n , n ]\n[ n ,\nn\n\nz\n") == CommandResult {
+      exit_code: 3,
+      stdout: """
+        line 1: no parse: token 1, "[", can't come here
+        line 2: no parse: token 1, "[", can't come here
+        line 3: 1 parse
+        line 4: no parse: the input ends too soon
+        line 5: no parse: token 1, "z", isn't in the grammar
+        Checked 5 inputs: 1 with one parse, 0 ambiguous, 4 with no parse.
+        {no_proof}
+        """,
+      stderr: items_warning,
+    }
+  })
+}
+
+test "names that only lead to each other match nothing" with scenarios {
+  calls = """
+    sum -> sum "+" atom | atom
+    atom -> "n" | "n" "(" args ")" | "(" sum ")"
+    args -> sum more
+    more -> "," args
+    """
+  with_grammar(calls, () => {
+    samples = "n + n ( n ,\n( n + n\nn , n\n( n ( n ) )\n( n ) + n\n"
+    expect run_command("count g", input: samples) == CommandResult {
+      exit_code: 3,
+      stdout: """
+        line 1: no parse: token 4, "(", can't come here
+        line 2: no parse: the input ends too soon
+        line 3: no parse: token 2, ",", can't come here
+        line 4: no parse: token 3, "(", can't come here
+        line 5: 1 parse
+        Checked 5 inputs: 1 with one parse, 0 ambiguous, 4 with no parse.
+        {no_proof}
+        """,
+      stderr: """
+        parses: warning: args matches nothing (grammar line 3)
+        parses: warning: more matches nothing (grammar line 4)
+
+        """,
+    }
+  })
+}
+
+test "no token is blamed if the starting name matches nothing" with scenarios {
+  with_grammar(no_base_case, () => {
+    expect run_command("count g --start items", input: "n ,\n\nz\n") == CommandResult {
+      exit_code: 3,
+      stdout: """
+        line 1: no parse: items matches nothing
+        line 2: no parse: items matches nothing
+        line 3: no parse: items matches nothing
+        Checked 3 inputs: 0 with one parse, 0 ambiguous, 3 with no parse.
+        {no_proof}
+        """,
+      stderr: items_warning,
+    }
+  })
+}
+
+test "a warning comes first, even for an unused name, and doesn't fail the run" with scenarios {
+  with_grammar(no_base_case, () => {
+    expect run_command("generate g --length 1 -n 2 --seed 1") == CommandResult {
+      stdout: "n\nn\n",
+      stderr: """
+        {items_warning}Derivations of length 1: 1. Drawing with --seed 1.
+        Checked 2 inputs: 2 with one parse, 0 ambiguous, 0 with no parse.
+        {no_proof}
+        """,
+    }
+
+    write_file("unused", "s -> 'x' s | %empty\nunused -> unused\n")
+    expect run_command("lengths unused --up-to 2") == CommandResult {
+      stdout: "length 0: 1\nlength 1: 1\nlength 2: 1\n",
+      stderr: "parses: warning: unused matches nothing (grammar line 2)\n",
+    }
+
+    refused = run_command(each("rules g --start list", "count g", "generate g --length 1 -n 0"))
+    expect refused.exit_code == 2 and refused.stderr.starts_with(items_warning)
+  })
+}

@@ -1,5 +1,6 @@
 // These tests run the real main on a simulated machine.
 import server/scenarios { CommandResult, run_command, write_file }
+import ./model { Shape, can_begin, random_grammar }
 
 const sums = `sum -> sum "+" sum | "n"`
 
@@ -526,5 +527,25 @@ test "a warning comes first, even for an unused name, and doesn't fail the run" 
 
     refused = run_command(each("rules g --start list", "count g", "generate g --length 1 -n 0"))
     expect refused.exit_code == 2 and refused.stderr.starts_with(items_warning)
+  })
+}
+
+test "every command first warns about just the names that match nothing" with scenarios {
+  seed = each(0..60)
+  grammar = random_grammar(each(Shape.all), seed)
+  var warnings = "", seen = Set<Size>()
+  for at, rule in grammar.rules {
+    if seen.add(rule.name) and not can_begin(grammar, rule.name, []) {
+      name = grammar.names[rule.name]
+      warnings.add("parses: warning: {name} matches nothing (grammar line {2 * at + 2})\n")
+    }
+  }
+
+  // A rule is listed under the line of its first symbol, which here is below its name.
+  text = grammar.rules.map(rule => grammar.rule_text(rule).replace("-> ", "->\n")).join("\n")
+  commands = ["rules g", "count g", "spans g", "lengths g --up-to 2", "generate g --length 2"]
+  with_grammar(text, () => {
+    printed = run_command(commands[seed % commands.size], input: "a\nb a\n").stderr
+    expect printed.strip_prefix(warnings) is some(rest) and not rest.contains("warning")
   })
 }

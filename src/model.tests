@@ -3,7 +3,7 @@ import big { Nat }
 import random { Rng }
 import ./grammar { Grammar, Rule, Symbol }
 
-pub type Shape = tiny | mixed
+pub type Shape = tiny | mixed | unfinished
 
 // Returns a grammar with the tokens a and b. These often have empty rules, repeated rules, cycles,
 // and names that match nothing or are never used.
@@ -11,6 +11,7 @@ pub fn random_grammar(shape: Shape, seed: Int) -> Grammar {
   match shape {
     :tiny => tiny_grammar(seed)
     :mixed => mixed_grammar(seed)
+    :unfinished => unfinished_grammar(seed)
   }
 }
 
@@ -58,6 +59,19 @@ fn mixed_grammar(seed: Int) -> Grammar {
   }
 
   Grammar { ..shuffled_grammar(edit rng, name_count, bodies), start: rng.below(name_count) }
+}
+
+// It's a mixed grammar in which some names have lost their base cases.
+fn unfinished_grammar(seed: Int) -> Grammar {
+  var grammar = mixed_grammar(seed), rng = random.new(seed + 1)
+  forgotten = grammar.names.map(_ => rng.chance(0.5))
+  for edit rule in grammar.rules {
+    if forgotten[rule.name] and rule.symbols.all(symbol => symbol is :token(_)) {
+      rule.symbols.push(:name(rule.name))
+    }
+  }
+
+  grammar
 }
 
 // A rule's name and symbols.
@@ -188,4 +202,33 @@ pub fn Model.shortest_ambiguity(self, cells: [Cell]) -> Cell? {
   (_, from, to) = try several.min_by(cell => (cell.2 - cell.1, cell.1))
   forks = several.filter(cell => cell.1 == from and cell.2 == to and @divisions[cell].size > 1)
   forks.min_by(cell => cell.0) else panic("readings part ways in the shortest ambiguous span")
+}
+
+// Returns whether the name has a tree for some input, of any length, that begins with these tokens.
+// The position at their end stands for all the later ones too.
+pub fn can_begin(grammar: Grammar, name: Size, tokens: [Str]) -> Bool {
+  positions = List<Size>.filled_by(tokens.size + 1, at => at)
+  var has_tree = Set<Cell>()
+  loop {
+    known = has_tree.size
+    for rule in grammar.rules {
+      for from in positions {
+        var ends: List<Size> = [from]
+        for symbol in rule.symbols {
+          ends = positions.filter(to => ends.any(at => match symbol {
+            :token(token) => if at == tokens.size {
+              to == at
+            } else {
+              to == at + 1 and tokens[at] == token
+            }
+            :name(inner) => has_tree.has((inner, at, to))
+          }))
+        }
+
+        for to in ends { has_tree.add((rule.name, from, to)) }
+      }
+    }
+
+    if has_tree.size == known { return has_tree.has((name, 0, tokens.size)) }
+  }
 }

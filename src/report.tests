@@ -1,7 +1,7 @@
 // Reads reports back as a user would, with just the grammar's file and the sample to go by.
 import scan { Scanner }
 import ./chart { Plan }
-import ./model { Shape, inputs_up_to, random_grammar }
+import ./model { Shape, can_begin, inputs_up_to, random_grammar }
 import ./notation
 
 // What stands for the model's tokens a and b, in a sample and then in a grammar or a tree.
@@ -103,6 +103,33 @@ test "every printed ambiguity has two different valid trees for the tokens that 
     listed = span_table(grammar, sample, spans.count_all(plan, sample))
     if listed.lines()[1..].any(row => not row.ends_with(": 1")) {
       expect_two_trees(listed, sample, file, spelling)
+    }
+  }
+}
+
+// Returns what to say of a sample with no parse.
+fn expected_reason(grammar: Grammar, sample: [Str]) -> Text {
+  if not can_begin(grammar, grammar.start, []) {
+    return "{grammar.names[grammar.start]} matches nothing"
+  }
+
+  for at, token in sample {
+    if can_begin(grammar, grammar.start, sample[..=at]) { continue }
+    is_written = grammar.rules.any(rule => rule.symbols.has(:token(token)))
+    problem = if is_written { "can't come here" } else { "isn't in the grammar" }
+    return "token {at + 1}, \"{token}\", {problem}"
+  }
+
+  "the input ends too soon"
+}
+
+test "a sample is stuck just where it stops being the beginning of a valid input" {
+  grammar = random_grammar(each(Shape.all), each(0..200))
+  plan = Plan(grammar)
+  for sample in inputs_up_to(4) {
+    judged = verdict(grammar, sample, verdicts.of(plan, sample))
+    if judged.strip_prefix("no parse: ") is some(reason) {
+      expect reason == expected_reason(grammar, sample)
     }
   }
 }

@@ -12,9 +12,6 @@
   would make it linear, but the parser and its proofs would need reworking.
 - **May a huge tree be abbreviated?** Today it's built in full, so empty rules that double at dozens
   of levels exhaust memory before the count is printed. Repeated subtrees could be shown just once.
-- **Should a name that matches nothing get a warning?** Today it doesn't. If `list -> "x" "," list`
-  lacks its base case, `generate` never draws a list, and `count` says that `x ,` "ends too soon",
-  though no longer input would parse. It can likewise blame too late a token.
 
 ## Rules that must always hold
 1. A count is the exact number of parse trees, however large it is.
@@ -25,6 +22,9 @@
    equally likely.
 6. I'm never told that my grammar is unambiguous because some inputs passed.
 7. `count`, `spans` and `generate` never exit with 0 without having checked an input.
+8. I'm warned about a name exactly when it matches nothing.
+9. When I'm told where a sample is stuck, some valid input begins with the tokens before that point,
+   and none begins with those and the blamed token. If it "ends too soon", some longer input parses.
 
 ## Other rules
 - In grammars and samples, a line ends with LF or CR LF. A CR anywhere else is an error.
@@ -34,9 +34,11 @@
 - A rule runs until the next `name ->`, across lines. Defining a name again adds alternatives.
 - A blank alternative is an error, since it's usually a stray `|`.
 - An alternative that's written twice gives two different trees.
-- Names that are never used, or that match nothing, are allowed without a warning.
+- A name that matches something gets no warning, even if it's never used.
+- Warnings come as soon as the grammar is read, so also before a refusal of `--start` or `-n 0`.
 - Samples have no comments or quoting, so `#` is a token like any other.
 - Samples that hold just a byte-order mark have no lines, like an empty file.
+- A blamed token "isn't in the grammar" only if no rule has it, even one that can't be finished.
 - `count` only shows a span that some parse of the whole sample uses. Among the shortest it takes
   the leftmost, and then the first name in the grammar whose readings part ways at the top.
 - A sample shows one ambiguous span, and one cycle if it's infinite, however many it has.

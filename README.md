@@ -15,6 +15,12 @@ Tokens are in single or double quotes, and other words are names. The grammar st
 name, or at `--start NAME`. Any context-free grammar will do, with left recursion, empty rules or
 cycles. A sample is one line of tokens with spaces between them. A blank line is the empty input.
 
+A name matches nothing if it has no tree for any input, not even the empty one, as when its base case
+is forgotten. Every command first warns about each such name on standard error, used or not, with the
+line of its first rule. A warning doesn't change the exit code.
+
+    parses: warning: items matches nothing (grammar line 2)
+
 ## Commands
 
 `count GRAMMAR [SAMPLES]` counts each sample's parses, from a file or standard input. For an
@@ -31,6 +37,10 @@ parses are infinite, it also shows the cycle of rules.
         by sum -> sum "+" sum (grammar line 2)
         (sum#1 (sum#2 "n") "+" (sum#1 (sum#2 "n") "+" (sum#2 "n")))
     Checked 1 input: 0 with one parse, 1 ambiguous, 0 with no parse.
+
+For a sample with no parse, it blames the first token at which the sample stops being the beginning
+of a valid input. It says that "the input ends too soon" if adding tokens could give a parse. If the
+starting name matches nothing, it says just that, for every sample.
 
 `rules GRAMMAR` lists the rules with the labels that trees use: `sum#2` is the second one for `sum`.
 

@@ -5,12 +5,13 @@ import ./faithful { Head, Subject }
 import ./forest { Entry, Forest, Id, Label, Span, Way, leaf }
 import ./grammar { Grammar }
 import ./lookahead { Lookahead }
+import ./matching
 import ./meaning
 
 pub data Chart {
   forest: Forest,
   root: Id?,       // The start name over all the tokens, if they have a parse.
-  progress: Size,  // How many tokens were matched before every rule got stuck.
+  progress: Size,  // How many of the tokens begin an input with a parse, or 0 if no input has one.
 }
 
 // What's worked out once for a grammar, and used for every input.
@@ -18,6 +19,8 @@ pub type Plan {
   pub readonly grammar: read Grammar,
   rules_by_name: List<List<Size>>,
   lookahead: Lookahead,
+  pub readonly matches: List<Bool>,  // By name, whether it matches something.
+  can_finish: List<Bool>,            // By rule, whether all of its names do.
 }
   claim @grammar.is_listed_in(@rules_by_name, @grammar.rules.size), @lookahead.is_settled(@grammar)
 
@@ -30,7 +33,20 @@ pub spec fn Plan.every_span(self, tokens: [Str]) -> Subject {
 }
 
 pub fn Plan.new(grammar: Grammar) -> Plan {
-  Plan { grammar, rules_by_name: grammar.rules_by_name(), lookahead: Lookahead(grammar) }
+  matches = matching.by_name(grammar)
+  can_finish = grammar.rules.map(rule => rule.symbols.all(symbol => if symbol is :name(name) {
+    matches[name]
+  } else {
+    true
+  }))
+
+  Plan {
+    grammar,
+    rules_by_name: grammar.rules_by_name(),
+    lookahead: Lookahead(grammar),
+    matches,
+    can_finish,
+  }
 }
 
 // The forest has every node that a parse of all the tokens uses, but may lack others.
@@ -57,7 +73,8 @@ pub fn parse(plan: Plan, tokens: [Str]) -> Chart {
   whole = Span { from: 0, to: tokens.size }
   root =
     parser.forest.nodes.find_last_where(node => node.label == :name(start) and node.span == whole)
-  Chart { root: root.map(at => Id(at)), progress: parser.position, forest: take parser.forest }
+  progress = if root is none { parser.progress() } else { tokens.size }
+  Chart { root: root.map(at => Id(at)), progress, forest: take parser.forest }
 }
 
 // Returns a forest with a node for each name over each span that it matches.
@@ -231,4 +248,33 @@ fn Parser.next_position(edit self) {
 
     @advance(item, leaf)
   }
+}
+
+// Returns the last position with an item that some parse could go through. The parser may have got
+// further, by rules that can't be finished. It doesn't skip those, because they affect the order of
+// the forest's ways, and so which trees are shown.
+fn Parser.progress(self) -> Size {
+  var tried = Set<(Size, Size)>()
+  for id, node in reverse @forest.nodes {
+    :prefix(rule, matched) = node.label else continue
+    if @leads_to_start(Item { id: Id(id), rule, matched, from: node.span.from }, edit tried) {
+      return node.span.to
+    }
+  }
+
+  0
+}
+
+// Follows an item back through those that wait for it, by rules that can be finished. `tried` has
+// the positions and names that have led nowhere, so no later call has to follow them again.
+fn Parser.leads_to_start(self, last: Item, edit tried: Set<(Size, Size)>) -> Bool {
+  var pending: List<Item> = [last]
+  while pending.pop() is some(item) {
+    if not @plan.can_finish[item.rule] { continue }
+    key = (item.from, @plan.grammar.rules[item.rule].name)
+    if key == (0, @plan.grammar.start) { return true }
+    if tried.add(key) { pending.extend(@waiting[key]) }
+  }
+
+  false
 }

@@ -7,6 +7,7 @@ import ./chart { Plan }
 import ./draw
 import ./grammar { Grammar }
 import ./lengths { Derivations }
+import ./matching
 import ./notation
 import ./report
 import ./spans
@@ -68,12 +69,24 @@ fn load_grammar(file: cli.File, start: Text?) -> Grammar {
     fail BadInput { message: "{file.text()}:{e.line}:{e.column}: {e.message}" }
   }
 
+  warn_of_unmatched_names(loaded)
   if start is some(name) {
     loaded.start = loaded.names.find(name)
       else fail BadInput { message: "{file.text()} has no rule for {name}" }
   }
 
   loaded
+}
+
+fn warn_of_unmatched_names(grammar: Grammar) {
+  matches = matching.by_name(grammar)
+  for rule in grammar.rules {
+    if rule.number == 1 and not matches[rule.name] {
+      io.print_error(
+        "parses: warning: {report.matches_nothing(grammar, rule.name)} (grammar line {rule.line})"
+      )
+    }
+  }
 }
 
 // An editor may save an empty file with a byte-order mark, which would be read as a blank line.

@@ -6,11 +6,11 @@ import ./forest { Span }
 import ./grammar { Grammar, Rule, quoted }
 import ./spans
 import ./tree { Tree }
-import ./verdict as verdicts { Tally, Verdict }
+import ./verdict as verdicts { Obstacle, Tally, Verdict }
 
 pub fn verdict(grammar: Grammar, tokens: [Str], found: Verdict) -> Text {
   match found {
-    :no_parse(progress) => "no parse: {obstacle(grammar, tokens, progress)}"
+    :no_parse(reason) => "no parse: {obstacle(grammar, tokens, reason)}"
     :one_parse => "1 parse"
     :ambiguous(count, shortest) => "{count} parses\n{readings(grammar, tokens, shortest)}"
     :infinite(endless, shortest) =>
@@ -77,14 +77,24 @@ fn with_tokens(heading: Str, tokens: Str) -> Text {
   if tokens.is_empty() { heading } else { "{heading}: {tokens}" }
 }
 
-// Says why parsing stopped after `progress` tokens.
-fn obstacle(grammar: Grammar, tokens: [Str], progress: Size) -> Text {
-  token = tokens.get(progress) else return "the input ends too soon"
+pub fn matches_nothing(grammar: Grammar, name: Size) -> Text {
+  "{grammar.names[name]} matches nothing"
+}
+
+fn obstacle(grammar: Grammar, tokens: [Str], reason: Obstacle) -> Text {
+  match reason {
+    :unmatched_start => matches_nothing(grammar, grammar.start)
+    :token(at) => blamed_token(grammar, at, tokens[at])
+    :early_end => "the input ends too soon"
+  }
+}
+
+fn blamed_token(grammar: Grammar, at: Size, token: Str) -> Text {
   is_known = grammar.rules.any(
     rule => rule.symbols.any(symbol => symbol is :token(known) and known == token)
   )
   problem = if is_known { "can't come here" } else { "isn't in the grammar" }
-  "token {progress + 1}, {printf.replace_control_chars(quoted(token))}, {problem}"
+  "token {at + 1}, {printf.replace_control_chars(quoted(token))}, {problem}"
 }
 
 pub const no_proof =

@@ -6,10 +6,17 @@ import ./cycle { Cycle }
 import ./meaning
 
 pub type Verdict =
-  | no_parse(progress: Size)  // Holds how many tokens were matched.
+  | no_parse(Obstacle)
   | one_parse
   | ambiguous(count: Nat, shortest: Ambiguity)
   | infinite(cycle: Cycle, shortest: Ambiguity)
+
+// Why an input has no parse.
+pub type Obstacle =
+  | unmatched_start  // The start name matches nothing.
+  // Some valid input begins with the tokens before this one, but none goes on with it.
+  | token(at: Size)
+  | early_end  // Some longer input has a parse.
 
 pub fn of(plan: Plan, tokens: [Str]) -> Verdict {
   spec parses = meaning.parses_of(plan.grammar, tokens)
@@ -26,7 +33,10 @@ pub fn of(plan: Plan, tokens: [Str]) -> Verdict {
   parsed = chart.parse(plan, tokens)
   root = parsed.root else {
     proof plan.whole(tokens).no_node_means_no_tree(parsed.forest, parses)
-    return :no_parse(parsed.progress)
+    if not plan.matches[plan.grammar.start] { return :no_parse(:unmatched_start) }
+    return :no_parse(
+      if parsed.progress < tokens.size { :token(parsed.progress) } else { :early_end }
+    )
   }
 
   // A span that no whole parse uses doesn't make the input ambiguous.

@@ -36,6 +36,22 @@ python3 -c 'print("( " * 100000 + ") " * 100000)' > sample
 run 1 count nests sample
 expect_line "line 1: 2 parses"
 
+# The parser gets 100,000 levels past the token that's to blame, which is as deep itself.
+echo 's -> "(" s ")" | "n" | "[" s never  never -> never' > unfinished
+python3 -c 'print("( " * 100000 + "[ " + "( " * 100000)' > sample
+run 3 count unfinished sample
+expect_line 'line 1: no parse: token 100001, "[", can'"'"'t come here'
+
+# Whether the first name matches anything depends on the last, 100,000 names away.
+python3 -c 'for n in range(100000): print(f"n{n} -> n{n + 1}")' > chain
+cp chain broken
+echo 'n100000 -> "x"' >> chain
+echo 'n100000 -> n0' >> broken
+run 0 rules chain
+[ ! -s err ]
+run 0 rules broken
+[ "$(grep -c 'matches nothing' err)" -eq 100001 ]
+
 echo 's -> "(" s ")" s | %empty' > brackets
 run 0 lengths brackets --up-to 2000
 expect_line "length 2000: $(catalan 1000)"

@@ -125,6 +125,8 @@ forest has to contain for the two to agree, and src/proofs/ has the reasons.
 - A length's count is its exact number of derivations, or infinite if there are endlessly many.
 - `generate` draws a rank below the length's count. Each such rank gives a derivation of that
   length, and no two give the same one.
+- A name is found to match nothing exactly when it has no tree for any input. Printing a warning for
+  each one that's found is only tested.
 - The check on a tree accepts it exactly when its rules derive the given tokens.
 - `count` and `generate` never pass without printing their warning that this is no proof. Its
   wording, and whether they should pass, given their verdicts, are only tested.

@@ -1,6 +1,6 @@
 // What it means for a grammar to have a tree, and a number of trees. This is only for claims, and
 // says nothing of how trees are found.
-part proofs/covering
+part proofs/covering, proofs/reaching
 
 import ./count { Count }
 import ./grammar { Grammar, Symbol }
@@ -38,6 +38,23 @@ pub spec fn Input.covers(
       and grammar.rules[rules[0]].name == name
       and @covers(grammar, grammar.rules[rules[0]].symbols + symbols[1..], rules[1..], from, to)
   }
+}
+
+// A derivation's rules, and where its tokens end.
+pub spec data Derivation { rules: [Size], to: Int }
+
+// Some derivation of the symbols matches the input from `from`, at least as far as `end`.
+pub spec fn Input.reaches(self, grammar: Grammar, symbols: [Symbol], from: Int, end: Int) -> Bool {
+  opaque
+
+  any found: Derivation {
+    found.to >= end and @covers(grammar, symbols, found.rules, from, found.to)
+  }
+}
+
+// The symbols derive some input, which may be the empty one.
+pub spec fn matches_something(grammar: Grammar, symbols: [Symbol]) -> Bool {
+  Input.anything.reaches(grammar, symbols, 0, 0)
 }
 
 // The trees of one name over one part of the input.

@@ -120,6 +120,9 @@ forest has to contain for the two to agree, and src/proofs/ has the reasons.
 **Proved,** for any grammar and input
 - A sample's verdict is right: no parse, one parse, exactly so many, or infinitely many. So endless
   parses never get a number, nothing else is called infinite, and looking ahead loses no parse.
+- The reason for "no parse" is true. Some valid input begins with the tokens before a blamed one, and
+  none begins with those and that token. If the input ends too soon, a longer one that begins with
+  it parses. The starting name is blamed exactly when it matches nothing.
 - Each row of `spans` has the exact count, and a name has no tree over a span with no row for it.
   The table comes with an ambiguity exactly when some row's count isn't 1.
 - A length's count is its exact number of derivations, or infinite if there are endlessly many.
@@ -133,7 +136,7 @@ forest has to contain for the two to agree, and src/proofs/ has the reasons.
 - `count`, `spans` and `generate` never pass without having checked an input. Turning a pass into
   exit code 0, and a refusal into 2, is only tested.
 
-The proofs of counts start from the grammar and tokens as they were read, and stop at the values
+The proofs of counts and reasons start from the grammar and tokens as they were read, and stop at the values
 that are handed over to be printed. No proof says that a run finishes, or that it doesn't panic.
 
 **Checked on every call**
@@ -144,8 +147,8 @@ that are handed over to be printed. No proof says that a run finishes, or that i
 
 **Only tested**
 - Which span is shown, with its ties, and which cycle. These are compared with a slow model, on
-  hundreds of random grammars of up to six names, and every input of up to four tokens. It's
-  tested on those too that no parse gets past the token where a sample is stuck.
+  hundreds of random grammars of up to six names, and every input of up to four tokens.
+- Whether a blamed token "can't come here" or "isn't in the grammar", and the number that it's given.
 - That the printed trees differ and are valid. Reports on such grammars are read back, and checked
   against the text of the grammar and the sample.
 - That ranks are drawn evenly, which is tested statistically, and turning a derivation into tokens.
@@ -153,4 +156,5 @@ that are handed over to be printed. No proof says that a run finishes, or that i
 
 The proved counts are tested too, in case a definition is wrong: against the model, on those
 grammars and on ones with 48 names and over 128 tokens, and against the Catalan numbers. Ranks are
-tested at counts beyond 2^128.
+tested at counts beyond 2^128. The reasons for "no parse", and the warnings that each command prints,
+are compared with the model too.

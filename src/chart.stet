@@ -1,12 +1,12 @@
 // Finds every parse of some tokens by Earley's algorithm, which takes any context-free grammar.
-part proofs/parsing
+part proofs/parsing, proofs/progressing
 
 import ./faithful { Head, Subject }
 import ./forest { Entry, Forest, Id, Label, Span, Way, leaf }
 import ./grammar { Grammar }
 import ./lookahead { Lookahead }
 import ./matching
-import ./meaning
+import ./meaning { Input }
 
 pub data Chart {
   forest: Forest,
@@ -23,6 +23,10 @@ pub type Plan {
   can_finish: List<Bool>,            // By rule, whether all of its names do.
 }
   claim @grammar.is_listed_in(@rules_by_name, @grammar.rules.size), @lookahead.is_settled(@grammar)
+  claim matching.is_exact(@grammar, @matches), @can_finish.size == @grammar.rules.size
+  claim every at, rule in @grammar.rules {
+    @can_finish[at] == meaning.matches_something(@grammar, rule.symbols)
+  }
 
 pub spec fn Plan.whole(self, tokens: [Str]) -> Subject {
   Subject { grammar: @grammar, scope: :whole(tokens, @lookahead) }
@@ -34,18 +38,12 @@ pub spec fn Plan.every_span(self, tokens: [Str]) -> Subject {
 
 pub fn Plan.new(grammar: Grammar) -> Plan {
   matches = matching.by_name(grammar)
-  can_finish = grammar.rules.map(rule => rule.symbols.all(symbol => if symbol is :name(name) {
-    matches[name]
-  } else {
-    true
-  }))
-
   Plan {
     grammar,
     rules_by_name: grammar.rules_by_name(),
     lookahead: Lookahead(grammar),
     matches,
-    can_finish,
+    can_finish: matching.by_rule(grammar, matches),
   }
 }
 
@@ -60,10 +58,14 @@ pub fn parse(plan: Plan, tokens: [Str]) -> Chart {
     every id: Id { not subject.is_node_of(result.forest, id, goal) }
   }
 
+  claim if result.root is none { meaning.is_progress(plan.grammar, tokens, result.progress) }
+
   start = plan.grammar.start
   var parser = Parser.new(plan, tokens)
   parser.predict(start)
   loop {
+    invariant parser.position <= tokens.size
+
     parser.visit_new_nodes()
     if parser.scanned.is_empty() { break }
     parser.next_position()
@@ -254,12 +256,24 @@ fn Parser.next_position(edit self) {
 // further, by rules that can't be finished. It doesn't skip those, because they affect the order of
 // the forest's ways, and so which trees are shown.
 fn Parser.progress(self) -> Size {
+  proved require @is_done()
+  claim meaning.is_progress(@plan.grammar, @tokens, result)
+
   var tried = Set<(Size, Size)>()
   for id, node in reverse @forest.nodes {
+    invariant @leads_nowhere(tried, []), @has_tried_from(tried, id)
+
+    proof @forest.ends_after_earlier(id)
+    proof @is_stuck_at(tried, id + 1, node.span.to)
     :prefix(rule, matched) = node.label else continue
     if @leads_to_start(Item { id: Id(id), rule, matched, from: node.span.from }, edit tried) {
       return node.span.to
     }
+  }
+
+  proof @is_stuck_at(tried, 0, 0)
+  proof if meaning.matches_something(@plan.grammar, [:name(@plan.grammar.start)]) {
+    meaning.begins_with_no_tokens(@plan.grammar, @tokens)
   }
 
   0
@@ -268,11 +282,28 @@ fn Parser.progress(self) -> Size {
 // Follows an item back through those that wait for it, by rules that can be finished. `tried` has
 // the positions and names that have led nowhere, so no later call has to follow them again.
 fn Parser.leads_to_start(self, last: Item, edit tried: Set<(Size, Size)>) -> Bool {
+  proved require @is_done(), last.id < @seen.size, @leads_nowhere(tried, [])
+  spec end = @seen[last.id].span.to
+  proved require last.is_seen(@seen, @seen.size, end)
+  claim if result {
+    meaning.can_begin(@plan.grammar, @tokens, end)
+  } else {
+    @leads_nowhere(tried, [])
+      and @has_tried(tried, last.rule, last.from)
+      and tried.has_all(old tried)
+  }
+
+  proof @subject().item_gets_to(@forest, @tokens, last.id, end)
   var pending: List<Item> = [last]
   while pending.pop() is some(item) {
+    invariant every each in pending { @gets_to(each, end) and each.from <= end }
+    invariant @leads_nowhere(tried, pending), tried.has_all(old tried)
+    invariant @has_tried(tried, last.rule, last.from) or pending.has(last)
+
     if not @plan.can_finish[item.rule] { continue }
     key = (item.from, @plan.grammar.rules[item.rule].name)
     if key == (0, @plan.grammar.start) { return true }
+    proof @waiting_items_get_to(key, end)
     if tried.add(key) { pending.extend(@waiting[key]) }
   }
 

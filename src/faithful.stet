@@ -1,12 +1,12 @@
 // Says which ways a forest has to have, to hold each of a grammar's trees once and nothing else.
 // This is only for claims.
-part proofs/completeness, proofs/exactness, proofs/soundness
+part proofs/beginning, proofs/completeness, proofs/exactness, proofs/soundness
 
 import ./count { Count }
 import ./forest { Entry, Forest, Id, Label, Span, Way, leaf }
 import ./grammar { Grammar, Symbol }
 import ./lookahead { Lookahead }
-import ./meaning { Goal, Input, Trees, Unbounded }
+import ./meaning { Derivation, Goal, Input, Trees, Unbounded }
 
 // Which trees a forest is built to hold.
 pub spec type Scope =

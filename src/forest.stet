@@ -49,6 +49,7 @@ pub type Forest {
     id == leaf or (node.ways.size > 0 and node.ways[0].left < id and node.ways[0].right < id)
   }
   claim are_distinct(@nodes), lists_ways(@nodes, @added), lists_newest(@nodes, @newest)
+  claim end_in_order(@nodes)
 
 pub spec fn Forest.has_no_repeats(self) -> Bool {
   opaque

@@ -12,12 +12,16 @@ pub spec fn is_marked(matches: [Bool], symbol: Symbol) -> Bool {
 // A rule whose first `passed` symbols are known to match something.
 type Item { rule: Size, passed: Size }
 
+// `matches` says which names match something.
+pub spec fn is_exact(grammar: Grammar, matches: [Bool]) -> Bool {
+  matches.size == grammar.names.size and every name: Size {
+    is_marked(matches, :name(name)) == matches_something(grammar, [:name(name)])
+  }
+}
+
 // Returns whether each name matches something. It passes each symbol of each rule at most once.
 pub fn by_name(grammar: Grammar) -> List<Bool> {
-  claim result.size == grammar.names.size
-  claim every name: Size {
-    is_marked(result, :name(name)) == matches_something(grammar, [:name(name)])
-  }
+  claim is_exact(grammar, result), is_settled(grammar, result)
 
   var matches = List.filled(grammar.names.size, false)
   var pending = List.filled_by(grammar.rules.size, rule => Item { rule, passed: 0 })
@@ -51,4 +55,26 @@ pub fn by_name(grammar: Grammar) -> List<Bool> {
   }
 
   matches
+}
+
+// Returns whether each rule can be finished, because all of its names match something.
+pub fn by_rule(grammar: Grammar, matches: [Bool]) -> List<Bool> {
+  proved require is_exact(grammar, matches), is_settled(grammar, matches)
+  claim result.size == grammar.rules.size
+  claim every at, rule in grammar.rules { result[at] == matches_something(grammar, rule.symbols) }
+
+  prove every rule in grammar.rules {
+    are_marked(matches, rule.symbols) == matches_something(grammar, rule.symbols)
+  } by {
+    if are_marked(matches, rule.symbols) { marked_symbols_match(grammar, matches, rule.symbols) }
+    if matches_something(grammar, rule.symbols) {
+      marks_what_matches(grammar, matches, rule.symbols)
+    }
+  }
+
+  grammar.rules.map(rule => rule.symbols.all(symbol => if symbol is :name(name) {
+    matches[name]
+  } else {
+    true
+  }))
 }

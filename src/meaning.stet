@@ -6,13 +6,14 @@ import ./count { Count }
 import ./grammar { Grammar, Symbol }
 import ./tree
 
-// What's matched: a sample, or any tokens at all.
-pub spec type Input = sample([Str]) | anything
+// What's matched: a sample, any tokens at all, or a sample's first tokens and then any at all.
+pub spec type Input = sample([Str]) | anything | beginning(tokens: [Str], count: Int)
 
 pub spec fn Input.takes(self, at: Int, token: Text) -> Bool {
   match self {
     :sample(tokens) => 0 <= at < tokens.size and tokens[at] == token
     :anything => true
+    :beginning(tokens, count) => at >= count or (0 <= at < tokens.size and tokens[at] == token)
   }
 }
 
@@ -55,6 +56,25 @@ pub spec fn Input.reaches(self, grammar: Grammar, symbols: [Symbol], from: Int, 
 // The symbols derive some input, which may be the empty one.
 pub spec fn matches_something(grammar: Grammar, symbols: [Symbol]) -> Bool {
   Input.anything.reaches(grammar, symbols, 0, 0)
+}
+
+// Some input with a parse begins with the first `count` of these tokens.
+pub spec fn can_begin(grammar: Grammar, tokens: [Str], count: Int) -> Bool {
+  Input.beginning(tokens, count).reaches(grammar, [:name(grammar.start)], 0, count)
+}
+
+// Some longer input with a parse begins with all of these tokens.
+pub spec fn can_go_on(grammar: Grammar, tokens: [Str]) -> Bool {
+  Input.beginning(tokens, tokens.size).reaches(grammar, [:name(grammar.start)], 0, tokens.size + 1)
+}
+
+// Some input with a parse begins with the first `count` tokens, unless none has a parse at all, and
+// none begins with more of them.
+pub spec fn is_progress(grammar: Grammar, tokens: [Str], count: Int) -> Bool {
+  count <= tokens.size
+    and (can_begin(grammar, tokens, count)
+      or not matches_something(grammar, [:name(grammar.start)]))
+    and (count == tokens.size or not can_begin(grammar, tokens, count + 1))
 }
 
 // The trees of one name over one part of the input.

@@ -3,7 +3,8 @@ import big { Nat }
 import ./ambiguity { Ambiguity }
 import ./chart { Plan }
 import ./cycle { Cycle }
-import ./meaning
+import ./grammar { Grammar }
+import ./meaning { can_begin, can_go_on, matches_something }
 
 pub type Verdict =
   | no_parse(Obstacle)
@@ -18,6 +19,15 @@ pub type Obstacle =
   | token(at: Size)
   | early_end  // Some longer input has a parse.
 
+pub spec fn Obstacle.is_true_of(self, grammar: Grammar, tokens: [Str]) -> Bool {
+  match self {
+    :unmatched_start => not matches_something(grammar, [:name(grammar.start)])
+    :token(at) =>
+      at < tokens.size and can_begin(grammar, tokens, at) and not can_begin(grammar, tokens, at + 1)
+    :early_end => can_go_on(grammar, tokens)
+  }
+}
+
 pub fn of(plan: Plan, tokens: [Str]) -> Verdict {
   spec parses = meaning.parses_of(plan.grammar, tokens)
   claim match result {
@@ -27,6 +37,7 @@ pub fn of(plan: Plan, tokens: [Str]) -> Verdict {
     :infinite(_, _) => parses.is_infinite()
   }
 
+  claim if result is :no_parse(reason) { reason.is_true_of(plan.grammar, tokens) }
   claim if result is :ambiguous(_, shortest) { shortest.has_two_trees(plan.grammar, tokens) }
   claim if result is :infinite(_, shortest) { shortest.has_two_trees(plan.grammar, tokens) }
 
@@ -34,9 +45,9 @@ pub fn of(plan: Plan, tokens: [Str]) -> Verdict {
   root = parsed.root else {
     proof plan.whole(tokens).no_node_means_no_tree(parsed.forest, parses)
     if not plan.matches[plan.grammar.start] { return :no_parse(:unmatched_start) }
-    return :no_parse(
-      if parsed.progress < tokens.size { :token(parsed.progress) } else { :early_end }
-    )
+    if parsed.progress < tokens.size { return :no_parse(:token(parsed.progress)) }
+    proof meaning.unparsed_beginning_goes_on(plan.grammar, tokens)
+    return :no_parse(:early_end)
   }
 
   // A span that no whole parse uses doesn't make the input ambiguous.

@@ -7,6 +7,14 @@ spec fn are_distinct(nodes: [Node]) -> Bool {
   nodes.all_distinct(node => (node.label, node.span))
 }
 
+spec fn end_in_order(nodes: [Node]) -> Bool {
+  opaque
+
+  every id, node in nodes {
+    every earlier in 0..id { nodes[earlier].span.to <= node.span.to }
+  }
+}
+
 // `added` has just the nodes' ways.
 spec fn lists_ways(nodes: [Node], added: SpecSet<Entry>) -> Bool {
   opaque
@@ -46,4 +54,9 @@ pub proof fn Forest.is_one_node(self, id: Id, other: Id) {
   require id < @nodes.size, other < @nodes.size
   require @nodes[id].label == @nodes[other].label, @nodes[id].span == @nodes[other].span
   claim id == other
+}
+
+pub proof fn Forest.ends_after_earlier(self, id: Int) {
+  require 0 <= id < @nodes.size
+  claim every earlier in 0..id { @nodes[earlier].span.to <= @nodes[id].span.to }
 }

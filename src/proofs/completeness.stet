@@ -124,7 +124,7 @@ proof fn Subject.finishes_rule(self, trees: Forest, done: Progress, rest: [Size]
     middle = done.to + cut.tokens
     (inner, later) = (rest[..cut.rules], rest[cut.rules..])
     if @scope is :whole(tokens, sets) {
-      sets.allows_rest(@grammar, tokens, done.rule, matched, later, middle, to)
+      sets.allows_rest(@grammar, tokens, @input(), done.rule, matched, later, middle, to)
     }
 
     @finds_tree(trees, name, done.to, middle, inner)
@@ -150,7 +150,7 @@ proof fn Subject.finds_tree(self, trees: Forest, name: Size, from: Size, to: Siz
 
   rule = rules[0]
   if @scope is :whole(tokens, sets) {
-    sets.allows_rest(@grammar, tokens, rule, 0, rules[1..], from, to)
+    sets.allows_rest(@grammar, tokens, @input(), rule, 0, rules[1..], from, to)
   }
 
   trees.leaf_holds_nothing()

@@ -89,10 +89,18 @@ proof fn Sets.split_beginning(
   }
 }
 
+// The input takes no token at this position but the sample's.
+pub spec fn agrees_at(input: Input, tokens: [Str], at: Int) -> Bool {
+  every token: Text {
+    if input.takes(at, token) { Input.sample(tokens).takes(at, token) }
+  }
+}
+
 proof fn Lookahead.foresees(
   self,
   grammar: Grammar,
   tokens: [Str],
+  input: Input,
   symbols: [Symbol],
   rules: [Size],
   from: Int,
@@ -100,13 +108,13 @@ proof fn Lookahead.foresees(
   may_follow: Bool,
 ) {
   require @is_settled(grammar), from < to or may_follow
-  require Input.sample(tokens).covers(grammar, symbols, rules, from, to)
+  require input.covers(grammar, symbols, rules, from, to), agrees_at(input, tokens, from)
   decreases rules.size
   claim @sets.may_begin(symbols, @code_at(tokens, from), may_follow)
 
   if symbols.size > 0 and symbols[0] is :name(_) {
     rule = grammar.rules[rules[0]]
-    @foresees(grammar, tokens, rule.symbols + symbols[1..], rules[1..], from, to, may_follow)
+    @foresees(grammar, tokens, input, rule.symbols + symbols[1..], rules[1..], from, to, may_follow)
     @sets.split_beginning(rule.symbols, symbols[1..], @code_at(tokens, from), may_follow)
   }
 }
@@ -117,12 +125,13 @@ pub proof fn Lookahead.allows_whole(self, grammar: Grammar, tokens: [Str]) {
   claim @lets_end(grammar.start, tokens, tokens.size)
 }
 
-// If the rest of a rule matches up to a place where its name may end, then what comes before that
-// rest is allowed too: the rule's start, or the end of a name in it.
+// If the rest of a rule matches the next token, or is empty where its name may end, then what comes
+// before that rest is allowed too: the rule's start, or the end of a name in it.
 pub proof fn Lookahead.allows_rest(
   self,
   grammar: Grammar,
   tokens: [Str],
+  input: Input,
   at: Size,
   matched: Size,
   rules: [Size],
@@ -133,8 +142,9 @@ pub proof fn Lookahead.allows_rest(
 
   spec rule = grammar.rules[at]
 
-  require matched <= rule.symbols.size, @lets_end(rule.name, tokens, to)
-  require Input.sample(tokens).covers(grammar, rule.symbols[matched..], rules, from, to)
+  require matched <= rule.symbols.size, from < to or @lets_end(rule.name, tokens, to)
+  require input.covers(grammar, rule.symbols[matched..], rules, from, to),
+    agrees_at(input, tokens, from)
 
   claim if matched == 0 { @lets_start(at, tokens, from) }
   claim if matched > 0 and rule.symbols[matched - 1] is :name(name) {
@@ -144,6 +154,7 @@ pub proof fn Lookahead.allows_rest(
   @foresees(
     grammar,
     tokens,
+    input,
     rule.symbols[matched..],
     rules,
     from,

@@ -44,7 +44,7 @@ spec fn loses_no_rule(
 }
 
 // No rule could mark another name.
-spec fn is_settled(grammar: Grammar, matches: [Bool]) -> Bool {
+pub spec fn is_settled(grammar: Grammar, matches: [Bool]) -> Bool {
   every rule in grammar.rules {
     is_marked(matches, :name(rule.name)) or not are_marked(matches, rule.symbols)
   }

@@ -1,8 +1,10 @@
-// Derivations can be finished by symbols that match something.
+// Derivations can be finished by symbols that match something, where an input takes any tokens.
 part of meaning
 
 // From this position on, the input takes any tokens at all.
-pub spec fn Input.is_open_at(self, _at: Int) -> Bool { self is :anything }
+pub spec fn Input.is_open_at(self, at: Int) -> Bool {
+  self is :anything or (self is :beginning(_, count) and at >= count)
+}
 
 pub proof fn Input.reaches_by(
   self,
@@ -95,5 +97,130 @@ pub proof fn parts_match(grammar: Grammar, symbols: [Symbol]) {
     parts_match(grammar, symbols[1..])
     Input.anything.goes_on(grammar, [symbols[0]], symbols[1..], 0, 0)
     prove [symbols[0]] + symbols[1..] == symbols
+  }
+}
+
+pub proof fn Input.shows_match(
+  self,
+  grammar: Grammar,
+  symbols: [Symbol],
+  rules: [Size],
+  from: Int,
+  to: Int,
+) {
+  require @covers(grammar, symbols, rules, from, to)
+  claim matches_something(grammar, symbols)
+
+  @moves(:anything, grammar, symbols, rules, from, to, 0)
+  Input.anything.reaches_by(grammar, symbols, 0, 0, Derivation { rules, to: to - from })
+}
+
+pub proof fn Input.finishes(
+  self,
+  grammar: Grammar,
+  symbols: [Symbol],
+  count: Size,
+  from: Int,
+  end: Int,
+) {
+  require count <= symbols.size, @reaches(grammar, symbols[..count], from, end)
+  require @is_open_at(end), matches_something(grammar, symbols)
+  claim @reaches(grammar, symbols, from, end)
+
+  (front, back) = (symbols[..count], symbols[count..])
+  prove front + back == symbols
+  prove every found: Derivation {
+    if Input.anything.covers(grammar, symbols, found.rules, 0, found.to) {
+      matches_something(grammar, back)
+    }
+  } by {
+    cut = extent(grammar, front, found.rules)
+    Input.anything.split(grammar, front, back, found.rules, 0, found.to)
+    Input.anything.shows_match(grammar, back, found.rules[cut.rules..], cut.tokens, found.to)
+  }
+
+  @goes_on(grammar, front, back, from, end)
+}
+
+pub proof fn Input.reaches_after(
+  self,
+  grammar: Grammar,
+  front: [Symbol],
+  back: [Symbol],
+  rules: [Size],
+  from: Int,
+  middle: Int,
+  end: Int,
+) {
+  require @covers(grammar, front, rules, from, middle), @reaches(grammar, back, middle, end)
+  claim @reaches(grammar, front + back, from, end)
+
+  prove every rest: Derivation {
+    if rest.to >= end and @covers(grammar, back, rest.rules, middle, rest.to) {
+      @reaches(grammar, front + back, from, end)
+    }
+  } by {
+    @join(grammar, front, back, rules, rest.rules, from, middle, rest.to)
+    @reaches_by(grammar, front + back, from, end, Derivation { ..rest, rules: rules + rest.rules })
+  }
+}
+
+// Up to its end, a sample's beginning is matched just as the sample is.
+pub proof fn beginning_agrees(
+  grammar: Grammar,
+  tokens: [Str],
+  end: Int,
+  symbols: [Symbol],
+  rules: [Size],
+  from: Int,
+  to: Int,
+) {
+  require to <= end
+  decreases (rules.size, symbols.size)
+  claim Input.beginning(tokens, end).covers(grammar, symbols, rules, from, to)
+    == Input.sample(tokens).covers(grammar, symbols, rules, from, to)
+
+  if symbols.size == 0 { return }
+  if symbols[0] is :token(_) {
+    beginning_agrees(grammar, tokens, end, symbols[1..], rules, from + 1, to)
+  } else if rules.size > 0 and rules[0] < grammar.rules.size {
+    beginning_agrees(
+      grammar,
+      tokens,
+      end,
+      grammar.rules[rules[0]].symbols + symbols[1..],
+      rules[1..],
+      from,
+      to,
+    )
+  }
+}
+
+pub proof fn begins_with_no_tokens(grammar: Grammar, tokens: [Str]) {
+  require matches_something(grammar, [:name(grammar.start)])
+  claim can_begin(grammar, tokens, 0)
+
+  input = Input.beginning(tokens, 0)
+  input.reaches_by(grammar, [], 0, 0, Derivation { rules: [], to: 0 })
+  input.goes_on(grammar, [], [:name(grammar.start)], 0, 0)
+}
+
+pub proof fn unparsed_beginning_goes_on(grammar: Grammar, tokens: [Str]) {
+  require can_begin(grammar, tokens, tokens.size), parses_of(grammar, tokens).has_exactly(0)
+  claim can_go_on(grammar, tokens)
+
+  input = Input.beginning(tokens, tokens.size)
+  start: [Symbol] = [:name(grammar.start)]
+  prove every found: Derivation {
+    if found.to >= tokens.size and input.covers(grammar, start, found.rules, 0, found.to) {
+      can_go_on(grammar, tokens)
+    }
+  } by {
+    if found.to == tokens.size {
+      beginning_agrees(grammar, tokens, tokens.size, start, found.rules, 0, found.to)
+      prove parses_of(grammar, tokens).has_trees(Trees { list: [found.rules] })
+    } else {
+      input.reaches_by(grammar, start, 0, tokens.size + 1, found)
+    }
   }
 }

@@ -263,7 +263,6 @@ fn Parser.progress(self) -> Size {
   for id, node in reverse @forest.nodes {
     invariant @leads_nowhere(tried, []), @has_tried_from(tried, id)
 
-    proof @forest.ends_after_earlier(id)
     proof @is_stuck_at(tried, id + 1, node.span.to)
     :prefix(rule, matched) = node.label else continue
     if @leads_to_start(Item { id: Id(id), rule, matched, from: node.span.from }, edit tried) {

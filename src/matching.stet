@@ -29,7 +29,6 @@ pub fn by_name(grammar: Grammar) -> List<Bool> {
   // For each name that isn't known to match, the items that need it next.
   var waiting = List.filled(grammar.names.size, List<Item>())
   while pending.pop() is some(item) {
-    invariant matches.size == grammar.names.size, waiting.size == grammar.names.size
     invariant has_no_false_marks(grammar, matches), are_waiting(grammar, matches, waiting)
     invariant every each in pending { each.has_passed(grammar, matches) }
     invariant loses_no_rule(grammar, matches, pending, waiting)
@@ -47,6 +46,7 @@ pub fn by_name(grammar: Grammar) -> List<Bool> {
     }
   }
 
+  // Each rule that hasn't marked its name is waiting for one that was never marked.
   prove is_settled(grammar, matches)
   prove every name: Size {
     if matches_something(grammar, [:name(name)]) { is_marked(matches, :name(name)) }

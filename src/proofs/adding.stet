@@ -55,8 +55,3 @@ pub proof fn Forest.is_one_node(self, id: Id, other: Id) {
   require @nodes[id].label == @nodes[other].label, @nodes[id].span == @nodes[other].span
   claim id == other
 }
-
-pub proof fn Forest.ends_after_earlier(self, id: Int) {
-  require 0 <= id < @nodes.size
-  claim every earlier in 0..id { @nodes[earlier].span.to <= @nodes[id].span.to }
-}

@@ -30,11 +30,9 @@ pub proof fn Subject.item_gets_to(self, trees: Forest, tokens: [Str], id: Id, en
   rules = trees.tree_of(id, 0, trees.nodes.size)[1..]
   meaning.beginning_agrees(@grammar, tokens, end, symbols[..matched], rules, from, to)
   if to == end {
-    input.reaches_by(@grammar, symbols[..matched], from, end, Derivation { rules, to })
     input.finishes(@grammar, symbols, matched, from, end)
   } else {
     input.reaches_after(@grammar, symbols[..matched], [symbols[matched]], rules, from, to, end)
-    prove symbols[..matched] + [symbols[matched]] == symbols[..matched + 1]
     input.finishes(@grammar, symbols, matched + 1, from, end)
   }
 

@@ -68,13 +68,6 @@ proof fn marks_what_derives(
   } else {
     body = grammar.rules[rules[0]].symbols
     marks_what_derives(grammar, matches, body + symbols[1..], rules[1..], from, to)
-    prove every at, symbol in body { is_marked(matches, symbol) } by {
-      prove (body + symbols[1..])[at] == symbol
-    }
-
-    prove every at in 1..symbols.size { is_marked(matches, symbols[at]) } by {
-      prove (body + symbols[1..])[body.size + at - 1] == symbols[at]
-    }
   }
 }
 

@@ -58,7 +58,6 @@ proof fn Parser.is_stuck_at(self, tried: Set<(Size, Size)>, first: Int, at: Size
 
   if at < @tokens.size {
     search = faithful.Search { tokens: @tokens, end: at + 1, tried }
-    prove @subject().has_followed(@seen, search)
     @subject().misses_no_beginning(@forest, search)
   }
 }

@@ -64,7 +64,6 @@ pub proof fn Input.goes_on(
     both = Derivation { rules: first.rules + rest.rules, to: first.to + rest.to }
     Input.anything.moves(self, grammar, back, rest.rules, 0, rest.to, first.to)
     @join(grammar, front, back, first.rules, rest.rules, from, first.to, both.to)
-    @reaches_by(grammar, front + back, from, end, both)
   }
 }
 
@@ -112,7 +111,6 @@ pub proof fn Input.shows_match(
   claim matches_something(grammar, symbols)
 
   @moves(:anything, grammar, symbols, rules, from, to, 0)
-  Input.anything.reaches_by(grammar, symbols, 0, 0, Derivation { rules, to: to - from })
 }
 
 pub proof fn Input.finishes(
@@ -128,7 +126,6 @@ pub proof fn Input.finishes(
   claim @reaches(grammar, symbols, from, end)
 
   (front, back) = (symbols[..count], symbols[count..])
-  prove front + back == symbols
   prove every found: Derivation {
     if Input.anything.covers(grammar, symbols, found.rules, 0, found.to) {
       matches_something(grammar, back)
@@ -161,7 +158,6 @@ pub proof fn Input.reaches_after(
     }
   } by {
     @join(grammar, front, back, rules, rest.rules, from, middle, rest.to)
-    @reaches_by(grammar, front + back, from, end, Derivation { ..rest, rules: rules + rest.rules })
   }
 }
 
@@ -219,8 +215,6 @@ pub proof fn unparsed_beginning_goes_on(grammar: Grammar, tokens: [Str]) {
     if found.to == tokens.size {
       beginning_agrees(grammar, tokens, tokens.size, start, found.rules, 0, found.to)
       prove parses_of(grammar, tokens).has_trees(Trees { list: [found.rules] })
-    } else {
-      input.reaches_by(grammar, start, 0, tokens.size + 1, found)
     }
   }
 }

@@ -1,17 +1,7 @@
 # Notes
 
 ## Open questions about the spec
-- **Which grammar notation?** The spec names none. This reads plain BNF, with no `*`, `+`, `?` or
-  precedence, since the count for those depends on how a parser generator expands them.
-- **Is a cycle infinite for the whole grammar, or only for some inputs?** Only for the inputs and
-  lengths whose parses can pass through it. Any other input still gets its exact count.
-- **What does an even draw mean among infinitely many derivations?** Nothing, so `generate` refuses
-  such a length and shows the cycle.
-- **How long may a sample be?** The spec gives no size. A right-recursive list with a trailing comma
-  takes gigabytes at a few thousand items (README.md, Size). Leo's extension of Earley's algorithm
-  would make it linear, but the parser and its proofs would need reworking.
-- **May a huge tree be abbreviated?** Today it's built in full, so empty rules that double at dozens
-  of levels exhaust memory before the count is printed. Repeated subtrees could be shown just once.
+None.
 
 ## Rules that must always hold
 1. A count is the exact number of parse trees, however large it is.
@@ -27,6 +17,11 @@
    and none begins with those and the blamed token. If it "ends too soon", some longer input parses.
 
 ## Other rules
+- Grammars are plain BNF, with no `*`, `+`, `?` or precedence.
+- A cycle makes infinite only the inputs and lengths that can use it. `generate` refuses such a
+  length, and shows the cycle.
+- Trees are always shown whole, never abbreviated. The cost of that, and of long right-recursive
+  lists with a trailing comma, is accepted, so long as README.md gives both limits and the workaround.
 - In grammars and samples, a line ends with LF or CR LF. A CR anywhere else is an error.
 - A name is ASCII letters, digits and `_`. One with no rule is an error, and isn't taken for a token.
 - A token can't be empty, start with a byte-order mark, or contain a space or a control character.

@@ -107,8 +107,9 @@ Two kinds of grammar cost more than you might expect:
 - A right-recursive list, such as `items -> item | item "," items`, grows with the square of its
   length if what continues it may also follow it, as a trailing comma does. Write
   `items -> item | items "," item`, and it stays as cheap as the first row.
-- The trees that are shown or drawn are built in full, and empty rules can make one huge, however
-  short its input is. With `a -> b b`, `b -> c c` and so on down to `%empty`, 24 levels take 1.5 GB.
+- The trees that are shown or drawn are built in full, and never abbreviated. Empty rules can make
+  one huge, however short its input is. With `a -> b b`, `b -> c c` and so on down to `%empty`, 24
+  levels take 1.5 GB. Write such a name's one empty tree directly, as `a -> %empty`.
 
 ## What's proved, checked and tested
 
@@ -136,8 +137,8 @@ forest has to contain for the two to agree, and src/proofs/ has the reasons.
 - `count`, `spans` and `generate` never pass without having checked an input. Turning a pass into
   exit code 0, and a refusal into 2, is only tested.
 
-The proofs of counts and reasons start from the grammar and tokens as they were read, and stop at the values
-that are handed over to be printed. No proof says that a run finishes, or that it doesn't panic.
+The proofs of counts and reasons start from the grammar and tokens as they were read, and stop at the
+values that are handed over to be printed. No proof says that a run finishes, or doesn't panic.
 
 **Checked on every call**
 - The two trees of an ambiguity differ, and both pass that check for the span that's shown. It's
@@ -148,7 +149,7 @@ that are handed over to be printed. No proof says that a run finishes, or that i
 **Only tested**
 - Which span is shown, with its ties, and which cycle. These are compared with a slow model, on
   hundreds of random grammars of up to six names, and every input of up to four tokens.
-- Whether a blamed token "can't come here" or "isn't in the grammar", and the number that it's given.
+- Whether a blamed token "can't come here" or "isn't in the grammar", and its printed number.
 - That the printed trees differ and are valid. Reports on such grammars are read back, and checked
   against the text of the grammar and the sample.
 - That ranks are drawn evenly, which is tested statistically, and turning a derivation into tokens.

@@ -11,10 +11,14 @@ None.
 5. A generated input has the length that I asked for, and every derivation of that length is
    equally likely.
 6. I'm never told that my grammar is unambiguous because some inputs passed.
-7. `count`, `spans` and `generate` never exit with 0 without having checked an input.
+7. `count`, `spans`, `generate` and `cover` never exit with 0 without having checked an input.
 8. I'm warned about a name exactly when it matches nothing.
 9. When I'm told where a sample is stuck, some valid input begins with the tokens before that point,
    and none begins with those and the blamed token. If it "ends too soon", some longer input parses.
+10. Every usable chain up to the depth is in a tree of some input that `cover` prints, and no shorter
+    input has it.
+11. `cover` calls a rule unused exactly when no valid input's tree has it.
+12. Every ambiguous input that `cover` prints is counted under exactly one cause.
 
 ## Other rules
 - Grammars are plain BNF, with no `*`, `+`, `?` or precedence.
@@ -30,7 +34,8 @@ None.
 - A blank alternative is an error, since it's usually a stray `|`.
 - An alternative that's written twice gives two different trees.
 - A name that matches something gets no warning, even if it's never used.
-- Warnings come as soon as the grammar is read, so also before a refusal of `--start` or `-n 0`.
+- Warnings come as soon as the grammar is read, so also before a refusal of `--start`, `-n 0` or
+  `--depth 0`.
 - Samples have no comments or quoting, so `#` is a token like any other.
 - Samples that hold just a byte-order mark have no lines, like an empty file.
 - A blamed token "isn't in the grammar" only if no rule has it, even one that can't be finished.
@@ -44,3 +49,7 @@ None.
 - `generate` draws 10 inputs by default. Draws are independent, so an input may repeat, and one with
   k parses is k times as likely as one with a single parse.
 - Without `--seed`, `generate` picks a seed and prints it.
+- `cover` ranks a token by its first place in any rule, even an unused one, whatever `--start` says.
+- `cover` refuses `--depth 0` even if the starting name matches nothing.
+- The number of chains is exact, however large it is. It counts chains that share an input separately.
+- A cause is just a set of rules, so two different ambiguities with the same top rules share one.

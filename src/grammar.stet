@@ -8,6 +8,9 @@ pub data Rule { name: Size, symbols: List<Symbol>, number: Int, line: Int }
 
 pub data Grammar { names: List<Text>, rules: List<Rule>, start: Size = 0 }
 
+// Where a name stands in a rule: `at` is its position among the rule's symbols.
+pub data Place { rule: Size, at: Size, name: Size }
+
 // Returns the token as it's written in a grammar.
 pub fn quoted(token: Str) -> Text { `"` + token.replace(`\`, `\\`).replace(`"`, `\"`) + `"` }
 
@@ -44,4 +47,13 @@ pub fn Grammar.rules_by_name(self) -> List<List<Size>> {
   var by_name = List.filled(@names.size, List<Size>())
   for at, rule in @rules { by_name[rule.name].push(at) }
   by_name
+}
+
+pub fn Grammar.places_in(self, rule: Size) -> List<Place> {
+  var places = List<Place>()
+  for at, symbol in @rules[rule].symbols {
+    if symbol is :name(name) { places.push(Place { rule, at, name }) }
+  }
+
+  places
 }

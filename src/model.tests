@@ -232,3 +232,21 @@ pub fn can_begin(grammar: Grammar, name: Size, tokens: [Str]) -> Bool {
     if has_tree.size == known { return has_tree.has((name, 0, tokens.size)) }
   }
 }
+
+// Returns whether some valid input's tree has the rule. It gives each name a copy that has just
+// the trees with that rule in them, and asks whether the start name's copy matches something.
+pub fn is_used(grammar: Grammar, wanted: Size) -> Bool {
+  offset = grammar.names.size
+  var rules = copy grammar.rules
+  rules.push(Rule { ..grammar.rules[wanted], name: offset + grammar.rules[wanted].name })
+  for rule in grammar.rules {
+    for at, symbol in rule.symbols {
+      :name(name) = symbol else continue
+      var symbols = copy rule.symbols
+      symbols[at] = :name(offset + name)
+      rules.push(Rule { ..rule, name: offset + rule.name, symbols })
+    }
+  }
+
+  can_begin(Grammar { names: grammar.names + grammar.names, rules }, offset + grammar.start, [])
+}

@@ -57,3 +57,27 @@ pub fn Grammar.places_in(self, rule: Size) -> List<Place> {
 
   places
 }
+
+// Returns, for each name, the positions of the rules that have it among their symbols.
+pub fn Grammar.rules_using(self) -> List<List<Size>> {
+  var users = List.filled(@names.size, List<Size>())
+  for at, rule in @rules {
+    for symbol in rule.symbols {
+      if symbol is :name(name) and users[name].last() != at { users[name].push(at) }
+    }
+  }
+
+  users
+}
+
+// Returns each token once, in the order in which they first appear.
+pub fn Grammar.tokens(self) -> List<Text> {
+  var tokens = Set<Text>()
+  for rule in @rules {
+    for symbol in rule.symbols {
+      if symbol is :token(token) { tokens.add(token) }
+    }
+  }
+
+  tokens.keys()
+}

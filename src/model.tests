@@ -250,3 +250,21 @@ pub fn is_used(grammar: Grammar, wanted: Size) -> Bool {
 
   can_begin(Grammar { names: grammar.names + grammar.names, rules }, offset + grammar.start, [])
 }
+
+// Returns every sequence of up to `length` of the grammar's tokens, in the order that cover uses.
+pub fn ordered_inputs(grammar: Grammar, length: Size) -> List<List<Str>> {
+  var tokens = List<Str>()
+  for rule in grammar.rules {
+    for symbol in rule.symbols {
+      if symbol is :token(token) { _ = tokens.push_unique(token) }
+    }
+  }
+
+  var inputs: List<List<Str>> = [[]], at = 0
+  while at < inputs.size and inputs[at].size < length {
+    for token in tokens { inputs.push(inputs[at] + [token]) }
+    at += 1
+  }
+
+  inputs
+}

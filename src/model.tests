@@ -268,3 +268,25 @@ pub fn ordered_inputs(grammar: Grammar, length: Size) -> List<List<Str>> {
 
   inputs
 }
+
+// A chain's first rule, and then in turn a position among the last rule's symbols, and a rule for
+// the name there.
+pub type Chain = List<Size>
+
+// Returns every chain of depth 1 to `depth` whose rules are all used.
+pub fn usable_chains(grammar: Grammar, depth: Size) -> List<Chain> {
+  used = List<Size>.filled_by(grammar.rules.size, at => at).filter(at => is_used(grammar, at))
+  var chains: List<Chain> = used.map(rule => [rule]), done = 0
+  while done < chains.size and chains[done].size < 2 * depth - 1 {
+    chain = chains[done]
+    for at, symbol in grammar.rules[chain[chain.size - 1]].symbols {
+      for rule in used {
+        if symbol == :name(grammar.rules[rule].name) { chains.push(chain + [at, rule]) }
+      }
+    }
+
+    done += 1
+  }
+
+  chains
+}

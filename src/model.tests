@@ -290,3 +290,37 @@ pub fn usable_chains(grammar: Grammar, depth: Size) -> List<Chain> {
 
   chains
 }
+
+// Returns the divisions of the cell's trees that have this rule at the top.
+pub fn Model.divisions_by(self, rule: Rule, tokens: [Str], cell: Cell) -> Divisions {
+  if rule.name != cell.0 { return [] }
+  divide(rule.symbols, tokens, cell.1, cell.2)
+    .filter(cells => cells.all(part => @count(part) != "0"))
+}
+
+// Returns the chains of depth 1 to `depth` that are in some tree of the whole input.
+pub fn chains_in(grammar: Grammar, tokens: [Str], depth: Size) -> Set<Chain> {
+  trees = Model(grammar, tokens)
+  cells = trees.cells_below((grammar.start, 0, tokens.size))
+
+  // For each cell, the chains that start at the top of one of its trees.
+  var on_top = Map.of(cells, cell => (cell, Set<Chain>()))
+  for _ in 0..depth {
+    below = copy on_top
+    for cell in cells {
+      for position, rule in grammar.rules {
+        places = List<Size>
+          .filled_by(rule.symbols.size, at => at)
+          .filter(at => rule.symbols[at] is :name(_))
+        for parts in trees.divisions_by(rule, tokens, cell) {
+          on_top[cell].add([position])
+          for index, part in parts {
+            for chain in below[part] { on_top[cell].add([position, places[index]] + chain) }
+          }
+        }
+      }
+    }
+  }
+
+  Set.of(on_top.values().flat_map(chains => chains.keys()))
+}

@@ -4,8 +4,8 @@ import ./grammar { Grammar }
 import ./tree { Tree }
 
 // Two trees of one name over one span, which differ in their top rule or in how it divides the
-// span.
-pub data Ambiguity { name: Size, span: Span, first: Tree, second: Tree }
+// span. `top_rules` has every rule that's at the top of some such tree, in the grammar's order.
+pub data Ambiguity { name: Size, span: Span, first: Tree, second: Tree, top_rules: List<Size> }
 
 pub spec fn Ambiguity.has_two_trees(self, grammar: Grammar, tokens: [Str]) -> Bool {
   @span.from <= @span.to <= tokens.size
@@ -33,7 +33,23 @@ pub fn shortest(grammar: Grammar, tokens: [Str], parses: Forest, used: [Id]) -> 
     and tree.is_valid(grammar, fork.name, second, covered)
   if first == second or not are_valid { panic("a fork gives two different valid trees") }
 
-  Ambiguity { name: fork.name, span: fork.span, first, second }
+  Ambiguity {
+    name: fork.name,
+    span: fork.span,
+    first,
+    second,
+    top_rules: top_rules(parses, fork.top),
+  }
+}
+
+// Each way of a name's node is a different one of its rules.
+fn top_rules(parses: Forest, top: Id) -> List<Size> {
+  rules = parses.nodes[top].ways.map(way => {
+    :prefix(rule, _) = parses.nodes[way.left].label else panic("a name is made of a whole rule")
+    rule
+  })
+
+  rules.sorted()
 }
 
 // Returns none unless `top` is a name whose trees don't all start with the same rule and division.

@@ -12,6 +12,14 @@ pub type Verdict =
   | ambiguous(count: Nat, shortest: Ambiguity)
   | infinite(cycle: Cycle, shortest: Ambiguity)
 
+// Returns where the readings part ways, if there are several.
+pub fn Verdict.ambiguity(self) -> read Ambiguity? {
+  match self {
+    :no_parse(_) | :one_parse => none
+    :ambiguous(_, shortest) | :infinite(_, shortest) => shortest
+  }
+}
+
 // Why an input has no parse.
 pub type Obstacle =
   | unmatched_start  // The start name matches nothing.

@@ -69,3 +69,17 @@ test "verdicts, shortest spans and cycles agree with the model" {
     }
   }
 }
+
+test "an ambiguity's top rules are all that the model has for its name and span" {
+  grammar = random_grammar(each(Shape.all), each(0..200))
+  plan = Plan(grammar)
+  for tokens in inputs_up_to(4) {
+    found = of(plan, tokens)
+    shown = found.ambiguity() else continue
+    expected = Model(grammar, tokens)
+    cell = (shown.name, shown.span.from, shown.span.to)
+    expect shown.top_rules == List<Size>
+      .filled_by(grammar.rules.size, at => at)
+      .filter(at => not expected.divisions_by(grammar.rules[at], tokens, cell).is_empty())
+  }
+}

@@ -3,12 +3,15 @@ import cli
 import io
 import random
 import system
+import ./causes
+import ./chains
 import ./chart { Plan }
 import ./draw
 import ./grammar { Grammar }
 import ./lengths { Derivations }
 import ./matching
 import ./notation
+import ./phrases { Firsts }
 import ./report
 import ./spans
 import ./verdict { Tally }
@@ -28,6 +31,8 @@ type Command =
   | lengths(grammar: cli.File, Lengths)
   // draw inputs of one length evenly, and check each for ambiguity
   | generate(grammar: cli.File, Generate)
+  // try every nesting of rules, and group the ambiguities by cause
+  | cover(grammar: cli.File, Cover)
   | rules(grammar: cli.File)  // list the grammar's rules, with the numbers that trees use
 
 data Lengths {
@@ -40,10 +45,15 @@ data Generate {
   seed: u64?,        // repeat the draws of an earlier run
 }
 
+data Cover {
+  depth: Size = 3,  // how many rules the longest chains have
+}
+
 Generate is cli.Cli {
   length as "--length N", count as "-n --count N", seed as "--seed N"
 }
 
+Cover is cli.Cli { depth as "--depth N" }
 Lengths is cli.Cli { up_to as "--up-to N" }
 Options is cli.Cli { start as "--start NAME", command as "COMMAND" }
 
@@ -217,6 +227,37 @@ fn generate(grammar: Grammar, wanted: Generate) -> Outcome {
   outcome_of(tally)
 }
 
+// As with generate, only the inputs go to standard output.
+fn cover(grammar: Grammar, depth: Size) -> Outcome {
+  claim if succeeds and result == :passed {
+    any io.print_error(text) returned _ { text.ends_with(report.no_proof) }
+  }
+
+  if depth == 0 { fail BadInput { message: "the depth must be at least 1" } }
+  plan = Plan(grammar)
+  if not plan.matches[grammar.start] {
+    io.print_error("There is nothing to cover: {report.matches_nothing(grammar, grammar.start)}.")
+    return :no_parse
+  }
+
+  firsts = Firsts(grammar)
+  inputs = chains.first_inputs(firsts, depth)
+  for tokens in inputs { Console.print(tokens.join(" ")) }
+
+  io.print_error("Chains to depth {depth}: {chains.count(grammar, firsts.is_used, depth)}.")
+  for at, rule in grammar.rules {
+    if not firsts.is_used[at] { io.print_error(report.unused(grammar, rule)) }
+  }
+
+  found = causes.find(plan, inputs)
+  for at, cause in found.by_cause.entry_list() {
+    io.print_error(report.cause(grammar, inputs, at + 1, cause.key, cause.value))
+  }
+
+  io.print_error(report.summary(found.tally))
+  outcome_of(found.tally)
+}
+
 fn list_rules(grammar: Grammar) -> Outcome {
   for rule in grammar.rules {
     Console.print("{grammar.rule_label(rule)}, line {rule.line}: {grammar.rule_text(rule)}")
@@ -236,6 +277,7 @@ fn run(options: Options) -> Outcome {
     :spans(file, samples) => count_spans(load_grammar(file, options.start), samples)
     :lengths(file, wanted) => count_lengths(load_grammar(file, options.start), wanted.up_to)
     :generate(file, wanted) => generate(load_grammar(file, options.start), wanted)
+    :cover(file, wanted) => cover(load_grammar(file, options.start), wanted.depth)
     :rules(file) => list_rules(load_grammar(file, options.start))
   }
 }

@@ -1,6 +1,7 @@
 // Puts results into words. People count tokens from 1, and a range includes both of its ends.
 import printf
 import ./ambiguity { Ambiguity }
+import ./causes { Group }
 import ./cycle { Cycle }
 import ./forest { Span }
 import ./grammar { Grammar, Rule, quoted }
@@ -95,6 +96,24 @@ fn blamed_token(grammar: Grammar, at: Size, token: Str) -> Text {
   )
   problem = if is_known { "can't come here" } else { "isn't in the grammar" }
   "token {at + 1}, {printf.replace_control_chars(quoted(token))}, {problem}"
+}
+
+pub fn unused(grammar: Grammar, rule: Rule) -> Text {
+  "No valid input uses {grammar.rule_label(rule)} (grammar line {rule.line})."
+}
+
+// Returns a cause's heading, and what count says of its first input.
+pub fn cause(
+  grammar: Grammar,
+  inputs: [List<Str>],
+  number: Int,
+  rules: [Size],
+  group: Group,
+) -> Text {
+  labels = rules.map(rule => grammar.rule_label(grammar.rules[rule]))
+  at = group.inputs[0]
+  "cause {number}: {labels.join(", ")} ({counted(group.inputs.size, "input")})\n"
+    + "line {at + 1}: {verdict(grammar, inputs[at], group.first)}"
 }
 
 pub const no_proof =

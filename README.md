@@ -1,8 +1,8 @@
 # parses
 
 Counts exactly how many ways a grammar can parse an input, locates the ambiguity, and generates test
-inputs of a chosen length. `stet build` builds it as tmp/main, and `stet release -o out/parses` makes
-a release. The examples below call it `parses`.
+inputs, of a chosen length or for every nesting of rules. `stet build` builds it as tmp/main, and
+`stet release -o out/parses` makes a release. The examples below call it `parses`.
 
 ## Grammars and samples
 
@@ -76,22 +76,55 @@ the report goes to standard error.
 Take that last line seriously. examples/statements.bnf has a dangling `else`. With
 `-n 1000 --seed 1`, no input of length 20 shows it, and 100 of length 21 do. So try several lengths.
 
+`cover GRAMMAR [--depth N]` tries every rule inside every other, and lists each problem once. A chain
+is a rule, then a rule for one of the names in it, and so on, with each place counted separately. Its
+depth is its number of rules, and it's usable if a valid input's tree has it. For each usable chain
+of depth 1 to N, which is 3 by default, `cover` takes the first valid input that has it. Shorter
+inputs come first, and then tokens rank by where they first appear in the grammar's rules. The inputs
+go to standard output, each once and in that order, and the report goes to standard error.
+
+    $ parses cover examples/sums.bnf
+    n
+    n + n
+    n + n + n
+    n + n + n + n
+    Chains to depth 3: 14.
+    cause 1: sum#1 (2 inputs)
+    line 3: 2 parses
+      shortest ambiguous span: sum over tokens 1-5: n + n + n
+      …
+    Checked 4 inputs: 2 with one parse, 2 ambiguous, 0 with no parse.
+
+An ambiguous input's cause is the set of rules that can be at the top of a tree for the name and span
+that `count` shows. Only the first input of each cause is reported. Before the causes comes a line
+for each rule that no valid input uses, which doesn't change the exit code.
+
+One ambiguity can hide another, since an input only counts under its shortest ambiguous span. With
+`sum -> sum "+" sum | "n" | "n"`, every input is blamed on the repeated `"n"`, and none on the `+`.
+Two problems with the same top rules also share a cause. So run it again after each fix. A clean run
+is still no proof: an ambiguity may need a deeper chain, or other tokens than the first.
+
 | Exit code | Meaning |
 |-|-|
 | 0 | No ambiguity was found in what was tried |
 | 1 | An ambiguity was found |
 | 2 | The command line is wrong, a file can't be read or understood, or there's nothing to check |
-| 3 | No ambiguity was found, but a sample has no parse, or no input has the length to generate |
+| 3 | No ambiguity was found, but a sample has no parse, or there's no input to generate or cover |
 | 101, 102 | Standard output couldn't be written, the program met a bug, or memory ran out |
 
-`count` and `spans` refuse samples with no lines at all, and `generate` refuses `-n 0`. So
-`generate … | count` fails if `generate` draws nothing.
+`count` and `spans` refuse samples with no lines at all, `generate` refuses `-n 0`, and `cover`
+refuses `--depth 0`. So `generate … | count` fails if `generate` draws nothing.
 
 ## Size
 
 There are no limits but time and memory. At worst, both grow with the square of the length for
-`lengths`, and with the cube of an input's length for the other commands. That includes `generate`,
-which parses each input that it draws. Long counts add to both.
+`lengths`, and with the cube of an input's length for the other commands. That includes `generate` and
+`cover`, which parse each input that they print. Long counts add to both.
+
+The cost of `cover` grows exponentially with the depth. Each level multiplies the chains by about the
+number of rules that can go directly inside a rule, over all of its places. That's 5 for
+examples/c.bnf, but about 80 for `e -> e "+" e | e "*" e | …` with 40 operators. All the inputs are
+held in memory, to be sorted.
 
 | Run | Time | Memory |
 |-|-|-|
@@ -102,6 +135,10 @@ which parses each input that it draws. Long counts add to both.
 | `generate`, examples/statements.bnf at length 1,000 | 0.4 s | 30 MB |
 | `generate`, the same at length 5,000 | 50 s | 640 MB |
 | `generate`, ten sums of 1,001 tokens | 45 s | 330 MB |
+| `cover`, examples/c.bnf, with 211 rules: 3,205 inputs | 0.04 s | 13 MB |
+| `cover`, the same at depth 5: 85,166 inputs | 1.4 s | 30 MB |
+| `cover`, the same at depth 7: 2,747,808 inputs | 65 s | 1.2 GB |
+| `cover`, one name with 35 binary operators and 15 other rules: 135,196 inputs | 2.3 s | 25 MB |
 
 Two kinds of grammar cost more than you might expect:
 - A right-recursive list, such as `items -> item | item "," items`, grows with the square of its

@@ -731,3 +731,23 @@ test "cover's causes account for what count says of the same inputs" with scenar
     expect summary.contains(", {total} ambiguous,")
   })
 }
+
+const c_example: [u8] = embed "../examples/c.bnf"
+
+test "cover finds C's dangling else, and nothing else" with scenarios {
+  with_grammar(c_example.utf8_lossy(), () => {
+    expect outline(run_command("cover g").stderr) == """
+      Chains to depth 3: 5332.
+      cause 1: selection#1, selection#2 (1 input)
+      line 3078: 2 parses
+      Checked 3205 inputs: 3204 with one parse, 1 ambiguous, 0 with no parse.
+      """
+  })
+}
+
+test "a shorter ambiguity hides a longer one, as README.md says" with scenarios {
+  with_grammar(`sum -> sum "+" sum | "n" | "n"`, () => {
+    expect run_command("cover g").stderr.lines().filter(line => line.starts_with("cause "))
+      == ["cause 1: sum#2, sum#3 (4 inputs)"]
+  })
+}

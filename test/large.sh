@@ -62,3 +62,17 @@ mv out sample
 [ "$(sort -u sample | awk 'NF == 1000' | wc -l)" -eq 20 ]
 run 0 count brackets sample
 expect_line "Checked 20 inputs: 20 with one parse, 0 ambiguous, 0 with no parse."
+
+# With 40 operators, there are 41 rules, 80 places, and 41 * (1 + 80 + 80 * 80) chains. They give
+# every sequence of up to three operators, and each operator or pair of them is a cause.
+python3 -c 'print("e -> \"n\"", *(f"| e \"op{n}\" e" for n in range(40)))' > operators
+run 1 cover operators
+grep -qxF "Chains to depth 3: $((41 * (1 + 80 + 80 * 80)))." err
+[ "$(sort -u out | wc -l)" -eq $((1 + 40 + 40 * 40 + 40 * 40 * 40)) ]
+[ "$(grep -c '^cause ' err)" -eq $((40 + 40 * 39 / 2)) ]
+
+# The one input is empty, and its tree has 2^100 leaves.
+python3 -c 'for n in range(100): print(f"n{n} -> n{n + 1} n{n + 1}")' > doubling
+echo 'n100 -> %empty' >> doubling
+run 0 cover doubling
+expect_line ""

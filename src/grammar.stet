@@ -49,7 +49,16 @@ pub fn Grammar.rules_by_name(self) -> List<List<Size>> {
   by_name
 }
 
+pub spec fn Grammar.has_place(self, place: Place) -> Bool {
+  place.rule < @rules.size and @rules[place.rule].symbols.get(place.at) == :name(place.name)
+}
+
 pub fn Grammar.places_in(self, rule: Size) -> List<Place> {
+  claim every place in result { place.rule == rule and @has_place(place) }
+  claim every at, symbol in @rules[rule].symbols {
+    if symbol is :name(name) { result.has(Place { rule, at, name }) }
+  }
+
   var places = List<Place>()
   for at, symbol in @rules[rule].symbols {
     if symbol is :name(name) { places.push(Place { rule, at, name }) }

@@ -1,21 +1,65 @@
 // Finds out which rules are in a tree of some valid input. The others can't be finished, or can't
 // be reached from the start name by rules that can.
-import ./grammar { Grammar }
-import ./matching
+part proofs/using
+
+import ./grammar { Grammar, Place, Symbol }
+import ./matching { is_marked }
+import ./meaning { Derivation, Input, matches_something }
+
+// The symbols have a tree, for some input, with this rule in it.
+pub spec fn can_use(grammar: Grammar, symbols: [Symbol], rule: Size) -> Bool {
+  opaque
+
+  any found: Derivation {
+    found.rules.has(rule) and Input.anything.covers(grammar, symbols, found.rules, 0, found.to)
+  }
+}
+
+// `is_used` says which rules are in some valid input's tree.
+pub spec fn is_exact(grammar: Grammar, is_used: [Bool]) -> Bool {
+  is_used.size == grammar.rules.size and every rule: Size {
+    if rule < is_used.size {
+      is_used[rule] == can_use(grammar, [:name(grammar.start)], rule)
+    }
+  }
+}
 
 // Returns whether each rule is used.
 pub fn by_rule(grammar: Grammar) -> List<Bool> {
+  claim is_exact(grammar, result)
+
   can_finish = matching.by_rule(grammar, matching.by_name(grammar))
   rules_by_name = grammar.rules_by_name()
   var is_reached = List.filled(grammar.names.size, false), pending: List<Size> = [grammar.start]
   while pending.pop() is some(name) {
+    invariant is_reached.size == grammar.names.size, are_in_use(grammar, is_reached, pending)
+    invariant is_found(is_reached, pending, :name(grammar.start))
+    invariant every at, rule in grammar.rules {
+      if can_finish[at] and is_reached[rule.name] { are_found(is_reached, pending, rule.symbols) }
+    }
+
     if replace(edit is_reached[name], true) { continue }
-    for rule in rules_by_name[name] {
+    for done, rule in rules_by_name[name] {
+      invariant are_in_use(grammar, is_reached, pending)
+      invariant is_found(is_reached, pending, :name(grammar.start))
+      invariant every at, each in grammar.rules {
+        is_due = each.name != name or rules_by_name[name][..done].has(Size(at))
+        if can_finish[at] and is_reached[each.name] and is_due {
+          are_found(is_reached, pending, each.symbols)
+        }
+      }
+
       if can_finish[rule] {
-        pending.extend(grammar.places_in(rule).map(place => place.name))
+        places = grammar.places_in(rule)
+        prove every place in places { is_in_use(grammar, place.name) } by {
+          place_is_in_use(grammar, place)
+        }
+
+        pending.extend(places.map(place => place.name))
       }
     }
   }
 
+  proof closed_names_are_exact(grammar, is_reached)
   List.filled_by(grammar.rules.size, at => can_finish[at] and is_reached[grammar.rules[at].name])
 }

@@ -69,6 +69,13 @@ pub fn Grammar.places_in(self, rule: Size) -> List<Place> {
 
 // Returns, for each name, the positions of the rules that have it among their symbols.
 pub fn Grammar.rules_using(self) -> List<List<Size>> {
+  claim result.size == @names.size
+  claim every at, rule in @rules {
+    every symbol in rule.symbols {
+      if symbol is :name(name) { name < result.size and result[name].has(Size(at)) }
+    }
+  }
+
   var users = List.filled(@names.size, List<Size>())
   for at, rule in @rules {
     for symbol in rule.symbols {
@@ -81,12 +88,25 @@ pub fn Grammar.rules_using(self) -> List<List<Size>> {
 
 // Returns each token once, in the order in which they first appear.
 pub fn Grammar.tokens(self) -> List<Text> {
+  claim every rule in @rules { are_listed(rule.symbols, result) }
+
   var tokens = Set<Text>()
-  for rule in @rules {
-    for symbol in rule.symbols {
+  for done, rule in @rules {
+    invariant every earlier in @rules[..done] { are_listed(earlier.symbols, tokens.keys()) }
+
+    for at, symbol in rule.symbols {
+      invariant every earlier in @rules[..done] { are_listed(earlier.symbols, tokens.keys()) }
+      invariant are_listed(rule.symbols[..at], tokens.keys())
+
       if symbol is :token(token) { tokens.add(token) }
     }
   }
 
   tokens.keys()
+}
+
+pub spec fn are_listed(symbols: [Symbol], tokens: [Text]) -> Bool {
+  every symbol in symbols {
+    if symbol is :token(token) { tokens.has(token) }
+  }
 }

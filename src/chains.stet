@@ -1,9 +1,15 @@
 // A chain is a rule, then a rule for one of the names in it, and so on. It's usable exactly when
 // each of its rules is used, since any tree of a name can stand in for another.
+part proofs/chaining
+
 import big { Nat }
 import ./contexts { Contexts }
-import ./grammar { Grammar }
+import ./grammar { Grammar, Place }
+import ./meaning { Derivation }
+import ./nesting { Chain, Route }
 import ./phrases { Firsts, Phrase, comes_before }
+import ./routes { is_input_for, is_usable, leads, name_of, phrase_of }
+import ./usage
 
 // Returns the number of usable chains of depth 1 to `depth`, without listing them.
 pub fn count(grammar: Grammar, is_used: [Bool], depth: Size) -> Nat {
@@ -29,19 +35,34 @@ pub fn count(grammar: Grammar, is_used: [Bool], depth: Size) -> Nat {
 // Returns the first valid input that has each usable chain of depth 1 to `depth`, in order and with
 // no repeats.
 pub fn first_inputs(firsts: Firsts, depth: Size) -> List<List<Str>> {
+  claim nesting.are_covering(firsts.grammar, depth, result)
+
   around = Contexts(firsts)
   var inputs = Set<Phrase>(), level = Level()
   for done in 0..depth {
-    level = if done == 0 { single_rules(firsts) } else { one_deeper(firsts, level) }
-    if level.all(found => found.is_empty()) { break }
-    for name, found in level {
-      for phrase in found { inputs.put(around.first_input(name, phrase)) }
+    invariant done == 0 or is_level(firsts, level, done)
+    invariant serves_chains(firsts, inputs.keys(), done)
+
+    level = if done == 0 {
+      single_rules(firsts)
+    } else {
+      one_deeper(firsts, level, proof_only(done))
     }
+
+    if level.all(found => found.is_empty()) {
+      proof none_go_deeper(firsts, level, done + 1)
+      break
+    }
+
+    add_inputs(around, level, edit inputs)
   }
 
-  var ordered = inputs.into_list()
+  prove serves_chains(firsts, inputs.keys(), depth)
+  var ordered = inputs.keys()
   ordered.sort_with((a, b) => comes_before(a, b))
-  ordered.map(input => firsts.spell(input))
+  spelled = ordered.map(input => firsts.spell(input))
+  proof served_chains_are_covered(firsts, ordered, depth, spelled)
+  spelled
 }
 
 // For each name, the first phrases of the chains of one depth that start with one of its rules.
@@ -49,8 +70,14 @@ pub fn first_inputs(firsts: Firsts, depth: Size) -> List<List<Str>> {
 type Level = List<Set<Phrase>>
 
 fn single_rules(firsts: Firsts) -> Level {
+  claim is_level(firsts, result, 1)
+
   var level = List.filled(firsts.grammar.names.size, Set<Phrase>())
   for at, rule in firsts.grammar.rules {
+    invariant every done, earlier in firsts.grammar.rules[..at] {
+      not firsts.is_used[done] or lists(level, earlier.name, firsts.first(earlier.symbols))
+    }
+
     if firsts.is_used[at] { level[rule.name].put(firsts.of(rule.symbols)) }
   }
 
@@ -58,15 +85,41 @@ fn single_rules(firsts: Firsts) -> Level {
 }
 
 // Puts each of the level's chains in each place that it fits.
-fn one_deeper(firsts: Firsts, level: Level) -> Level {
+fn one_deeper(firsts: Firsts, level: Level, depth: ProofOnly<Size>) -> Level {
+  proved require depth > 0, is_level(firsts, level, depth)
+  claim is_level(firsts, result, depth + 1)
+
   var deeper = List.filled(firsts.grammar.names.size, Set<Phrase>())
-  for at, rule in firsts.grammar.rules {
-    if not firsts.is_used[at] { continue }
-    for place in firsts.grammar.places_in(at) {
-      context = contexts.within_rule(firsts, place)
-      for phrase in level[place.name] { deeper[rule.name].put(context.fill(phrase)) }
-    }
+  rules = List<Size>.filled_by(firsts.grammar.rules.size, rule => rule)
+  prove every rule: Size {
+    rule >= rules.size or (rules[rule] == rule and rules.has(rule))
   }
 
+  places = firsts.places_in(rules)
+  for done, place in places {
+    invariant every earlier in places[..done] { has_filled(firsts, level, deeper, earlier) }
+
+    context = contexts.within_rule(firsts, place)
+    filled = level[place.name].keys().map(phrase => context.fill(phrase))
+    deeper[firsts.grammar.rules[place.rule].name].extend(filled)
+  }
+
+  proof filled_places_make_level(firsts, level, deeper, depth)
   deeper
+}
+
+fn add_inputs(around: Contexts, level: Level, edit inputs: Set<Phrase>) {
+  claim every input in (old inputs).keys() { inputs.keys().has(input) }
+  claim every name, found in level {
+    every phrase in found.keys() { serves(around.firsts, inputs.keys(), Size(name), phrase) }
+  }
+
+  for name, found in level {
+    invariant every input in (old inputs).keys() { inputs.keys().has(input) }
+    invariant every done, earlier in level[..name] {
+      every phrase in earlier.keys() { serves(around.firsts, inputs.keys(), Size(done), phrase) }
+    }
+
+    inputs.extend(found.keys().map(phrase => around.first_input(name, phrase)))
+  }
 }

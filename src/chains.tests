@@ -1,4 +1,4 @@
-import ./model { Chain, Shape, chains_in, ordered_inputs, random_grammar, usable_chains }
+import ./model { Shape, chains_in, ordered_inputs, random_grammar, usable_chains }
 import ./notation
 import ./usage
 
@@ -44,7 +44,7 @@ test "the short inputs are those that have a chain that no earlier input has" {
   seed = each(0..150)
   grammar = random_grammar(each(Shape.all), seed)
   (depth, longest) = (1 + seed % 3, 5)
-  var seen = Set<Chain>(), expected = List<Text>()
+  var seen = Set<model.Chain>(), expected = List<Text>()
   for input in ordered_inputs(grammar, longest) {
     found = chains_in(grammar, input, depth)
     if not seen.has_all(found) { expected.push(input.join(" ")) }
@@ -65,7 +65,7 @@ test "each input, however long, has a new chain, and together they have all that
   grammar = random_grammar(each(Shape.all), seed)
   depth = 1 + seed % 2
   firsts = Firsts(grammar)
-  var seen = Set<Chain>()
+  var seen = Set<model.Chain>()
   for input in first_inputs(firsts, depth) {
     found = chains_in(grammar, input, depth)
     expect not seen.has_all(found)

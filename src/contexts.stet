@@ -1,6 +1,10 @@
 // Finds the tokens to put around a name's phrase, to make the first valid input that has it.
+part proofs/surrounding
+
 import ./grammar { Place }
+import ./nesting { Route }
 import ./phrases { Firsts, Phrase, comes_before }
+import ./routes { is_input_for, is_open, leads, left_of, name_of, right_of }
 
 // The tokens on each side of a name.
 pub data Context { left: Phrase, right: Phrase }
@@ -11,34 +15,66 @@ pub fn Context.fill(self, phrase: Phrase) -> Phrase { @left + phrase + @right }
 
 // Returns the first tokens that a used rule can have on each side of one of its names.
 pub fn within_rule(firsts: Firsts, place: Place) -> Context {
+  proved require firsts.grammar.has_place(place), firsts.uses(place.rule)
+  claim is_open(firsts, place)
+  claim result.left == firsts.first(routes.front(firsts, place))
+  claim result.right == firsts.first(routes.back(firsts, place))
+
   symbols = firsts.grammar.rules[place.rule].symbols
   Context { left: firsts.of(symbols[..place.at]), right: firsts.of(symbols[place.at + 1..]) }
 }
 
 // A name's shortest contexts in valid inputs: the first for each number of tokens on the left. One
 // isn't enough, since whether `x "m"` or `"m" x` comes first depends on the phrase for x.
-pub type Contexts { by_name: List<List<Context>> }
+pub type Contexts { pub readonly firsts: read Firsts, by_name: List<List<Context>> }
+  claim are_around(@firsts, @by_name, []), misses_nothing(@firsts, @by_name, [])
 
 pub fn Contexts.new(firsts: Firsts) -> Contexts {
+  claim identical(result.firsts, firsts)
+
   grammar = firsts.grammar
   rules_by_name = grammar.rules_by_name()
   var by_name = List.filled(grammar.names.size, List<Context>()), offers = Heap<Offer>()
-  make_offer(grammar.start, Context { left: [], right: [] }, edit offers)
-  while offers.pop((a, b) => a.is_before(b)) is some(offer) {
-    outer = offer.context
-    if by_name[offer.name].any(known => known.rules_out(outer)) { continue }
-    by_name[offer.name].push(outer)
-    for rule in rules_by_name[offer.name] {
-      if not firsts.is_used[rule] { continue }
-      for place in grammar.places_in(rule) {
-        inner = within_rule(firsts, place)
-        both = Context { left: outer.left + inner.left, right: inner.right + outer.right }
-        make_offer(place.name, both, edit offers)
-      }
+  nothing = Context { left: [], right: [] }
+  proof nothing.is_around_by(firsts, grammar.start, Route { places: [] })
+  make_offer(grammar.start, nothing, edit offers)
+  while offers.pop((a, b) => a.is_before(b)) is some(Offer { name, context }) {
+    invariant are_around(firsts, by_name, offers.items())
+    invariant misses_nothing(firsts, by_name, offers.items())
+
+    if by_name[name].any(known => known.rules_out(context)) { continue }
+    pass_on(firsts, rules_by_name[name], context, edit offers)
+    by_name[name].push(context)
+  }
+
+  Contexts { firsts, by_name }
+}
+
+// Offers a context to each name in these rules, given one for their own.
+fn pass_on(firsts: Firsts, rules: [Size], outer: Context, edit offers: Heap<Offer>) {
+  proved require every rule in rules { outer.is_around(firsts, name_of(firsts, rule)) }
+  proved require are_around(firsts, [], offers.items())
+  claim are_around(firsts, [], offers.items())
+  claim every offer in (old offers).items() { offers.items().has(offer) }
+  claim every place: Place {
+    if is_open(firsts, place) and rules.has(place.rule) {
+      is_passed_to(firsts, [], offers.items(), outer, place)
     }
   }
 
-  Contexts { by_name }
+  places = firsts.places_in(rules)
+  for done, place in places {
+    invariant are_around(firsts, [], offers.items())
+    invariant every offer in (old offers).items() { offers.items().has(offer) }
+    invariant every earlier in places[..done] {
+      is_passed_to(firsts, [], offers.items(), outer, earlier)
+    }
+
+    inner = within_rule(firsts, place)
+    both = Context { left: outer.left + inner.left, right: inner.right + outer.right }
+    proof both.is_around_place(firsts, outer, place)
+    make_offer(place.name, both, edit offers)
+  }
 }
 
 // Offers leave the heap in order, so a known context of the same shape is at least as good.
@@ -60,11 +96,16 @@ fn make_offer(name: Size, take context: Context, edit offers: Heap<Offer>) {
 
 // Returns the first valid input in which a used rule's name stands for this phrase.
 pub fn Contexts.first_input(self, name: Size, phrase: Phrase) -> Phrase {
+  claim is_input_for(@firsts, name, phrase, result)
+
   var first = @by_name[name][0].fill(phrase)
-  for context in @by_name[name][1..] {
+  for done, context in @by_name[name][1..] {
+    invariant is_best_of(@by_name[name][..=done], phrase, first)
+
     input = context.fill(phrase)
     if comes_before(input, first) { first = input }
   }
 
+  proof @best_is_input(name, phrase, first)
   first
 }

@@ -10,6 +10,7 @@ import ./draw
 import ./grammar { Grammar }
 import ./lengths { Derivations }
 import ./matching
+import ./nesting
 import ./notation
 import ./phrases { Firsts }
 import ./report
@@ -233,6 +234,8 @@ fn cover(grammar: Grammar, depth: Size) -> Outcome {
     any io.print_error(text) returned _ { text.ends_with(report.no_proof) }
   }
 
+  claim if succeeds and result == :passed { verdict.of returned _ }
+
   if depth == 0 { fail BadInput { message: "the depth must be at least 1" } }
   plan = Plan(grammar)
   if not plan.matches[grammar.start] {
@@ -242,6 +245,7 @@ fn cover(grammar: Grammar, depth: Size) -> Outcome {
 
   firsts = Firsts(grammar)
   inputs = chains.first_inputs(firsts, depth)
+  proof nesting.covering_takes_an_input(grammar, depth, inputs)
   for tokens in inputs { Console.print(tokens.join(" ")) }
 
   io.print_error("Chains to depth {depth}: {chains.count(grammar, firsts.is_used, depth)}.")

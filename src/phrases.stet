@@ -5,7 +5,7 @@
 // made of each symbol's first.
 part proofs/offering
 
-import ./grammar { Grammar, Rule, Symbol }
+import ./grammar { Grammar, Place, Rule, Symbol }
 import ./meaning { Input }
 import ./nesting { Witness, yields }
 import ./usage
@@ -28,6 +28,8 @@ pub type Firsts {
 
 // Only follows the rules that are used, since another's first phrase might not even fit in memory.
 pub fn Firsts.new(grammar: Grammar) -> Firsts {
+  claim identical(result.grammar, grammar)
+
   is_used = usage.by_rule(grammar)
   tokens = grammar.tokens()
   var by_symbol = Map<Symbol, Phrase>(), offers = Heap<Offer>()
@@ -124,4 +126,24 @@ pub fn Firsts.spell(self, phrase: Phrase) -> List<Str> {
   claim result == @spelled(phrase)
 
   phrase.map(rank => @tokens[rank][..])
+}
+
+// Returns the places in those of these rules that are used.
+pub fn Firsts.places_in(self, rules: [Size]) -> List<Place> {
+  claim every place in result {
+    @grammar.has_place(place) and @uses(place.rule) and rules.has(place.rule)
+  }
+
+  claim every place: Place {
+    if @grammar.has_place(place) and @uses(place.rule) and rules.has(place.rule) {
+      result.has(place)
+    }
+  }
+
+  var places = List<Place>()
+  for rule in rules {
+    if @is_used[rule] { places.append(@grammar.places_in(rule)) }
+  }
+
+  places
 }

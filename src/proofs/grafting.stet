@@ -185,3 +185,20 @@ pub proof fn is_tried_below(grammar: Grammar, route: Route, chain: Chain, tokens
   )
   claim chain.is_tried_by(grammar, tokens)
 }
+
+// A valid input's top rule is a chain, so covering every chain takes at least one input.
+pub proof fn covering_takes_an_input(grammar: Grammar, depth: Size, inputs: [List<Str>]) {
+  require are_covering(grammar, depth, inputs), depth > 0
+  require meaning.matches_something(grammar, [:name(grammar.start)])
+  claim inputs.size > 0
+
+  prove every found: Derivation {
+    if Input.anything.covers(grammar, [:name(grammar.start)], found.rules, 0, found.to) {
+      inputs.size > 0
+    }
+  } by {
+    (route, chain) = (Route { places: [] }, Chain { places: [], last: found.rules[0] })
+    prove is_on_top(grammar, route.places + chain.places, chain.last, found.rules)
+    prove chain.is_used_by(grammar, found)
+  }
+}

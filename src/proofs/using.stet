@@ -159,3 +159,27 @@ proof fn closed_names_are_exact(grammar: Grammar, is_reached: [Bool]) {
     }
   }
 }
+
+pub proof fn uses_whole_tree(grammar: Grammar, is_used: [Bool], found: Derivation) {
+  require is_exact(grammar, is_used)
+  require Input.anything.covers(grammar, [:name(grammar.start)], found.rules, 0, found.to)
+  claim every rule in found.rules { rule < is_used.size and is_used[rule] }
+
+  has_only_rules(grammar, [:name(grammar.start)], found.rules, 0, found.to)
+  prove every rule in found.rules { can_use(grammar, [:name(grammar.start)], rule) } by {
+    shows_use(grammar, [:name(grammar.start)], found, rule)
+  }
+}
+
+proof fn has_only_rules(grammar: Grammar, symbols: [Symbol], rules: [Size], from: Int, to: Int) {
+  require Input.anything.covers(grammar, symbols, rules, from, to)
+  decreases (rules.size, symbols.size)
+  claim every rule in rules { rule < grammar.rules.size }
+
+  if symbols.size == 0 { return }
+  if symbols[0] is :token(_) {
+    has_only_rules(grammar, symbols[1..], rules, from + 1, to)
+  } else {
+    has_only_rules(grammar, grammar.rules[rules[0]].symbols + symbols[1..], rules[1..], from, to)
+  }
+}

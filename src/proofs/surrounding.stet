@@ -1,0 +1,139 @@
+// Why each context is one that its name has, and why no shorter one is missed.
+part of contexts
+
+// Some route from the start name to this one has just these tokens beside it.
+spec fn Context.is_around(self, firsts: Firsts, name: Size) -> Bool {
+  opaque
+
+  any route: Route {
+    leads(firsts, firsts.grammar.start, route.places, name)
+      and @left == left_of(firsts, route.places)
+      and @right == right_of(firsts, route.places)
+  }
+}
+
+spec fn are_around(firsts: Firsts, by_name: [List<Context>], offers: [Offer]) -> Bool {
+  (every offer in offers { offer.context.is_around(firsts, offer.name) })
+    and every name, known in by_name {
+      every context in known { context.is_around(firsts, Size(name)) }
+    }
+}
+
+// The name has a context of at most this size, known or on offer.
+spec fn has_within(by_name: [List<Context>], offers: [Offer], name: Size, size: Int) -> Bool {
+  (name < by_name.size
+      and any known in by_name[name] { known.left.size + known.right.size <= size })
+    or any offer in offers {
+      offer.name == name and offer.context.left.size + offer.context.right.size <= size
+    }
+}
+
+spec fn width(firsts: Firsts, place: Place) -> Int {
+  firsts.first(routes.front(firsts, place)).size + firsts.first(routes.back(firsts, place)).size
+}
+
+spec fn is_passed_to(
+  firsts: Firsts,
+  by_name: [List<Context>],
+  offers: [Offer],
+  outer: Context,
+  place: Place,
+) -> Bool {
+  has_within(by_name, offers, place.name, outer.left.size + outer.right.size + width(firsts, place))
+}
+
+// The context has been passed on to each place in the name's rules.
+spec fn is_passed_on(
+  firsts: Firsts,
+  by_name: [List<Context>],
+  offers: [Offer],
+  name: Size,
+  outer: Context,
+) -> Bool {
+  every place: Place {
+    if is_open(firsts, place) and name_of(firsts, place.rule) == name {
+      is_passed_to(firsts, by_name, offers, outer, place)
+    }
+  }
+}
+
+spec fn misses_nothing(firsts: Firsts, by_name: [List<Context>], offers: [Offer]) -> Bool {
+  has_within(by_name, offers, firsts.grammar.start, 0) and every name, known in by_name {
+    every outer in known { is_passed_on(firsts, by_name, offers, Size(name), outer) }
+  }
+}
+
+spec fn Context.is_inside(self, firsts: Firsts, outer: Context, place: Place) -> Bool {
+  is_open(firsts, place)
+    and @left == outer.left + firsts.first(routes.front(firsts, place))
+    and @right == firsts.first(routes.back(firsts, place)) + outer.right
+}
+
+proof fn Context.is_around_by(self, firsts: Firsts, name: Size, route: Route) {
+  require leads(firsts, firsts.grammar.start, route.places, name)
+  require @left == left_of(firsts, route.places), @right == right_of(firsts, route.places)
+  claim @is_around(firsts, name)
+}
+
+proof fn Context.is_around_place(self, firsts: Firsts, outer: Context, place: Place) {
+  spec name = name_of(firsts, place.rule)
+
+  require @is_inside(firsts, outer, place), outer.is_around(firsts, name)
+
+  claim @is_around(firsts, place.name)
+
+  prove every route: Route {
+    if leads(firsts, firsts.grammar.start, route.places, name)
+        and outer.left == left_of(firsts, route.places)
+        and outer.right == right_of(firsts, route.places) {
+      @is_around(firsts, place.name)
+    }
+  } by {
+    routes.sides_join(firsts, route.places, [place])
+    routes.leads_through(firsts, firsts.grammar.start, route.places, [place], place.name)
+    @is_around_by(firsts, place.name, Route { places: route.places + [place] })
+  }
+}
+
+proof fn Contexts.bounds_routes(self, from: Size, places: [Place], to: Size, size: Int) {
+  require leads(@firsts, from, places, to), has_within(@by_name, [], from, size)
+  decreases places.size
+  claim has_within(
+    @by_name,
+    [],
+    to,
+    size + left_of(@firsts, places).size + right_of(@firsts, places).size,
+  )
+
+  if places.size > 0 {
+    prove every outer in @by_name[from] { is_passed_to(@firsts, @by_name, [], outer, places[0]) }
+    @bounds_routes(places[0].name, places[1..], to, size + width(@firsts, places[0]))
+  }
+}
+
+// The phrase in the context is as short as in any of the name's others.
+spec fn is_best_of(known: [Context], phrase: [u32], input: [u32]) -> Bool {
+  (any context in known { input == context.left + phrase + context.right })
+    and every context in known {
+      input.size <= context.left.size + phrase.size + context.right.size
+    }
+}
+
+proof fn Contexts.best_is_input(self, name: Size, phrase: [u32], input: [u32]) {
+  require name < @by_name.size, is_best_of(@by_name[name], phrase, input)
+  claim is_input_for(@firsts, name, phrase, input)
+
+  start = @firsts.grammar.start
+  prove every route: Route {
+    if leads(@firsts, start, route.places, name) {
+      input.size <= routes.wrapped(@firsts, route.places, phrase).size
+    }
+  } by {
+    @bounds_routes(start, route.places, name, 0)
+  }
+
+  prove any route: Route {
+    leads(@firsts, start, route.places, name)
+      and input == routes.wrapped(@firsts, route.places, phrase)
+  }
+}

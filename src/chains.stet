@@ -40,7 +40,6 @@ pub fn first_inputs(firsts: Firsts, depth: Size) -> List<List<Str>> {
   around = Contexts(firsts)
   var inputs = Set<Phrase>(), level = Level()
   for done in 0..depth {
-    invariant done == 0 or is_level(firsts, level, done)
     invariant serves_chains(firsts, inputs.keys(), done)
 
     level = if done == 0 {
@@ -115,7 +114,6 @@ fn add_inputs(around: Contexts, level: Level, edit inputs: Set<Phrase>) {
   }
 
   for name, found in level {
-    invariant every input in (old inputs).keys() { inputs.keys().has(input) }
     invariant every done, earlier in level[..name] {
       every phrase in earlier.keys() { serves(around.firsts, inputs.keys(), Size(done), phrase) }
     }

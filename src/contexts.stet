@@ -64,8 +64,6 @@ fn pass_on(firsts: Firsts, rules: [Size], outer: Context, edit offers: Heap<Offe
 
   places = firsts.places_in(rules)
   for done, place in places {
-    invariant are_around(firsts, [], offers.items())
-    invariant every offer in (old offers).items() { offers.items().has(offer) }
     invariant every earlier in places[..done] {
       is_passed_to(firsts, [], offers.items(), outer, earlier)
     }
@@ -99,9 +97,7 @@ pub fn Contexts.first_input(self, name: Size, phrase: Phrase) -> Phrase {
   claim is_input_for(@firsts, name, phrase, result)
 
   var first = @by_name[name][0].fill(phrase)
-  for done, context in @by_name[name][1..] {
-    invariant is_best_of(@by_name[name][..=done], phrase, first)
-
+  for context in @by_name[name][1..] {
     input = context.fill(phrase)
     if comes_before(input, first) { first = input }
   }

@@ -74,10 +74,7 @@ pub proof fn sides_join(firsts: Firsts, upper: [Place], lower: [Place]) {
   claim left_of(firsts, upper + lower) == left_of(firsts, upper) + left_of(firsts, lower)
   claim right_of(firsts, upper + lower) == right_of(firsts, lower) + right_of(firsts, upper)
 
-  if upper.size > 0 {
-    sides_join(firsts, upper[1..], lower)
-    prove (upper + lower)[1..] == upper[1..] + lower
-  }
+  if upper.size > 0 { sides_join(firsts, upper[1..], lower) }
 }
 
 // Two runs of places meet at the name of the lower one's first rule.
@@ -88,10 +85,7 @@ pub proof fn leads_through(firsts: Firsts, from: Size, upper: [Place], lower: [P
   claim leads(firsts, from, upper + lower, to)
     == (leads(firsts, from, upper, middle) and leads(firsts, middle, lower, to))
 
-  if upper.size > 0 {
-    leads_through(firsts, upper[0].name, upper[1..], lower, to)
-    prove (upper + lower)[1..] == upper[1..] + lower
-  }
+  if upper.size > 0 { leads_through(firsts, upper[0].name, upper[1..], lower, to) }
 }
 
 pub proof fn phrase_grows(firsts: Firsts, chain: Chain) {
@@ -111,7 +105,6 @@ pub proof fn phrase_is_derived(firsts: Firsts, name: Size, chain: Chain) {
     symbols = symbols_of(firsts, chain.last)
     firsts.first_is_derived(symbols)
     nesting.yields_by_rule(firsts.grammar, chain.last, firsts.spelled(firsts.first(symbols)))
-    prove phrase_of(firsts, chain) == firsts.first(symbols)
     return
   }
 
@@ -119,12 +112,13 @@ pub proof fn phrase_is_derived(firsts: Firsts, name: Size, chain: Chain) {
   left = firsts.spelled(firsts.first(front(firsts, place)))
   middle = firsts.spelled(phrase_of(firsts, tail(chain)))
   right = firsts.spelled(firsts.first(back(firsts, place)))
+
+  // Each side has a tree for its first phrase, and the rest of the chain goes between them.
   firsts.first_is_derived(front(firsts, place))
   firsts.first_is_derived(back(firsts, place))
   phrase_is_derived(firsts, place.name, tail(chain))
   nesting.yields_in_place(firsts.grammar, chain, left, middle, right)
   phrase_grows(firsts, chain)
-  prove firsts.spelled(phrase_of(firsts, chain)) == left + middle + right
 }
 
 pub proof fn phrase_is_shortest(
@@ -145,7 +139,6 @@ pub proof fn phrase_is_shortest(
   claim is_usable(firsts, name, chain), phrase_of(firsts, chain).size <= to - from
 
   symbols = grammar.rules[rules[0]].symbols
-  prove Input.anything.covers(grammar, symbols, rules[1..], from, to)
   if chain.places.size == 0 {
     firsts.first_is_shortest(rules[0], 0, symbols.size, rules[1..], from, to)
     return
@@ -154,13 +147,14 @@ pub proof fn phrase_is_shortest(
   place = chain.places[0]
   inner: [Symbol] = [:name(place.name)]
   (left, right) = (symbols[..place.at], symbols[place.at + 1..])
-  prove symbols == left + (inner + right)
   passed = extent(grammar, left, rules[1..])
   rest = rules[1..][passed.rules..]
   cut = extent(grammar, inner, rest)
   (start, end) = (from + passed.tokens, from + passed.tokens + cut.tokens)
   Input.anything.split(grammar, left, inner + right, rules[1..], from, to)
   Input.anything.split(grammar, inner, right, rest, start, to)
+
+  // Neither side is shorter than its first phrase, and nor is the branch between them.
   firsts.first_is_shortest(rules[0], 0, place.at, rules[1..][..passed.rules], from, start)
   firsts.first_is_shortest(rules[0], place.at + 1, symbols.size, rest[cut.rules..], end, to)
   phrase_is_shortest(firsts, place.name, tail(chain), rest[..cut.rules], start, end)

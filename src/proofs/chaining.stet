@@ -62,10 +62,8 @@ proof fn filled_places_make_level(
       }
     }
   } by {
-    prove is_usable(firsts, chain.places[0].name, routes.tail(chain))
     prove lists(level, chain.places[0].name, phrase_of(firsts, routes.tail(chain)))
     prove has_filled(firsts, level, deeper, chain.places[0])
-    routes.phrase_grows(firsts, chain)
   }
 }
 
@@ -128,7 +126,6 @@ proof fn input_has_chain(firsts: Firsts, chain: Chain, input: [u32]) {
   } by {
     route_joins_chain(firsts, route, chain)
     routes.phrase_is_derived(firsts, firsts.grammar.start, below(route, chain))
-    nesting.is_tried_below(firsts.grammar, route, chain, firsts.spelled(input))
   }
 }
 
@@ -154,7 +151,6 @@ proof fn tree_is_matched(
   routes.phrase_is_shortest(firsts, grammar.start, below(route, chain), found.rules, 0, found.to)
   route_joins_chain(firsts, route, chain)
   (name, phrase) = (top_name(firsts, chain), phrase_of(firsts, chain))
-  prove serves(firsts, inputs, name, phrase)
   prove every input in inputs {
     if is_input_for(firsts, name, phrase, input) {
       input.size <= found.to and chain.is_tried_by(grammar, firsts.spelled(input))

@@ -84,7 +84,6 @@ pub proof fn yields_both(
       Piece { symbols: front, rules: a.rules, tokens: left },
       Piece { symbols: back, rules: b.rules, tokens: right },
     )
-    yields_by(grammar, front + back, Witness { rules: a.rules + b.rules }, left + right)
   }
 }
 
@@ -128,8 +127,6 @@ proof fn graft(grammar: Grammar, place: Place, front: Piece, inner: Piece, back:
 
   join(grammar, inner, back)
   join(grammar, front, rest)
-  prove front.symbols + rest.symbols == rule.symbols
-  prove rules[1..] == front.rules + rest.rules, rules[1..][front.rules.size..] == rest.rules
 }
 
 // A chain grows at its top, by the place that it's put in.
@@ -171,19 +168,7 @@ pub proof fn yields_in_place(
       Piece { symbols: [:name(place.name)], rules: b.rules, tokens: middle },
       Piece { symbols: back, rules: c.rules, tokens: right },
     )
-    whole = Witness { rules: [place.rule] + (a.rules + (b.rules + c.rules)) }
-    yields_under_by(grammar, rule.name, chain, whole, left + middle + right)
   }
-}
-
-pub proof fn is_tried_below(grammar: Grammar, route: Route, chain: Chain, tokens: [Str]) {
-  require yields_under(
-    grammar,
-    grammar.start,
-    Chain { ..chain, places: route.places + chain.places },
-    tokens,
-  )
-  claim chain.is_tried_by(grammar, tokens)
 }
 
 // A valid input's top rule is a chain, so covering every chain takes at least one input.

@@ -160,14 +160,11 @@ proof fn Firsts.bounds_trees(self, symbols: [Symbol], rules: [Size], from: Int, 
 
   if symbols.size == 0 { return }
   prove [symbols[0]] + symbols[1..] == symbols
-  prove @first(symbols) == phrase_of(@by_symbol, symbols[0]) + @first(symbols[1..])
   if symbols[0] is :token(_) {
     @bounds_trees(symbols[1..], rules, from + 1, to)
   } else {
     rule = @grammar.rules[rules[0]]
     @bounds_trees(rule.symbols + symbols[1..], rules[1..], from, to)
-    prove @first(rule.symbols + symbols[1..]) == @first(rule.symbols) + @first(symbols[1..])
-    prove @knows(rule.symbols), is_met(rule, @by_symbol, [])
   }
 }
 

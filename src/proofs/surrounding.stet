@@ -91,7 +91,6 @@ proof fn Context.is_around_place(self, firsts: Firsts, outer: Context, place: Pl
   } by {
     routes.sides_join(firsts, route.places, [place])
     routes.leads_through(firsts, firsts.grammar.start, route.places, [place], place.name)
-    @is_around_by(firsts, place.name, Route { places: route.places + [place] })
   }
 }
 
@@ -106,7 +105,6 @@ proof fn Contexts.bounds_routes(self, from: Size, places: [Place], to: Size, siz
   )
 
   if places.size > 0 {
-    prove every outer in @by_name[from] { is_passed_to(@firsts, @by_name, [], outer, places[0]) }
     @bounds_routes(places[0].name, places[1..], to, size + width(@firsts, places[0]))
   }
 }
@@ -130,10 +128,5 @@ proof fn Contexts.best_is_input(self, name: Size, phrase: [u32], input: [u32]) {
     }
   } by {
     @bounds_routes(start, route.places, name, 0)
-  }
-
-  prove any route: Route {
-    leads(@firsts, start, route.places, name)
-      and input == routes.wrapped(@firsts, route.places, phrase)
   }
 }

@@ -166,9 +166,6 @@ pub proof fn uses_whole_tree(grammar: Grammar, is_used: [Bool], found: Derivatio
   claim every rule in found.rules { rule < is_used.size and is_used[rule] }
 
   has_only_rules(grammar, [:name(grammar.start)], found.rules, 0, found.to)
-  prove every rule in found.rules { can_use(grammar, [:name(grammar.start)], rule) } by {
-    shows_use(grammar, [:name(grammar.start)], found, rule)
-  }
 }
 
 proof fn has_only_rules(grammar: Grammar, symbols: [Symbol], rules: [Size], from: Int, to: Int) {

@@ -153,7 +153,8 @@ Two kinds of grammar cost more than you might expect:
 Trees are counted in a packed forest, which shares their common parts (src/forest.stet). The claims
 on counts don't take the forest on trust. They use src/meaning.stet, which defines a tree as a
 leftmost derivation, and a count as the number of different ones. src/faithful.stet says what a
-forest has to contain for the two to agree, and src/proofs/ has the reasons.
+forest has to contain for the two to agree, src/nesting.stet says when a tree has a chain, and
+src/proofs/ has the reasons.
 
 **Proved,** for any grammar and input
 - A sample's verdict is right: no parse, one parse, exactly so many, or infinitely many. So endless
@@ -168,24 +169,33 @@ forest has to contain for the two to agree, and src/proofs/ has the reasons.
   length, and no two give the same one.
 - A name is found to match nothing exactly when it has no tree for any input. Printing a warning for
   each one that's found is only tested.
+- Every usable chain up to the depth is in a tree of one of `cover`'s inputs, and no shorter valid
+  input has it.
+- `cover` finds a rule unused exactly when no valid input's tree has it.
+- Each of `cover`'s inputs that has several parses is counted under exactly one cause, and no other
+  is counted under any. The causes' counts add up to the summary's number of ambiguous inputs.
 - The check on a tree accepts it exactly when its rules derive the given tokens.
-- `count` and `generate` never pass without printing their warning that this is no proof. Its
-  wording, and whether they should pass, given their verdicts, are only tested.
-- `count`, `spans` and `generate` never pass without having checked an input. Turning a pass into
-  exit code 0, and a refusal into 2, is only tested.
+- `count`, `generate` and `cover` never pass without printing their warning that this is no proof.
+  Its wording, and whether they should pass, given their verdicts, are only tested.
+- `count`, `spans`, `generate` and `cover` never pass without having checked an input. Turning a pass
+  into exit code 0, and a refusal into 2, is only tested.
 
-The proofs of counts and reasons start from the grammar and tokens as they were read, and stop at the
-values that are handed over to be printed. No proof says that a run finishes, or doesn't panic.
+The proofs of counts, reasons, chains and causes start from the grammar and tokens as they were read,
+and stop at the values that are handed over to be printed. No proof says that a run finishes, or
+doesn't panic.
 
 **Checked on every call**
 - The two trees of an ambiguity differ, and both pass that check for the span that's shown. It's
   proved that no ambiguous or infinite verdict skips this.
-- A generated input has the length that was asked for, and parses.
+- A generated input has the length that was asked for, and parses. Each of `cover`'s inputs parses.
 - The example for an infinite length has that length, and infinitely many parses.
 
 **Only tested**
 - Which span is shown, with its ties, and which cycle. These are compared with a slow model, on
   hundreds of random grammars of up to six names, and every input of up to four tokens.
+- Which of the shortest inputs `cover` takes, that it prints no others, and their order. On random
+  grammars, those of up to five tokens are compared with a search through every input.
+- The number of chains, and which rules make up a cause. Both are compared with the model.
 - Whether a blamed token "can't come here" or "isn't in the grammar", and its printed number.
 - That the printed trees differ and are valid. Reports on such grammars are read back, and checked
   against the text of the grammar and the sample.

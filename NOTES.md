@@ -51,5 +51,5 @@ None.
 - Without `--seed`, `generate` picks a seed and prints it.
 - `cover` ranks a token by its first place in any rule, even an unused one, whatever `--start` says.
 - `cover` refuses `--depth 0` even if the starting name matches nothing.
-- The number of chains is exact, however large it is. It counts chains that share an input separately.
+- The number of chains is exact, however large it is. Chains that share an input each count.
 - A cause is just a set of rules, so two different ambiguities with the same top rules share one.

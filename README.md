@@ -118,8 +118,8 @@ refuses `--depth 0`. So `generate … | count` fails if `generate` draws nothing
 ## Size
 
 There are no limits but time and memory. At worst, both grow with the square of the length for
-`lengths`, and with the cube of an input's length for the other commands. That includes `generate` and
-`cover`, which parse each input that they print. Long counts add to both.
+`lengths`, and with the cube of an input's length for the other commands. That includes `generate`
+and `cover`, which parse each input that they print. Long counts add to both.
 
 The cost of `cover` grows exponentially with the depth. Each level multiplies the chains by about the
 number of rules that can go directly inside a rule, over all of its places. That's 5 for
@@ -136,9 +136,9 @@ held in memory, to be sorted.
 | `generate`, the same at length 5,000 | 50 s | 640 MB |
 | `generate`, ten sums of 1,001 tokens | 45 s | 330 MB |
 | `cover`, examples/c.bnf, with 211 rules: 3,205 inputs | 0.04 s | 13 MB |
-| `cover`, the same at depth 5: 85,166 inputs | 1.4 s | 30 MB |
-| `cover`, the same at depth 7: 2,747,808 inputs | 65 s | 1.2 GB |
-| `cover`, one name with 35 binary operators and 15 other rules: 135,196 inputs | 2.3 s | 25 MB |
+| `cover`, the same at depth 5: 85,166 inputs | 2 s | 30 MB |
+| `cover`, the same at depth 7: 2,747,808 inputs | 80 s | 1.1 GB |
+| `cover`, one name with 35 binary operators and 15 other rules: 135,196 inputs | 3 s | 30 MB |
 
 Two kinds of grammar cost more than you might expect:
 - A right-recursive list, such as `items -> item | item "," items`, grows with the square of its

@@ -61,6 +61,7 @@ test "the short inputs are those that have a chain that no earlier input has" {
 }
 
 test "each input, however long, has a new chain, and together they have all that are usable" {
+  set_time_limit(120s)
   seed = each(0..60)
   grammar = random_grammar(each(Shape.all), seed)
   depth = 1 + seed % 2

@@ -1,7 +1,9 @@
 # Notes
 
 ## Open questions about the spec
-None.
+- Should a run pass if `--max-tokens` skips every sample? Its ticket says that skipping isn't a
+  failure, but rule 7 says that a run that checks nothing never passes. For now rule 7 stands, and
+  such a run exits with 2.
 
 ## Rules that must always hold
 1. A count is the exact number of parse trees, however large it is.
@@ -19,6 +21,8 @@ None.
     input has it.
 11. `cover` calls a rule unused exactly when no valid input's tree has it.
 12. Every ambiguous input that `cover` prints is counted under exactly one cause.
+13. With `--max-tokens N`, a sample is skipped exactly when it has more than N tokens.
+14. Every other sample gets the same report as it would without the option.
 
 ## Other rules
 - Grammars are plain BNF, with no `*`, `+`, `?` or precedence.
@@ -38,6 +42,9 @@ None.
   `--depth 0`.
 - Samples have no comments or quoting, so `#` is a token like any other.
 - Samples that hold just a byte-order mark have no lines, like an empty file.
+- If every sample is skipped, standard output is as usual, with `count`'s summary of 0 inputs. The
+  refusal comes after it, on standard error.
+- A line that isn't UTF-8, or has a stray CR, is an error even if it's long enough to be skipped.
 - A blamed token "isn't in the grammar" only if no rule has it, even one that can't be finished.
 - `count` only shows a span that some parse of the whole sample uses. Among the shortest it takes
   the leftmost, and then the first name in the grammar whose readings part ways at the top.

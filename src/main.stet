@@ -1,4 +1,5 @@
 // The command line, and all reading and writing. The other modules use no ports.
+import big { Nat }
 import cli
 import io
 import random
@@ -25,9 +26,9 @@ data Options {
 
 type Command =
   // count each line's parses, and locate any ambiguity
-  | count(grammar: cli.File, samples: cli.FileOrDash?)
+  | count(grammar: cli.File, samples: cli.FileOrDash?, Skipping)
   // count each name's trees over every span of each line
-  | spans(grammar: cli.File, samples: cli.FileOrDash?)
+  | spans(grammar: cli.File, samples: cli.FileOrDash?, Skipping)
   // count the derivations of each length
   | lengths(grammar: cli.File, Lengths)
   // draw inputs of one length evenly, and check each for ambiguity
@@ -35,6 +36,10 @@ type Command =
   // try every nesting of rules, and group the ambiguities by cause
   | cover(grammar: cli.File, Cover)
   | rules(grammar: cli.File)  // list the grammar's rules, with the numbers that trees use
+
+data Skipping {
+  max_tokens: Nat?,  // skip each sample that has more than N tokens
+}
 
 data Lengths {
   up_to: Size,  // the longest length to count, in tokens
@@ -56,6 +61,7 @@ Generate is cli.Cli {
 
 Cover is cli.Cli { depth as "--depth N" }
 Lengths is cli.Cli { up_to as "--up-to N" }
+Skipping is cli.Cli { max_tokens as "--max-tokens N" }
 Options is cli.Cli { start as "--start NAME", command as "COMMAND" }
 
 table Outcome | exit_code: u8 {
@@ -125,32 +131,56 @@ fn each_sample(file: cli.FileOrDash?, handle: fn(Int, [Str])) {
   if line_number == 0 { fail no_samples }
 }
 
-fn count_samples(grammar: Grammar, samples: cli.FileOrDash?) -> Outcome {
+// Returns the limit if the sample is over it, and so has to be skipped.
+fn exceeded_limit(tokens: [Str], max_tokens: Nat?) -> u64? {
+  limit = try max_tokens?.to_u64()  // No sample can be over a limit that doesn't fit.
+  if u64(tokens.size) > limit { limit } else { none }
+}
+
+// Skipping isn't a failure, but a run that checks nothing mustn't pass.
+const all_skipped = "every sample was skipped, so nothing was checked"
+
+fn count_samples(grammar: Grammar, samples: cli.FileOrDash?, max_tokens: Nat?) -> Outcome {
   claim if succeeds and result != :ambiguous {
     any Console.print(text) returned _ { text.ends_with(report.no_proof) }
   }
 
   plan = Plan(grammar)
-  var tally = Tally {}
+  var tally = Tally {}, skipped = 0
   each_sample(samples, (line_number, tokens) => {
+    if exceeded_limit(tokens, max_tokens) is some(limit) {
+      skipped += 1
+      Console.print("line {line_number}: {report.skipped(tokens, limit)}")
+      return
+    }
+
     found = verdict.of(plan, tokens)
     tally.add(found)
     Console.print("line {line_number}: {report.verdict(grammar, tokens, found)}")
   })
 
+  if skipped > 0 { Console.print(report.skipped_total(skipped)) }
   Console.print(report.summary(tally))
+  if tally.total() == 0 { fail BadInput { message: all_skipped } }
   outcome_of(tally)
 }
 
-fn count_spans(grammar: Grammar, samples: cli.FileOrDash?) -> Outcome {
+fn count_spans(grammar: Grammar, samples: cli.FileOrDash?, max_tokens: Nat?) -> Outcome {
   plan = Plan(grammar)
-  var outcome = Outcome.passed
+  var outcome = Outcome.passed, has_checked = false
   each_sample(samples, (line_number, tokens) => {
+    if exceeded_limit(tokens, max_tokens) is some(limit) {
+      Console.print("line {line_number}: {report.skipped(tokens, limit)}")
+      return
+    }
+
     found = spans.count_all(plan, tokens)
+    has_checked = true
     if found.shortest is not none { outcome = :ambiguous }
     Console.print("line {line_number}: {report.span_table(grammar, tokens, found)}")
   })
 
+  if not has_checked { fail BadInput { message: all_skipped } }
   outcome
 }
 
@@ -277,8 +307,10 @@ fn run(options: Options) -> Outcome {
   }
 
   match options.command {
-    :count(file, samples) => count_samples(load_grammar(file, options.start), samples)
-    :spans(file, samples) => count_spans(load_grammar(file, options.start), samples)
+    :count(file, samples, wanted) =>
+      count_samples(load_grammar(file, options.start), samples, wanted.max_tokens)
+    :spans(file, samples, wanted) =>
+      count_spans(load_grammar(file, options.start), samples, wanted.max_tokens)
     :lengths(file, wanted) => count_lengths(load_grammar(file, options.start), wanted.up_to)
     :generate(file, wanted) => generate(load_grammar(file, options.start), wanted)
     :cover(file, wanted) => cover(load_grammar(file, options.start), wanted.depth)

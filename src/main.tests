@@ -751,3 +751,139 @@ test "a shorter ambiguity hides a longer one, as README.md says" with scenarios 
       == ["cause 1: sum#2, sum#3 (4 inputs)"]
   })
 }
+
+test "a sample over the limit is skipped, and one at the limit is checked" with scenarios {
+  with_grammar(sums, () => {
+    samples = "n\nn + n + n + n\n  n   +   n  \n"
+    expect run_command("count g --max-tokens 3", input: samples) == CommandResult {
+      stdout: """
+        line 1: 1 parse
+        line 2: skipped: 7 tokens, over the limit of 3
+        line 3: 1 parse
+        Skipped 1 input.
+        Checked 2 inputs: 2 with one parse, 0 ambiguous, 0 with no parse.
+        {no_proof}
+        """,
+    }
+
+    expect run_command("spans g --max-tokens 4", input: "n + n + n\nn + n +\n") == CommandResult {
+      stdout: """
+        line 1: skipped: 5 tokens, over the limit of 4
+        line 2: 4 tokens
+          sum over token 1: 1
+          sum over token 3: 1
+          sum over tokens 1-3: 1
+
+        """,
+    }
+  })
+}
+
+test "the samples that aren't skipped decide the exit code" with scenarios {
+  with_grammar(sums, () => {
+    write_file("samples", "n + n + n +\nn + n + n\nn + n + n + n\n")
+    expect run_command("count g samples --max-tokens 5") == CommandResult {
+      exit_code: 1,
+      stdout: """
+        line 1: skipped: 6 tokens, over the limit of 5
+        line 2: 2 parses
+          shortest ambiguous span: sum over tokens 1-5: n + n + n
+          reading 1: ‹n + n› + ‹n›
+            by sum -> sum "+" sum (grammar line 1)
+            (sum#1 (sum#1 (sum#2 "n") "+" (sum#2 "n")) "+" (sum#2 "n"))
+          reading 2: ‹n› + ‹n + n›
+            by sum -> sum "+" sum (grammar line 1)
+            (sum#1 (sum#2 "n") "+" (sum#1 (sum#2 "n") "+" (sum#2 "n")))
+        line 3: skipped: 7 tokens, over the limit of 5
+        Skipped 2 inputs.
+        Checked 1 input: 0 with one parse, 1 ambiguous, 0 with no parse.
+
+        """,
+    }
+
+    expect run_command("count g --max-tokens 2", input: "what is this\nn +\n") == CommandResult {
+      exit_code: 3,
+      stdout: """
+        line 1: skipped: 3 tokens, over the limit of 2
+        line 2: no parse: the input ends too soon
+        Skipped 1 input.
+        Checked 1 input: 0 with one parse, 0 ambiguous, 1 with no parse.
+        {no_proof}
+        """,
+    }
+  })
+}
+
+const list_of_xs = `list -> %empty | list "x"`
+
+test "a limit of 0 leaves only the empty input" with scenarios {
+  with_grammar(list_of_xs, () => {
+    expect run_command("count g --max-tokens 0", input: "x\n\n") == CommandResult {
+      stdout: """
+        line 1: skipped: 1 token, over the limit of 0
+        line 2: 1 parse
+        Skipped 1 input.
+        Checked 1 input: 1 with one parse, 0 ambiguous, 0 with no parse.
+        {no_proof}
+        """,
+    }
+  })
+}
+
+test "a limit that no sample is over changes nothing, even beyond a machine word" with scenarios {
+  with_grammar(list_of_xs, () => {
+    limit = each("2", "100", "18446744073709551615", "18446744073709551616")
+    expect run_command("count g --max-tokens {limit}", input: "x x\n") == CommandResult {
+      stdout: """
+        line 1: 1 parse
+        Checked 1 input: 1 with one parse, 0 ambiguous, 0 with no parse.
+        {no_proof}
+        """,
+    }
+  })
+}
+
+test "a run that skips every sample doesn't pass" with scenarios {
+  with_grammar(sums, () => {
+    (command, summary) = each(
+      ("spans", ""),
+      (
+        "count",
+        "Skipped 1 input.\nChecked 0 inputs: 0 with one parse, 0 ambiguous, 0 with no parse.\n"
+          + no_proof,
+      ),
+    )
+    expect run_command("{command} g --max-tokens 2", input: "n + n\n") == CommandResult {
+      ..refusal("every sample was skipped, so nothing was checked"),
+      stdout: "line 1: skipped: 3 tokens, over the limit of 2\n{summary}",
+    }
+
+    expect run_command("{command} g --max-tokens 2", input: "")
+      == refusal("there are no samples to check")
+  })
+}
+
+test "a line that can't be read is refused, even if it's over the limit" with scenarios {
+  with_grammar(sums, () => {
+    command = each("count g --max-tokens 1", "spans g --max-tokens 1")
+    write_file("latin", concat(["n + n + ", [0xe9], "\nn\n"]))
+    expect run_command("{command} latin") == refusal("line 1 of the samples isn't UTF-8")
+    expect run_command(command, input: "n + n +\rn\nn\n")
+      == refusal("line 1 of the samples has {lone_return}")
+  })
+}
+
+fn expect_limit_refused(command: Str) {
+  found = run_command(command, input: "n\n")
+  expect found.exit_code == 2 and found.stdout == "" and found.stderr.contains("--max-tokens")
+}
+
+test "the limit has to be a whole number" with scenarios {
+  limit = each(" -1", " 1.5", " 1e3", " many", "=", "")
+  with_grammar(sums, () => expect_limit_refused("{each("count", "spans")} g --max-tokens{limit}"))
+}
+
+test "only count and spans take a limit" with scenarios {
+  command = each("rules g", "lengths g --up-to 1", "generate g --length 1", "cover g")
+  with_grammar(sums, () => expect_limit_refused("{command} --max-tokens 5"))
+}

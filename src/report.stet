@@ -29,6 +29,12 @@ pub fn span_table(grammar: Grammar, tokens: [Str], found: spans.Table) -> Text {
   out
 }
 
+pub fn skipped(tokens: [Str], limit: u64) -> Text {
+  "skipped: {counted(tokens.size, "token")}, over the limit of {limit}"
+}
+
+pub fn skipped_total(number: Int) -> Text { "Skipped {counted(number, "input")}." }
+
 fn cycle_rules(grammar: Grammar, endless: Cycle) -> Text {
   var out = "  this cycle can repeat without end over {place(endless.span)}:"
   for rule in endless.rules { out.add("\n    {cited(grammar, grammar.rules[rule])}") }
@@ -123,8 +129,7 @@ pub fn summary(tally: Tally) -> Text {
   // Finding no ambiguity is never presented as proof that there's none.
   claim if tally.ambiguous == 0 { result.ends_with(no_proof) }
 
-  total = tally.one_parse + tally.ambiguous + tally.no_parse
-  totals = "Checked {counted(total, "input")}: {tally.one_parse} with one parse, "
+  totals = "Checked {counted(tally.total(), "input")}: {tally.one_parse} with one parse, "
     + "{tally.ambiguous} ambiguous, {tally.no_parse} with no parse."
   if tally.ambiguous == 0 { totals + "\n" + no_proof } else { totals }
 }

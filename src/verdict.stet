@@ -74,6 +74,8 @@ pub fn of(plan: Plan, tokens: [Str]) -> Verdict {
 // How many inputs had each verdict.
 pub data Tally { one_parse: Int = 0, ambiguous: Int = 0, no_parse: Int = 0 }
 
+pub fn Tally.total(self) -> Int { @one_parse + @ambiguous + @no_parse }
+
 pub fn Tally.add(edit self, verdict: Verdict) {
   // Only a real ambiguity takes the warning out of a summary.
   claim @ambiguous == old @ambiguous + if verdict is :no_parse(_) | :one_parse { 0 } else { 1 }

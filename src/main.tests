@@ -843,16 +843,12 @@ test "a limit that no sample is over changes nothing, even beyond a machine word
   })
 }
 
+const checked_nothing =
+  "Checked 0 inputs: 0 with one parse, 0 ambiguous, 0 with no parse.\n{no_proof}"
+
 test "a run that skips every sample doesn't pass" with scenarios {
   with_grammar(sums, () => {
-    (command, summary) = each(
-      ("spans", ""),
-      (
-        "count",
-        "Skipped 1 input.\nChecked 0 inputs: 0 with one parse, 0 ambiguous, 0 with no parse.\n"
-          + no_proof,
-      ),
-    )
+    (command, summary) = each(("spans", ""), ("count", "Skipped 1 input.\n{checked_nothing}"))
     expect run_command("{command} g --max-tokens 2", input: "n + n\n") == CommandResult {
       ..refusal("every sample was skipped, so nothing was checked"),
       stdout: "line 1: skipped: 3 tokens, over the limit of 2\n{summary}",
@@ -886,4 +882,57 @@ test "the limit has to be a whole number" with scenarios {
 test "only count and spans take a limit" with scenarios {
   command = each("rules g", "lengths g --up-to 1", "generate g --length 1", "cover g")
   with_grammar(sums, () => expect_limit_refused("{command} --max-tokens 5"))
+}
+
+// Splits what count or spans printed into each sample's report, and leaves out any summary.
+fn sample_reports(printed: Str) -> List<Text> {
+  var reports = List<Text>()
+  for line in printed.lines() {
+    if line.starts_with("line ") { reports.push("{line}\n") }
+    if line.starts_with("  ") { reports[reports.size - 1].add("{line}\n") }
+  }
+
+  reports
+}
+
+test "a limit changes only the reports of the samples that are over it" with scenarios {
+  seed = each(0..40)
+  grammar = random_grammar(each(Shape.all), seed)
+  command = each("count", "spans")
+  var rng = random.new(seed)
+  limit = rng.below(5)
+  samples = List.filled_by(rng.between(1, 6), _ => {
+    List<Str>.filled_by(rng.below(6), _ => ["a", "a", "b", "é"][rng.below(4)])
+  })
+
+  lines = samples.map(tokens => tokens.join([" ", " \t "][rng.below(2)]) + " \n")
+  with_grammar(grammar.rules.map(rule => grammar.rule_text(rule)).join("\n"), () => {
+    usual = sample_reports(run_command("{command} g", input: lines.join("")).stdout)
+    var expected = "", kept = "", skipped = 0
+    for at, tokens in samples {
+      if tokens.size > limit {
+        size = tokens.size.with_noun("token", "tokens")
+        expected.add("line {at + 1}: skipped: {size}, over the limit of {limit}\n")
+        skipped += 1
+      } else {
+        expected.add(usual[at])
+        kept.add(lines[at])
+      }
+    }
+
+    // The summary and the exit code are those of a file without the long samples.
+    without = run_command("{command} g", input: kept)
+    if command == "count" {
+      if skipped > 0 {
+        expected.add("Skipped {skipped.with_noun("input", "inputs")}.\n")
+      }
+
+      summary = without.stdout.trim_prefix(sample_reports(without.stdout).join(""))
+      expected.add(if kept.is_empty() { checked_nothing } else { summary })
+    }
+
+    found = run_command("{command} g --max-tokens {limit}", input: lines.join(""))
+    expect found.stdout == expected
+    expect found.exit_code == without.exit_code
+  })
 }

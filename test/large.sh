@@ -25,6 +25,13 @@ expect_line "line 1: $(catalan 300) parses"
 run 1 spans sums sample
 expect_line "  sum over tokens 3-601: $(catalan 299)"
 
+# This would never finish if the long sample were parsed.
+python3 -c 'print("n" + " + n" * 1000000); print("n")' > sample
+for command in count spans; do
+  run 0 "$command" sums sample --max-tokens 100
+  expect_line "line 1: skipped: 2000001 tokens, over the limit of 100"
+done
+
 echo 'list -> "x" | "x" "," list' > lists
 python3 -c 'print("x" + " , x" * 200000)' > sample
 run 0 count lists sample

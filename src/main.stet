@@ -131,6 +131,19 @@ fn each_sample(file: cli.FileOrDash?, handle: fn(Int, [Str])) {
   if line_number == 0 { fail no_samples }
 }
 
+spec fn is_too_long(tokens: [Str], max_tokens: Nat?) -> Bool {
+  max_tokens is some(limit) and tokens.size > limit.value()
+}
+
+// Whether a line has said that this sample was skipped, with the limit that the user gave.
+spec fn printed_skip(line_number: Int, tokens: [Str], max_tokens: Nat?) -> Bool {
+  any report.skipped(shown, limit) returned text {
+    shown == tokens
+      and max_tokens?.value() == Int(limit)
+      and Console.print("line {line_number}: {text}") called
+  }
+}
+
 // Returns the limit if the sample is over it, and so has to be skipped.
 fn exceeded_limit(tokens: [Str], max_tokens: Nat?) -> u64? {
   limit = try max_tokens?.to_u64()  // No sample can be over a limit that doesn't fit.
@@ -148,6 +161,16 @@ fn count_samples(grammar: Grammar, samples: cli.FileOrDash?, max_tokens: Nat?) -
   plan = Plan(grammar)
   var tally = Tally {}, skipped = 0
   each_sample(samples, (line_number, tokens) => {
+    // A sample is skipped exactly when it's too long. No other's report depends on the limit.
+    claim Console.print.calls.size == 1
+    claim if is_too_long(tokens, max_tokens) {
+      verdict.of never called and printed_skip(line_number, tokens, max_tokens)
+    } else {
+      Console.print(
+        "line {line_number}: {report.verdict(grammar, tokens, verdict.of(plan, tokens))}"
+      ) called
+    }
+
     if exceeded_limit(tokens, max_tokens) is some(limit) {
       skipped += 1
       Console.print("line {line_number}: {report.skipped(tokens, limit)}")
@@ -169,6 +192,16 @@ fn count_spans(grammar: Grammar, samples: cli.FileOrDash?, max_tokens: Nat?) -> 
   plan = Plan(grammar)
   var outcome = Outcome.passed, has_checked = false
   each_sample(samples, (line_number, tokens) => {
+    // A sample is skipped exactly when it's too long. No other's report depends on the limit.
+    claim Console.print.calls.size == 1
+    claim if is_too_long(tokens, max_tokens) {
+      spans.count_all never called and printed_skip(line_number, tokens, max_tokens)
+    } else {
+      Console.print(
+        "line {line_number}: {report.span_table(grammar, tokens, spans.count_all(plan, tokens))}"
+      ) called
+    }
+
     if exceeded_limit(tokens, max_tokens) is some(limit) {
       Console.print("line {line_number}: {report.skipped(tokens, limit)}")
       return

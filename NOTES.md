@@ -42,6 +42,7 @@
   `--depth 0`.
 - Samples have no comments or quoting, so `#` is a token like any other.
 - Samples that hold just a byte-order mark have no lines, like an empty file.
+- The N of `--max-tokens` has no sign. It may be far beyond a machine word, up to 5,000 digits.
 - If every sample is skipped, standard output is as usual, with `count`'s summary of 0 inputs. The
   refusal comes after it, on standard error.
 - A line that isn't UTF-8, or has a stray CR, is an error even if it's long enough to be skipped.

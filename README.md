@@ -53,6 +53,16 @@ whole sample uses.
       sum over token 3: 1
       sum over tokens 1-3: 1
 
+With `--max-tokens N`, `count` and `spans` skip each sample that has more than N tokens, without
+parsing it. The exit code, and the numbers after "Checked", come from the other samples.
+
+    $ printf 'n\nn + n + n + n\n' | parses count examples/sums.bnf --max-tokens 5
+    line 1: 1 parse
+    line 2: skipped: 7 tokens, over the limit of 5
+    Skipped 1 input.
+    Checked 1 input: 1 with one parse, 0 ambiguous, 0 with no parse.
+    This doesn't prove that the grammar is unambiguous: other inputs may have several parses.
+
 `lengths GRAMMAR --up-to N` counts the derivations of each length.
 
     $ parses lengths examples/json.bnf --up-to 3
@@ -113,7 +123,8 @@ is still no proof: an ambiguity may need a deeper chain, or other tokens than th
 | 101, 102 | Standard output couldn't be written, the program met a bug, or memory ran out |
 
 `count` and `spans` refuse samples with no lines at all, `generate` refuses `-n 0`, and `cover`
-refuses `--depth 0`. So `generate … | count` fails if `generate` draws nothing.
+refuses `--depth 0`. So `generate … | count` fails if `generate` draws nothing. A run in which
+`--max-tokens` skips every sample has checked nothing either, so it too exits with 2.
 
 ## Size
 
@@ -132,6 +143,7 @@ held in memory, to be sorted.
 | `count`, one of 16,001 tokens, if the grammar allows a trailing comma | 6 s | 7.4 GB |
 | `count`, a sum of 1,001 tokens, whose count has 297 digits | 4 s | 330 MB |
 | `count`, a sum of 2,001 tokens | 60 s | 2.3 GB |
+| `count --max-tokens 100`, skipping a sum of 50,000,001 tokens | 0.7 s | 860 MB |
 | `generate`, examples/statements.bnf at length 1,000 | 0.4 s | 30 MB |
 | `generate`, the same at length 5,000 | 50 s | 640 MB |
 | `generate`, ten sums of 1,001 tokens | 45 s | 330 MB |
@@ -164,6 +176,10 @@ src/proofs/ has the reasons.
   it parses. The starting name is blamed exactly when it matches nothing.
 - Each row of `spans` has the exact count, and a name has no tree over a span with no row for it.
   The table comes with an ambiguity exactly when some row's count isn't 1.
+- `count` and `spans` skip a sample, and don't parse it, exactly when it has more tokens than
+  `--max-tokens`. For any other, they print the same report as without the option. Reading the option,
+  numbering the lines and splitting them into tokens are only tested. So are the wording of a skip,
+  and leaving skipped samples out of the summary and the exit code.
 - A length's count is its exact number of derivations, or infinite if there are endlessly many.
 - `generate` draws a rank below the length's count. Each such rank gives a derivation of that
   length, and no two give the same one.

@@ -168,57 +168,57 @@ leftmost derivation, and a count as the number of different ones. src/faithful.s
 forest has to contain for the two to agree, src/nesting.stet says when a tree has a chain, and
 src/proofs/ has the reasons.
 
+The proofs start from the grammar, tokens and options as they were read. Unless a rule below says
+"prints", they stop before the answer is put into words. So reading, wording and exit codes are only
+tested, even that an ambiguity gives exit code 1. No proof says that a run finishes, fits in memory,
+or doesn't crash.
+
 **Proved,** for any grammar and input
 - A sample's verdict is right: no parse, one parse, exactly so many, or infinitely many. So endless
-  parses never get a number, nothing else is called infinite, and looking ahead loses no parse.
+  parses never get a number, and nothing else is called infinite.
 - The reason for "no parse" is true. Some valid input begins with the tokens before a blamed one, and
   none begins with those and that token. If the input ends too soon, a longer one that begins with
   it parses. The starting name is blamed exactly when it matches nothing.
-- Each row of `spans` has the exact count, and a name has no tree over a span with no row for it.
-  The table comes with an ambiguity exactly when some row's count isn't 1.
+- Each row of `spans` has the exact count, and no name that matches a span is left out. The table
+  comes with an ambiguity exactly when some row's count isn't 1.
 - `count` and `spans` skip a sample, and don't parse it, exactly when it has more tokens than
-  `--max-tokens`. For any other, they print the same report as without the option. Reading the option,
-  numbering the lines and splitting them into tokens are only tested. So are the wording of a skip,
-  and leaving skipped samples out of the summary and the exit code.
+  `--max-tokens`. For any other, each prints the same report as without the option.
 - A length's count is its exact number of derivations, or infinite if there are endlessly many.
-- `generate` draws a rank below the length's count. Each such rank gives a derivation of that
-  length, and no two give the same one.
-- A name is found to match nothing exactly when it has no tree for any input. Printing a warning for
-  each one that's found is only tested.
+- `generate` picks a derivation by number, and each derivation of the chosen length has exactly one
+  number. That the numbers are drawn evenly is only tested.
+- A name is found to match nothing exactly when it has no tree for any input.
 - Every usable chain up to the depth is in a tree of one of `cover`'s inputs, and no shorter valid
   input has it.
 - `cover` finds a rule unused exactly when no valid input's tree has it.
-- Each of `cover`'s inputs that has several parses is counted under exactly one cause, and no other
-  is counted under any. The causes' counts add up to the summary's number of ambiguous inputs.
-- The check on a tree accepts it exactly when its rules derive the given tokens.
-- `count`, `generate` and `cover` never pass without printing their warning that this is no proof.
-  Its wording, and whether they should pass, given their verdicts, are only tested.
-- `count`, `spans`, `generate` and `cover` never pass without having checked an input. Turning a pass
-  into exit code 0, and a refusal into 2, is only tested.
+- Each of `cover`'s ambiguous inputs is counted under exactly one cause, and no other input is. The
+  causes' counts add up to the summary's number of ambiguous inputs. That it's the right cause is only
+  tested.
+- Whenever `count`, `generate` or `cover` passes, it prints the warning that this is no proof. `spans`
+  and `lengths` have no such warning.
+- `count`, `spans`, `generate` and `cover` never pass without having checked at least one input.
 
-The proofs of counts, reasons, chains and causes start from the grammar and tokens as they were read,
-and stop at the values that are handed over to be printed. No proof says that a run finishes, or
-doesn't panic.
-
-**Checked on every call**
-- The two trees of an ambiguity differ, and both pass that check for the span that's shown. It's
-  proved that no ambiguous or infinite verdict skips this.
+**Checked on every call,** with the run stopping if a check fails
+- Every ambiguous or infinite verdict comes with two trees, which differ, and are both valid for the
+  span that's shown. The check itself is proved to accept exactly the valid trees.
 - A generated input has the length that was asked for, and parses. Each of `cover`'s inputs parses.
 - The example for an infinite length has that length, and infinitely many parses.
 
 **Only tested**
-- Which span is shown, with its ties, and which cycle. These are compared with a slow model, on
-  hundreds of random grammars of up to six names, and every input of up to four tokens.
+- That the ambiguous span that's shown is the shortest, how ties are broken, and which cycle is shown.
+  These are compared with a slow model, on hundreds of random grammars of up to six names, and every
+  input of up to four tokens.
 - Which of the shortest inputs `cover` takes, that it prints no others, and their order. On random
   grammars, those of up to five tokens are compared with a search through every input.
 - The number of chains, and which rules make up a cause. Both are compared with the model.
 - Whether a blamed token "can't come here" or "isn't in the grammar", and its printed number.
-- That the printed trees differ and are valid. Reports on such grammars are read back, and checked
-  against the text of the grammar and the sample.
-- That ranks are drawn evenly, which is tested statistically, and turning a derivation into tokens.
-- Reading grammars and samples, the reports' wording and the exit codes, mostly by examples.
+- That the two trees still differ and are valid once printed. Reports on random grammars are read
+  back, and checked against the text of the grammar and the sample.
+- That `generate` draws evenly, which is tested statistically, and turning a derivation into tokens.
+- That every line of the samples is read, numbered and split into tokens correctly, and the numbers
+  in the summary, which leave out skipped samples.
+- Reading grammars and options, the reports' wording and the exit codes, mostly by examples.
 
 The proved counts are tested too, in case a definition is wrong: against the model, on those
-grammars and on ones with 48 names and over 128 tokens, and against the Catalan numbers. Ranks are
-tested at counts beyond 2^128. The reasons for "no parse", and the warnings that each command prints,
-are compared with the model too.
+grammars and on ones with 48 names and over 128 tokens, and against the Catalan numbers. The
+numbering of derivations is tested at counts beyond 2^128. The reasons for "no parse", and the warnings
+about names that match nothing, are compared with the model too.

@@ -57,3 +57,51 @@ README.md or NOTES.md allows each of these, but they could hurt a user.
 - **The accepted cost of right-recursive lists also falls on `else if` chains,** where README.md's
   workaround doesn't readily apply. With examples/statements.bnf, 8,000 of `if ( id ) { } else` and
   then `{ }` take 8 s and 7.4 GB.
+
+## 2027-01-08, second review, at 7f257e0
+
+I looked where the first review didn't, and found no wrong answer. There's one more bug of cost. The
+code hasn't changed, so the findings above still stand. The long runs below were timed four at once,
+on four cores.
+
+**Tried**
+- 9,600 samples against a separate model: from 2,000 random grammars with up to ten names and seven
+  symbols in a rule, at up to 15 tokens, and from examples/c.bnf, whole and damaged. That compared the
+  blamed token and its wording, warnings, the cycle that's shown, counts and shortest spans. All agreed.
+- Evenness among 3^300 derivations, at each position, within a run and across 1,500 consecutive seeds.
+- Every Unicode character but spaces and control characters in a token, through `cover` and back into
+  `count`. Only direction marks and 128 private-use characters are refused.
+- Samples that are replaced, emptied or appended to while they're read, joined files, closed or full
+  standard streams, a file name that isn't UTF-8, and odd numbers in options.
+- C programs of 200,000 tokens, 2,000 levels of precedence, a rule with 1,000 optional parts, large
+  vocabularies, and very large depths and lengths.
+
+### Bugs
+
+**1. A name with very many alternatives takes minutes where seconds would do.** It takes a large
+vocabulary, as in a grammar that's made from a word list.
+
+    python3 -c 'print("s -> w | s w  w ->", " | ".join(f"\"w{i}\"" for i in range(50000)))' > words.bnf
+    python3 -c 'for i in range(50000): print(*(f"w{(i*7+j)%50000}" for j in range(10)))' > samples
+    parses count words.bnf samples
+
+- Right: `1 parse` for each ten-token sample, in seconds. With the same words divided among 200 names
+  under `w`, the output is identical and takes 2.2 s. README.md gives no such cost.
+- Seen: that output, after 269 s. `cover words.bnf` takes 402 s for its 200,000 inputs.
+
+### For the owner to decide
+
+- **A run that's stopped loses reports that it had finished,** if its output is a file or a pipe. Give
+  examples/sums.bnf the line `n + n + n` and then a sum of 2,001 tokens. After
+  `timeout 5 parses count … > log`, or an interrupt, the log is empty, though a terminal shows line 1's
+  ambiguity at once. With 1,000 short lines first, the log stops at line 914, which points to the wrong
+  sample as the slow one. `spans` loses reports too. Many tools do this, but builds have time limits.
+- **A forgotten `|` changes the grammar with no warning.** The lines `s -> "a"`, `| "b"` and `"a"` are
+  read as `s -> "a" | "b" "a"`, which `cover` passes. NOTES.md lets a rule run across lines.
+- **Joining sample files can hide an ambiguity behind a baffling message.** If the second file has a
+  byte-order mark, its `n + n + n` gets `token 1, "n", isn't in the grammar`, with the mark invisible
+  inside the quotes. The exit code is 3. Zero-width and no-break spaces are just as hard to see.
+- **`generate` can take minutes to say that a length has no input.** examples/sums.bnf has only odd
+  lengths, and `--length 16000` is refused after 227 s.
+- **A very long chain of names is slow for even one token.** With `n0 -> n1`, and so on down to
+  `n50000 -> "x"`, counting `x` takes 186 s. I doubt that a real grammar is so deep.

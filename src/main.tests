@@ -1,5 +1,6 @@
 // These tests run the real main on a simulated machine.
-import server/scenarios { CommandResult, run_command, write_file }
+import tasks
+import server/scenarios { CommandResult, run_command, start_command, write_file }
 import ./model { Shape, can_begin, random_grammar }
 
 const sums = `sum -> sum "+" sum | "n"`
@@ -427,6 +428,26 @@ test "no samples at all are refused, but a blank line is a sample" with scenario
 
     blank = run_command("{command} g", input: each("\n", "\r\n", " "))
     expect blank.exit_code == 0 and blank.stdout.starts_with("line 1: ")
+  })
+}
+
+// Runs a command whose standard input arrives in these pieces, with a pause after each.
+fn run_in_pieces(command: Str, pieces: [List<u8>]) -> CommandResult {
+  running = start_command(command)
+  for piece in pieces {
+    running.type_bytes(piece)
+    _ = tasks.sleep(200ms)
+  }
+
+  running.close_input()
+  exit_code = running.wait_for_exit(1s) else panic("it ends when its input does")
+  CommandResult { exit_code, stdout: running.stdout(), stderr: running.stderr() }
+}
+
+test "a byte-order mark that arrives in pieces isn't a sample" with scenarios {
+  with_grammar(statements_example.utf8_lossy(), () => {
+    expect run_in_pieces(each("count g", "spans g"), [[0xef], [0xbb, 0xbf]])
+      == refusal("there are no samples to check")
   })
 }
 

@@ -23,6 +23,7 @@
 12. Every ambiguous input that `cover` prints is counted under exactly one cause.
 13. With `--max-tokens N`, a sample is skipped exactly when it has more than N tokens.
 14. Every other sample gets the same report as it would without the option.
+15. The answer never depends on how the samples' bytes arrive.
 
 ## Other rules
 - Grammars are plain BNF, with no `*`, `+`, `?` or precedence.

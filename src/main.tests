@@ -451,6 +451,55 @@ test "a byte-order mark that arrives in pieces isn't a sample" with scenarios {
   })
 }
 
+// Expects the answer that a file of these parts gets, wherever `is_cut` cuts their bytes.
+fn expect_same_in_pieces(parts: [Part], is_cut: fn(Size) -> Bool) {
+  whole = parts.flat_map(part => part.bytes())
+  var pieces = List<List<u8>>()
+  for at, byte in whole {
+    if at == 0 or is_cut(at) { pieces.push([]) }
+    pieces[pieces.size - 1].push(byte)
+  }
+
+  with_grammar(`s -> %empty | s "é"`, () => {
+    write_file("samples", whole)
+    for command in ["count g", "spans g"] {
+      expect run_in_pieces(command, pieces) == run_command("{command} samples")
+    }
+  })
+}
+
+type Part = mark | half_mark | letter | space | lf | cr
+
+fn Part.bytes(self) -> List<u8> {
+  match self {
+    :mark => [0xef, 0xbb, 0xbf]
+    :half_mark => [0xef, 0xbb]
+    :letter => copy "é".bytes
+    :space => [' ']
+    :lf => ['\n']
+    :cr => ['\r']
+  }
+}
+
+test "short samples get the same answer, however their bytes arrive" with scenarios {
+  parts = List<Part>.filled_by(each(0..=2), _ => each(Part.all))
+  expect_same_in_pieces(parts, _ => each(false, true))
+}
+
+test "longer samples get the same answer, however their bytes arrive" (parts: List<Part>, cuts: u64)
+    with scenarios {
+  expect_same_in_pieces(parts, at => ((cuts >> (at % 64)) & 1) == 1)
+}
+
+test "a sample is answered without waiting for more input" with scenarios {
+  with_grammar(sums, () => {
+    running = start_command(each("count g", "spans g"))
+    running.type_text(each("", "\u{feff}") + each("\n", "n\n", "n + n\n"))
+    _ = tasks.sleep(200ms)
+    expect running.stdout().starts_with("line 1: ")
+  })
+}
+
 test "drawing no inputs is refused, whatever the length" with scenarios {
   with_grammar(looping, () => {
     // These lengths have no derivation, one, and infinitely many.

@@ -108,8 +108,13 @@ fn warn_of_unmatched_names(grammar: Grammar) {
 
 // An editor may save an empty file with a byte-order mark, which would be read as a blank line.
 fn is_only_mark(edit input: io.Reader) -> Bool {
+  // This only waits for a byte if those before it match, so a short line isn't kept waiting.
   mark = byte_order_mark.bytes
-  input.fill(1) > 0 and input.buffered() == mark and input.fill(mark.size + 1) == mark.size
+  for at, byte in mark {
+    if input.fill(at + 1) <= at or input.buffered()[at] != byte { return false }
+  }
+
+  input.fill(mark.size + 1) == mark.size
 }
 
 // Passes each line's number and tokens to `handle`. With no file, it reads standard input.

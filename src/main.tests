@@ -508,6 +508,17 @@ test "drawing no inputs is refused, whatever the length" with scenarios {
   })
 }
 
+test "the help and the refusals say that -n and --depth are at least 1" with scenarios {
+  with_grammar(sums, () => {
+    (command, option) = each(("generate g --length 3", "-n"), ("cover g", "--depth"))
+    help = run_command("{command} --help").stdout
+    expect help.lines().any(line => line.contains(option) and line.contains("at least 1"))
+
+    refused = run_command("{command} {option} {each(0, -1)}")
+    expect refused.exit_code == 2 and refused.stdout == "" and refused.stderr.contains("at least 1")
+  })
+}
+
 const no_base_case = """
   value -> "n" | "[" items "]"
   items -> value "," items

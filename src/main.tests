@@ -519,6 +519,23 @@ test "the help and the refusals say that -n and --depth are at least 1" with sce
   })
 }
 
+test "the least value that the help gives is the least that's accepted" with scenarios {
+  with_grammar(`s -> %empty | s "x"`, () => {
+    command = each("count g", "spans g", "lengths g --up-to 1", "generate g --length 1", "cover g")
+    for line in run_command("{command} --help").stdout.lines() {
+      (names, some(description)) = line.cut_text(" N ") else continue
+      option = names.words().last() else panic("an option has a name")
+      bound = description.cut_text("(at least ").1?.cut(')').0
+      least = (bound else "0").to_int() else panic("a bound is a number")
+      expect run_command("{command} {option} {least}", input: "\n").exit_code == 0
+
+      refused = run_command("{command} {option} {least - 1}", input: "\n")
+      expect refused.exit_code == 2
+      expect bound is none or refused.stderr.contains("at least {least}")
+    }
+  })
+}
+
 const no_base_case = """
   value -> "n" | "[" items "]"
   items -> value "," items

@@ -39,8 +39,8 @@
 - A blank alternative is an error, since it's usually a stray `|`.
 - An alternative that's written twice gives two different trees.
 - A name that matches something gets no warning, even if it's never used.
-- Warnings come as soon as the grammar is read, so also before a refusal of `--start`, `-n 0` or
-  `--depth 0`.
+- Warnings come as soon as the grammar is read, so also before a refusal of `--start`. An `-n` or a
+  `--depth` below 1 is refused before that, with no warnings.
 - Samples have no comments or quoting, so `#` is a token like any other.
 - Samples that hold just a byte-order mark have no lines, like an empty file.
 - The N of `--max-tokens` has no sign. It may be far beyond a machine word, up to 5,000 digits.
@@ -59,6 +59,5 @@
   k parses is k times as likely as one with a single parse.
 - Without `--seed`, `generate` picks a seed and prints it.
 - `cover` ranks a token by its first place in any rule, even an unused one, whatever `--start` says.
-- `cover` refuses `--depth 0` even if the starting name matches nothing.
 - The number of chains is exact, however large it is. Chains that share an input each count.
 - A cause is just a set of rules, so two different ambiguities with the same top rules share one.

@@ -45,14 +45,17 @@ data Lengths {
   up_to: Size,  // the longest length to count, in tokens
 }
 
+// A run of no inputs, or of no chains, would check nothing.
+type Positive = Int where 1 <= it <= 1 << 56
+
 data Generate {
-  length: Size,      // how many tokens each input has
-  count: Size = 10,  // how many inputs to draw
-  seed: u64?,        // repeat the draws of an earlier run
+  length: Size,          // how many tokens each input has
+  count: Positive = 10,  // how many inputs to draw
+  seed: u64?,            // repeat the draws of an earlier run
 }
 
 data Cover {
-  depth: Size = 3,  // how many rules the longest chains have
+  depth: Positive = 3,  // how many rules the longest chains have
 }
 
 Generate is cli.Cli {
@@ -254,10 +257,6 @@ fn generate(grammar: Grammar, wanted: Generate) -> Outcome {
     any io.print_error(text) returned _ { text.ends_with(report.no_proof) }
   }
 
-  if wanted.count == 0 {
-    fail BadInput { message: "the number of inputs to draw must be at least 1" }
-  }
-
   length = wanted.length
   derivations = lengths.derive(grammar, length)
   :finite(total) = derivations.count(length) else {
@@ -297,14 +296,13 @@ fn generate(grammar: Grammar, wanted: Generate) -> Outcome {
 }
 
 // As with generate, only the inputs go to standard output.
-fn cover(grammar: Grammar, depth: Size) -> Outcome {
+fn cover(grammar: Grammar, depth: Positive) -> Outcome {
   claim if succeeds and result == :passed {
     any io.print_error(text) returned _ { text.ends_with(report.no_proof) }
   }
 
   claim if succeeds and result == :passed { verdict.of returned _ }
 
-  if depth == 0 { fail BadInput { message: "the depth must be at least 1" } }
   plan = Plan(grammar)
   if not plan.matches[grammar.start] {
     io.print_error("There is nothing to cover: {report.matches_nothing(grammar, grammar.start)}.")

@@ -504,7 +504,7 @@ test "drawing no inputs is refused, whatever the length" with scenarios {
   with_grammar(looping, () => {
     // These lengths have no derivation, one, and infinitely many.
     expect run_command("generate g --length {each(0..3)} {each("-n", "--count")} 0")
-      == refusal("the number of inputs to draw must be at least 1")
+      == refusal("--count must be at least 1, and not too large (see --help)")
   })
 }
 
@@ -623,7 +623,7 @@ test "a warning comes first, even for an unused name, and doesn't fail the run" 
       stderr: "parses: warning: unused matches nothing (grammar line 2)\n",
     }
 
-    refused = run_command(each("rules g --start list", "count g", "generate g --length 1 -n 0"))
+    refused = run_command(each("rules g --start list", "count g"))
     expect refused.exit_code == 2 and refused.stderr.starts_with(items_warning)
   })
 }
@@ -796,13 +796,11 @@ test "there's nothing to cover if the starting name matches nothing" with scenar
   })
 }
 
-test "a depth of 0 is refused, after the warnings" with scenarios {
+test "a depth of 0 is refused, before the grammar is read" with scenarios {
   with_grammar(no_base_case, () => {
     write_file("plain", `s -> "a"`)
-    refused = refusal("the depth must be at least 1")
-    expect run_command("cover plain --depth 0") == refused
-    expect run_command("cover g --depth 0 --start {each("value", "items")}")
-      == CommandResult { ..refused, stderr: items_warning + refused.stderr }
+    expect run_command("cover {each("plain", "g --start value", "g --start items")} --depth 0")
+      == refusal("--depth must be at least 1, and not too large (see --help)")
   })
 }
 

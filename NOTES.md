@@ -24,6 +24,7 @@
 13. With `--max-tokens N`, a sample is skipped exactly when it has more than N tokens.
 14. Every other sample gets the same report as it would without the option.
 15. The answer never depends on how the samples' bytes arrive.
+16. A stopped run has written out its report on every sample before the one it was working on.
 
 ## Other rules
 - Grammars are plain BNF, with no `*`, `+`, `?` or precedence.

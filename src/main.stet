@@ -336,7 +336,16 @@ fn list_rules(grammar: Grammar) -> Outcome {
   :passed
 }
 
+spec fn is_written_out() -> Bool {
+  after Console.print(_) returned _ { Stdout.flush called }
+}
+
 fn run(options: Options) -> Outcome {
+  // A run may be stopped during any parse or draw, and mustn't lose what it had printed by then.
+  claim before verdict.of(_, _) { is_written_out() }
+  claim before spans.count_all(_, _) { is_written_out() }
+  claim before draw.rank_below(_, _) { is_written_out() }
+
   // A command that checks inputs never passes without having checked one.
   claim if succeeds and result == :passed and options.command is not :lengths(_, _) | :rules(_) {
     verdict.of returned _ or spans.count_all returned _

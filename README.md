@@ -126,6 +126,11 @@ is still no proof: an ambiguity may need a deeper chain, or other tokens than th
 refuses `--depth 0`. So `generate … | count` fails if `generate` draws nothing. A run in which
 `--max-tokens` skips every sample has checked nothing either, so it too exits with 2.
 
+`count` and `spans` write out each report before they parse the next sample, and `generate` each input
+before it draws the next, also to a file or a pipe. So if a time limit stops `count` or `spans`, the
+first sample with no report is the one that it was working on. `cover` writes all of its inputs first,
+and its causes only once it has checked them all.
+
 ## Size
 
 There are no limits but time and memory. At worst, both grow with the square of the length for
@@ -196,6 +201,7 @@ or doesn't crash.
 - Whenever `count`, `generate` or `cover` passes, it prints the warning that this is no proof. `spans`
   and `lengths` have no such warning.
 - `count`, `spans`, `generate` and `cover` never pass without having checked at least one input.
+- Whatever has been printed to standard output is flushed before the next parse or draw begins.
 
 **Checked on every call,** with the run stopping if a check fails
 - Every ambiguous or infinite verdict comes with two trees, which differ, and are both valid for the

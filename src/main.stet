@@ -120,6 +120,10 @@ fn is_only_mark(edit input: io.Reader) -> Bool {
   input.fill(mark.size + 1) == mark.size
 }
 
+// What's printed to a file or a pipe waits in a buffer, and is lost if the run is stopped. If it
+// can't be written, the runtime says so when the program ends.
+fn write_out() { _ = Stdout.flush() }
+
 // Passes each line's number and tokens to `handle`. With no file, it reads standard input.
 fn each_sample(file: cli.FileOrDash?, handle: fn(Int, [Str])) {
   no_samples = BadInput { message: "there are no samples to check" }
@@ -134,6 +138,7 @@ fn each_sample(file: cli.FileOrDash?, handle: fn(Int, [Str])) {
     }
 
     handle(line_number, text.words().list())
+    write_out()
   })
 
   if line_number == 0 { fail no_samples }
@@ -235,6 +240,7 @@ fn count_lengths(grammar: Grammar, max_length: Size) -> Outcome {
   }
 
   length = first_infinite else return :passed
+  write_out()
   Console.print(endless_example(grammar, derivations, length))
   :ambiguous
 }
@@ -286,6 +292,7 @@ fn generate(grammar: Grammar, wanted: Generate) -> Outcome {
 
     tally.add(found)
     Console.print(tokens.join(" "))
+    write_out()
     if found is not :one_parse {
       io.print_error("line {line_number}: {report.verdict(grammar, tokens, found)}")
     }
@@ -313,6 +320,7 @@ fn cover(grammar: Grammar, depth: Positive) -> Outcome {
   inputs = chains.first_inputs(firsts, depth)
   proof nesting.covering_takes_an_input(grammar, depth, inputs)
   for tokens in inputs { Console.print(tokens.join(" ")) }
+  write_out()
 
   io.print_error("Chains to depth {depth}: {chains.count(grammar, firsts.is_used, depth)}.")
   for at, rule in grammar.rules {

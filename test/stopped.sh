@@ -25,7 +25,7 @@ stop_after() {
 
 # Expects the reports on the samples in the file quick, when a long sum comes after them.
 expect_reports() {
-  "$PROGRAM" "$@" sums quick | grep -E '^(line | )' > expected
+  "$PROGRAM" "$@" sums quick 2> err | grep -E '^(line | )' > expected
   python3 -c 'print("n" + " + n" * 1000)' | cat quick - > samples
   stop_after "$(wc -l < expected)" "$@" sums samples
   cmp expected out

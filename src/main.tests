@@ -662,6 +662,52 @@ test "a rule that can't be finished still decides which reading comes first" wit
   })
 }
 
+const unused_comma = """
+  list -> "[" items "]"
+  items -> "x" | "x" "," items
+  old -> items ","
+  """
+
+test "spans still counts a name that no valid input uses" with scenarios {
+  with_grammar(unused_comma, () => {
+    expect run_command("spans g", input: "x , x\n") == CommandResult {
+      stdout: """
+        line 1: 3 tokens
+          items over token 1: 1
+          items over token 3: 1
+          old over tokens 1-2: 1
+          items over tokens 1-3: 1
+
+        """,
+    }
+  })
+}
+
+test "the tokens of unused rules are still in the grammar" with scenarios {
+  rules = """
+    list -> "[" items "]" | "[" items "," dead
+    items -> "x" | "x" "," items
+    old -> items ";" | old
+    dead -> dead "y"
+    """
+  with_grammar(rules, () => {
+    samples = "[ x , x ]\n[ x ;\n[ x , y\n[ x , z\n[ x ,\n"
+    expect run_command("count g", input: samples) == CommandResult {
+      exit_code: 3,
+      stdout: """
+        line 1: 1 parse
+        line 2: no parse: token 3, ";", can't come here
+        line 3: no parse: token 4, "y", can't come here
+        line 4: no parse: token 4, "z", isn't in the grammar
+        line 5: no parse: the input ends too soon
+        Checked 5 inputs: 1 with one parse, 0 ambiguous, 4 with no parse.
+        {no_proof}
+        """,
+      stderr: "parses: warning: dead matches nothing (grammar line 4)\n",
+    }
+  })
+}
+
 test "cover prints each chain's first input, and one report for each cause" with scenarios {
   with_grammar(sums, () => {
     expect run_command("cover g") == CommandResult {

@@ -25,6 +25,7 @@
 14. Every other sample gets the same report as it would without the option.
 15. The answer never depends on how the samples' bytes arrive.
 16. A stopped run has written out its report on every sample before the one it was working on.
+17. Except in `spans`, rules that no valid input uses don't make long inputs cost more.
 
 ## Other rules
 - Grammars are plain BNF, with no `*`, `+`, `?` or precedence.

@@ -7,6 +7,7 @@ import ./grammar { Grammar }
 import ./lookahead { Lookahead }
 import ./matching
 import ./meaning { Input }
+import ./usage
 
 pub data Chart {
   forest: Forest,
@@ -52,6 +53,7 @@ pub fn parse(plan: Plan, tokens: [Str]) -> Chart {
   spec subject = plan.whole(tokens)
   spec goal = meaning.parses_of(plan.grammar, tokens)
   claim subject.is_held_by(result.forest)
+  claim usage.has_only_used_rules(plan.grammar, result.forest)
   claim if result.root is some(root) {
     subject.is_node_of(result.forest, root, goal)
   } else {

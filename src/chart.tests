@@ -57,6 +57,16 @@ test "a long list takes a few nodes for each token, whichever way it recurses" {
   expect parsed.forest.nodes.size < 10 * tokens.size
 }
 
+test "the parser does just the work that it would do without the unused rules" {
+  grammar = random_grammar(each(Shape.all), each(0..200))
+  trimmed = model.without_unused_rules(grammar)
+  (plan, trimmed_plan) = (Plan(grammar), Plan(trimmed))
+  for tokens in inputs_up_to(4) {
+    expect parse(plan, tokens).forest.nodes.map(node => (node.span, node.ways))
+      == parse(trimmed_plan, tokens).forest.nodes.map(node => (node.span, node.ways))
+  }
+}
+
 test "no input with a parse starts with the tokens up to the one that got stuck" {
   grammar = random_grammar(each(Shape.all), each(0..200))
   inputs = inputs_up_to(4)

@@ -11,6 +11,7 @@ import ./forest { Entry, Forest, Id, Label, Span, Way, leaf }
 import ./grammar { Grammar }
 import ./meaning { derivations_of }
 import ./tree { Tree }
+import ./usage
 
 pub type Derivations {
   pub readonly grammar: read Grammar,
@@ -28,6 +29,7 @@ pub type Derivations {
 
 pub fn derive(grammar: Grammar, max_length: Size) -> Derivations {
   claim result.grammar == grammar, result.max_length == max_length
+  claim usage.has_only_used_rules(grammar, result.forest)
 
   var builder = Builder {
     grammar,

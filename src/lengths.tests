@@ -65,6 +65,13 @@ test "the ranks give each input once for each of its parses" {
   }
 }
 
+test "unused rules add nothing to the forest, and don't change what a rank stands for" {
+  grammar = random_grammar(each(Shape.all), each(0..200))
+  trimmed = model.without_unused_rules(grammar)
+  expect derive(grammar, 8).forest.nodes.map(node => (node.span, node.ways))
+    == derive(trimmed, 8).forest.nodes.map(node => (node.span, node.ways))
+}
+
 // Returns ranks below the count that would collide if any of their bits were lost: the first, the
 // last, a drawn one, and those that differ from the drawn one in a single bit.
 fn telling_ranks(count: Nat, seed: Int) -> List<Nat> {

@@ -251,6 +251,11 @@ pub fn is_used(grammar: Grammar, wanted: Size) -> Bool {
   can_begin(Grammar { names: grammar.names + grammar.names, rules }, offset + grammar.start, [])
 }
 
+pub fn without_unused_rules(grammar: Grammar) -> Grammar {
+  used = List<Size>.filled_by(grammar.rules.size, at => at).filter(at => is_used(grammar, at))
+  Grammar { ..grammar, rules: used.map(at => grammar.rules[at]) }
+}
+
 // Returns every sequence of up to `length` of the grammar's tokens, in the order that cover uses.
 pub fn ordered_inputs(grammar: Grammar, length: Size) -> List<List<Str>> {
   var tokens = List<Str>()

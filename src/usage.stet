@@ -2,6 +2,7 @@
 // be reached from the start name by rules that can.
 part proofs/using
 
+import ./forest { Forest }
 import ./grammar { Grammar, Place, Symbol }
 import ./matching { is_marked }
 import ./meaning { Derivation, Input, matches_something }
@@ -12,6 +13,18 @@ pub spec fn can_use(grammar: Grammar, symbols: [Symbol], rule: Size) -> Bool {
 
   any found: Derivation {
     found.rules.has(rule) and Input.anything.covers(grammar, symbols, found.rules, 0, found.to)
+  }
+}
+
+// Some valid input's tree has the rule.
+pub spec fn is_in_a_tree(grammar: Grammar, rule: Size) -> Bool {
+  can_use(grammar, [:name(grammar.start)], rule)
+}
+
+// No part of the forest belongs to a rule that no valid input uses.
+pub spec fn has_only_used_rules(grammar: Grammar, trees: Forest) -> Bool {
+  every node in trees.nodes {
+    if node.label is :prefix(rule, _) { is_in_a_tree(grammar, rule) }
   }
 }
 

@@ -24,6 +24,7 @@ pub type Plan {
   can_finish: List<Bool>,            // By rule, whether all of its names do.
 }
   claim @grammar.is_listed_in(@rules_by_name, @grammar.rules.size), @lookahead.is_settled(@grammar)
+  claim @lookahead.lists_rules(@grammar)
   claim matching.is_exact(@grammar, @matches), @can_finish.size == @grammar.rules.size
   claim every at, rule in @grammar.rules {
     @can_finish[at] == meaning.matches_something(@grammar, rule.symbols)
@@ -74,6 +75,7 @@ pub fn parse(plan: Plan, tokens: [Str]) -> Chart {
   }
 
   proof parser.is_finished()
+  proof subject.holds_only_used_rules(parser.forest)
   whole = Span { from: 0, to: tokens.size }
   root =
     parser.forest.nodes.find_last_where(node => node.label == :name(start) and node.span == whole)
@@ -192,7 +194,7 @@ fn Parser.visit_item(edit self, item: Item) {
   }
 }
 
-// Starts each of the name's rules at this position, unless that's been done.
+// Starts the name's rules at this position, unless that's been done.
 fn Parser.predict(edit self, name: Size) {
   proved require has_starts(@subject(), @forest.added, @waiting)
   claim has_starts(@subject(), @forest.added, @waiting),
@@ -203,18 +205,16 @@ fn Parser.predict(edit self, name: Size) {
   if @waiting.has((@position, name)) { return }
   @waiting[(@position, name)] = []
   span = Span { from: @position, to: @position }
-  for done, rule in @plan.rules_by_name[name] {
-    invariant has_started(
-      @subject(),
-      old @forest.added,
-      @forest.added,
-      @plan.rules_by_name[name][..done],
-      @position,
-    )
+  rules = if @keeps_dead_ends {
+    copy @plan.rules_by_name[name]
+  } else {
+    @plan.lookahead.rules_to_start(proof_only(@plan.grammar), name, @next_code)
+  }
 
-    if @keeps_dead_ends or @plan.lookahead.can_start(rule, @next_code) {
-      @forest.add(:prefix(rule, 0), span, Way { left: leaf, right: leaf })
-    }
+  for done, rule in rules {
+    invariant has_started(@subject(), old @forest.added, @forest.added, rules[..done], @position)
+
+    @forest.add(:prefix(rule, 0), span, Way { left: leaf, right: leaf })
   }
 }
 
@@ -254,9 +254,7 @@ fn Parser.next_position(edit self) {
   }
 }
 
-// Returns the last position with an item that some parse could go through. The parser may have got
-// further, by rules that can't be finished. It doesn't skip those, because they affect the order of
-// the forest's ways, and so which trees are shown.
+// Returns the last position with an item that some parse could go through.
 fn Parser.progress(self) -> Size {
   proved require @is_done()
   claim meaning.is_progress(@plan.grammar, @tokens, result)

@@ -7,12 +7,13 @@ import ./forest { Entry, Forest, Id, Label, Span, Way, leaf }
 import ./grammar { Grammar, Symbol }
 import ./lookahead { Lookahead }
 import ./meaning { Derivation, Goal, Input, Trees, Unbounded }
+import ./usage
 
 // Which trees a forest is built to hold.
 pub spec type Scope =
   | whole([Str], Lookahead)  // The start name's, over all of these tokens.
   | every_span([Str])
-  | every_length(Size)
+  | every_length(Size)  // The start name's, for any input of up to this many tokens.
 
 pub spec data Subject { grammar: Grammar, scope: Scope }
 
@@ -45,6 +46,7 @@ pub spec fn Subject.allows(self, heads: [Head], entry: Entry) -> Bool {
   right = heads.get(way.right) else return false
   if label is :prefix(started, 0) {
     return started < @grammar.rules.size
+      and @keeps(started)
       and way == Way { left: leaf, right: leaf }
       and span == @span_of(span.to, span.to)
   }
@@ -88,8 +90,18 @@ pub spec fn Subject.awaits(self, heads: [Head], name: Size, at: Size) -> Bool {
   }
 }
 
+// The start name's trees can do without the rules that no valid input uses.
+pub spec fn Subject.keeps(self, rule: Size) -> Bool {
+  @scope is :every_span(_) or usage.is_in_a_tree(@grammar, rule)
+}
+
+spec fn Subject.keeps_all(self, rules: [Size]) -> Bool {
+  @scope is :every_span(_) or usage.are_in_trees(@grammar, rules)
+}
+
 pub spec fn Subject.lets_start(self, rule: Size, at: Size) -> Bool {
-  if @scope is :whole(tokens, sets) { sets.lets_start(rule, tokens, at) } else { true }
+  @keeps(rule)
+    and if @scope is :whole(tokens, sets) { sets.lets_start(rule, tokens, at) } else { true }
 }
 
 pub spec fn Subject.lets_end(self, name: Size, at: Size) -> Bool {
@@ -142,8 +154,8 @@ pub spec fn Subject.includes(self, goal: Goal) -> Bool {
   goal.grammar == @grammar
     and goal.input == @input()
     and goal.from <= goal.to <= @size()
-    and (@scope is not :whole(_, _)
-      or (goal.name == @grammar.start and goal.from == 0 and goal.to == @size()))
+    and (@scope is :every_span(_) or (goal.name == @grammar.start and goal.from == 0))
+    and (@scope is not :whole(_, _) or goal.to == @size())
 }
 
 pub spec fn Subject.is_node_of(self, trees: Forest, id: Id, goal: Goal) -> Bool {

@@ -37,10 +37,13 @@ pub fn derive(grammar: Grammar, max_length: Size) -> Derivations {
     waiting: List.filled(grammar.names.size, List<Item>()),
   }
 
+  is_used = usage.by_rule(grammar)
   for rule in 0..grammar.rules.size {
-    invariant has_starts(builder.forest.added, rule), has_only_starts(builder.forest.added)
+    invariant has_starts(grammar, builder.forest.added, rule), has_only_starts(builder.forest.added)
 
-    builder.add(:prefix(rule, 0), Way { left: leaf, right: leaf })
+    if is_used[rule] {
+      builder.add(:prefix(rule, 0), Way { left: leaf, right: leaf })
+    }
   }
 
   builder.visit_new_nodes()
@@ -52,6 +55,7 @@ pub fn derive(grammar: Grammar, max_length: Size) -> Derivations {
   }
 
   proof builder.is_finished()
+  proof subject_of(grammar, max_length).holds_only_used_rules(builder.forest)
   roots = builder.names[grammar.start]
   counts = builder.forest.count_trees(builder.forest.used_by(roots.values()))
   Derivations { grammar, max_length, forest: take builder.forest, roots, counts }
@@ -137,11 +141,15 @@ type Builder {
   // For each name, the items that need it next, shortest first.
   waiting: List<List<Item>>,
 
+  // The names that have such items, so that the others cost nothing at each length.
+  awaited: Set<Size> = Set(),
+
   // The items of this length that need a token next.
   scanned: List<Item> = [],
 }
   claim @visited == @seen.size, faithful.is_visited(@forest, @seen, @length)
   claim @names.size == @waiting.size, every node in @forest.nodes { node.span.from == 0 }
+  claim every name, items in @waiting { items.is_empty() or @awaited.has(Size(name)) }
 
 // Moves on by one token, and adds the ways whose parts are both shorter than the new length.
 fn Builder.next_length(edit self) {
@@ -155,17 +163,19 @@ fn Builder.next_length(edit self) {
     @advance(item, leaf)
   }
 
-  for name in 0..@names.size {
-    invariant @has_joined_names(name)
+  // The order of the names is that of the ways, and so decides what a seed draws.
+  names = @awaited.keys().sorted()
+  for done, name in names {
+    invariant @has_joined_names(names[..done])
 
-    @join_shorter(name)
+    @join_shorter(name, proof_only(names[..done]))
   }
 }
 
 // Extends each item that needs this name by the name's node that makes up the new length.
-fn Builder.join_shorter(edit self, name: Size) {
-  proved require @has_joined_names(name)
-  claim @has_joined_names(name + 1)
+fn Builder.join_shorter(edit self, name: Size, done: ProofOnly<List<Size>>) {
+  proved require @has_joined_names(done), not done.has(name)
+  claim @has_joined_names(done + [name])
 
   for at in 0..@waiting[name].size {
     invariant has_filled(
@@ -223,6 +233,7 @@ fn Builder.visit_item(edit self, item: Item) {
     none => @add(:name(rule.name), Way { left: item.id, right: leaf })
     some(:token(_)) => @scanned.push(item)
     some(:name(name)) => {
+      @awaited.add(name)
       @waiting[name].push(item)
       if @names[name].get(0) is some(empty) { @advance(item, empty) }
     }

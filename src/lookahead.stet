@@ -1,24 +1,28 @@
 // Works out which tokens can come at each end of a rule, so that the parser can skip rules that the
 // next token rules out. Without this, a right-recursive list would take quadratic time and memory,
 // since every item would seem to end all the lists around it. It still does if the token that
-// continues the list can also follow it, anywhere in the grammar.
+// continues the list can also follow it, in any rule that's used.
 part proofs/looking_ahead
 
 import bitset { BitSet }
 import ./grammar { Grammar, Rule, Symbol }
 import ./meaning { Input }
+import ./usage { is_in_a_tree }
 
 // The sets hold a code for each token of the grammar, and one for the end of the input.
 const end_code = 0
 
 pub type Lookahead {
   sets: Sets,
-  starts: List<BitSet>,  // By rule, what can come next where it starts.
+  starts: List<BitSet>,       // By rule, what can come next where it starts.
+  by_name: List<List<Size>>,  // Each name's rules that are used.
 }
 
+// Rules that no valid input uses are never started, and add nothing to the sets.
 pub fn Lookahead.new(grammar: Grammar) -> Lookahead {
-  claim result.is_settled(grammar)
+  claim result.is_settled(grammar), result.lists_rules(grammar)
 
+  is_used = usage.by_rule(grammar)
   var sets = Sets {
     codes: token_codes(grammar),
     firsts: List.filled(grammar.names.size, BitSet.new()),
@@ -27,20 +31,32 @@ pub fn Lookahead.new(grammar: Grammar) -> Lookahead {
   }
 
   sets.follows[grammar.start].add(end_code)
-  while sets.grow(grammar) {}
+  while sets.grow(grammar, is_used) {}
 
   starts = grammar.rules.map(rule => sets.next_at(rule.symbols, sets.follows[rule.name]))
-  Lookahead { sets, starts }
+  by_name = grammar.rules_by_name().map(rules => rules.filter(rule => is_used[rule]))
+  Lookahead { sets, starts, by_name }
 }
 
 // Returns the code for a token, or for the end of the input. A token that's not in the grammar has
 // none.
 pub fn Lookahead.code(self, next: Str?) -> Size? { @sets.codes.get(next else return end_code) }
 
-pub fn Lookahead.can_start(self, rule: Size, next: Size?) -> Bool {
-  claim result == has_code(@starts, rule, next)
+// Returns the name's rules that are used and can start here, in the grammar's order.
+pub fn Lookahead.rules_to_start(
+  self,
+  grammar: ProofOnly<Grammar>,
+  name: Size,
+  next: Size?,
+) -> List<Size> {
+  proved require @lists_rules(grammar)
+  claim result.all_distinct(rule => rule)
+  claim every rule: Size {
+    result.has(rule) == (is_used_for(grammar, name, rule) and has_code(@starts, rule, next))
+  }
 
-  next is some(code) and @starts[rule].has(code)
+  code = next else return []
+  @by_name[name].filter(rule => @starts[rule].has(code))
 }
 
 pub fn Lookahead.can_follow(self, name: Size, next: Size?) -> Bool {
@@ -70,16 +86,20 @@ type Sets {
   can_be_empty: List<Bool>,
 }
 
-// Applies every rule once, and returns whether that added anything.
-fn Sets.grow(edit self, grammar: Grammar) -> Bool {
+// Applies every used rule once, and returns whether that added anything.
+fn Sets.grow(edit self, grammar: Grammar, is_used: [Bool]) -> Bool {
   claim keeps_ends(old @follows, @follows)
-  claim result or every rule in grammar.rules { @has_applied(rule) }
+  claim result or every at, rule in grammar.rules { not is_used[at] or @has_applied(rule) }
 
   var has_grown = false
-  for rule in grammar.rules {
+  for at, rule in grammar.rules {
     // A round that adds nothing tries every rule on the same sets.
     invariant has_grown or identical(self, old self)
+    invariant has_grown or every done, earlier in grammar.rules[..at] {
+      not is_used[done] or (old self).has_applied(earlier)
+    }
 
+    if not is_used[at] { continue }
     if not @can_be_empty[rule.name]
         and rule.symbols.all(symbol => symbol is :name(name) and @can_be_empty[name]) {
       @can_be_empty[rule.name] = true

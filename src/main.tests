@@ -655,10 +655,10 @@ test "every command first warns about just the names that match nothing" with sc
   })
 }
 
-test "a rule that can't be finished still decides which reading comes first" with scenarios {
+test "a rule that can't be finished doesn't decide which reading comes first" with scenarios {
   with_grammar("s -> u never | t | u  t -> 'a'  u -> 'a'  never -> 'b' never", () => {
     expect run_command("count g", input: "a\n").stdout.lines().filter(line => line.contains("(s#"))
-      == [`    (s#3 (u#1 "a"))`, `    (s#2 (t#1 "a"))`]
+      == [`    (s#2 (t#1 "a"))`, `    (s#3 (u#1 "a"))`]
   })
 }
 

@@ -21,6 +21,10 @@ pub spec fn is_in_a_tree(grammar: Grammar, rule: Size) -> Bool {
   can_use(grammar, [:name(grammar.start)], rule)
 }
 
+pub spec fn are_in_trees(grammar: Grammar, rules: [Size]) -> Bool {
+  every rule in rules { is_in_a_tree(grammar, rule) }
+}
+
 // No part of the forest belongs to a rule that no valid input uses.
 pub spec fn has_only_used_rules(grammar: Grammar, trees: Forest) -> Bool {
   every node in trees.nodes {

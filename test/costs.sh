@@ -26,13 +26,13 @@ expect_line "length 5001: 1"
 
 # Nor may a long input pay for the number of unused names, or of a used name's unused rules.
 python3 -c '
-print("list -> %empty | list item  item -> \"x\"")
-for n in range(50000): print(f"item -> \"x\" n{n}  n{n} -> n{n}")' > crowded
+print("list -> %empty | list \"x\"  items -> %empty | items item  item -> \"x\"")
+for n in range(50000): print(f"item -> \"x\" n{n}  list -> list n{n}  n{n} -> n{n}")' > crowded
 run_within 10 0 lengths crowded --up-to 300000
 expect_line "length 300000: 1"
 run_within 10 0 generate crowded --length 300000 -n 1
 mv out sample
-run_within 10 0 count crowded sample
+run_within 10 0 count crowded sample --start items
 expect_line "line 1: 1 parse"
 
 python3 -c 'print("[ " + "null , " * 19999 + "null ]")' > sample

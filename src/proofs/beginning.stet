@@ -81,6 +81,7 @@ proof fn Subject.tries_rule(
     @can_finish(done.rule),
     to >= search.end
   require input.covers(@grammar, rule.symbols[done.matched..], rest, done.to, to)
+  require @keeps(done.rule), @keeps_all(rest)
   decreases (rest.size, 1 + rule.symbols.size - done.matched)
 
   claim search.tried.has((done.from, rule.name))
@@ -143,7 +144,7 @@ proof fn Subject.tries_name(
   spec input = Input.beginning(search.tokens, search.end)
 
   require @is_searched(trees, search), @awaits(heads_of(trees), name, from), from < search.end <= to
-  require input.covers(@grammar, [:name(name)], rules, from, to)
+  require input.covers(@grammar, [:name(name)], rules, from, to), @keeps_all(rules)
   decreases (rules.size, 0)
 
   claim search.tried.has((from, name))
@@ -178,6 +179,7 @@ pub proof fn Subject.misses_no_beginning(self, trees: Forest, search: Search) {
       search.tried.has((0, @grammar.start))
     }
   } by {
+    usage.uses_every_rule(@grammar, input, found.rules, found.to)
     @tries_name(trees, search, @grammar.start, 0, found.to, found.rules)
   }
 }

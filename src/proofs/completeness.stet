@@ -108,6 +108,7 @@ proof fn Subject.finishes_rule(self, trees: Forest, done: Progress, rest: [Size]
 
   require @is_held_by(trees), @reaches(trees, done), to <= @size(), @lets_end(rule.name, to)
   require @input().covers(@grammar, rule.symbols[done.matched..], rest, done.to, to)
+  require @keeps(done.rule), @keeps_all(rest)
   decreases (rest.size, 1 + rule.symbols.size - done.matched)
 
   claim @finds(trees, :name(rule.name), done.from, to, done.rules + rest)
@@ -145,6 +146,7 @@ proof fn Subject.finishes_rule(self, trees: Forest, done: Progress, rest: [Size]
 proof fn Subject.finds_tree(self, trees: Forest, name: Size, from: Size, to: Size, rules: [Size]) {
   require @is_held_by(trees), @awaits(heads_of(trees), name, from), to <= @size()
   require @lets_end(name, to), @input().covers(@grammar, [:name(name)], rules, from, to)
+  require @keeps_all(rules)
   decreases (rules.size, 0)
   claim @finds(trees, :name(name), from, to, rules)
 

@@ -8,7 +8,7 @@ spec fn subject_of(grammar: Grammar, max_length: Size) -> Subject {
 // The builder has done all that its first `count` nodes call for, and nothing else.
 spec fn Builder.is_up_to(self, count: Int) -> Bool {
   subject = subject_of(@grammar, @length)
-  has_starts(@forest.added, @grammar.rules.size)
+  has_starts(@grammar, @forest.added, @grammar.rules.size)
     and subject.has_joins(@forest.added, @seen, count, @length)
     and lists_waiting(subject, @waiting, @seen, count)
     and lists_scanned(subject, @scanned, @seen, count, @length)
@@ -23,19 +23,19 @@ spec fn Builder.is_visiting(self, id: Id, label: Label) -> Bool {
   @seen.size == id + 1 and @seen[id] == head_of(label, @length) and @is_up_to(id)
 }
 
-// Partway into a new length, it has the ways that end in a token or one of the first `count` names.
-spec fn Builder.has_joined_names(self, count: Int) -> Bool {
+// Partway into a new length, it has the ways that end in a token or one of these names.
+spec fn Builder.has_joined_names(self, done: [Size]) -> Bool {
   subject = subject_of(@grammar, @length)
   has_joins = every entry: Entry {
     is_later = entry.span.to == @length
       and @seen.get(entry.way.right)?.label is some(:name(name))
-      and name >= count
+      and not done.has(name)
     is_due = entry.span.to <= @length and subject.allows(@seen, entry) and not is_later
     entry.label is :prefix(_, 0) or @forest.added.has(entry) == is_due
   }
 
   has_joins
-    and has_starts(@forest.added, @grammar.rules.size)
+    and has_starts(@grammar, @forest.added, @grammar.rules.size)
     and lists_waiting(subject, @waiting, @seen, @seen.size)
     and lists_names(@names, @seen, @seen.size)
     and @scanned.size == 0
@@ -46,13 +46,13 @@ spec fn head_of(label: Label, length: Size) -> Head {
   Head { label, span: Span { from: 0, to: length } }
 }
 
-// Just the first `count` rules have been started.
-spec fn has_starts(added: SpecSet<Entry>, count: Int) -> Bool {
+// Just the used ones among the first `count` rules have been started.
+spec fn has_starts(grammar: Grammar, added: SpecSet<Entry>, count: Int) -> Bool {
   every entry: Entry {
     if entry.label is :prefix(rule, 0) {
       is_start = entry.span == Span { from: 0, to: 0 }
         and entry.way == Way { left: leaf, right: leaf }
-      added.has(entry) == (is_start and rule < count)
+      added.has(entry) == (is_start and rule < count and usage.is_in_a_tree(grammar, rule))
     }
   }
 }

@@ -36,6 +36,7 @@ proof fn Subject.holds_tree(self, trees: Forest, goal: Goal, rules: [Size]) {
 
   // The lookahead lets the start name end where the input does.
   if @scope is :whole(tokens, sets) { sets.allows_whole(@grammar, tokens) }
+  if @scope is not :every_span(_) { usage.uses_every_rule(@grammar, @input(), rules, goal.to) }
   @finds_tree(trees, goal.name, goal.from, goal.to, rules)
 }
 

@@ -53,12 +53,28 @@ pub spec fn Lookahead.is_settled(self, grammar: Grammar) -> Bool {
   opaque
 
   has_code(@sets.follows, grammar.start, end_code) and every at, rule in grammar.rules {
-    @sets.has_applied(rule) and every code: Size? {
-      if @sets.may_begin(rule.symbols, code, has_code(@sets.follows, rule.name, code)) {
-        has_code(@starts, at, code)
+    if is_in_a_tree(grammar, Size(at)) {
+      @sets.has_applied(rule) and every code: Size? {
+        if @sets.may_begin(rule.symbols, code, has_code(@sets.follows, rule.name, code)) {
+          has_code(@starts, at, code)
+        }
       }
     }
   }
+}
+
+pub spec fn is_used_for(grammar: Grammar, name: Size, rule: Size) -> Bool {
+  grammar.rules.get(rule)?.name == name and is_in_a_tree(grammar, rule)
+}
+
+// Each rule that's used is listed once, under its name, and nothing else is.
+pub spec fn Lookahead.lists_rules(self, grammar: Grammar) -> Bool {
+  opaque
+
+  every name, rules in @by_name {
+    rules.all_distinct(rule => rule)
+      and every rule: Size { rules.has(rule) == is_used_for(grammar, Size(name), rule) }
+  } and @by_name.size == grammar.names.size
 }
 
 pub spec fn Lookahead.code_at(self, tokens: [Str], at: Int) -> Size? {
@@ -109,6 +125,7 @@ proof fn Lookahead.foresees(
 ) {
   require @is_settled(grammar), from < to or may_follow
   require input.covers(grammar, symbols, rules, from, to), agrees_at(input, tokens, from)
+  require usage.are_in_trees(grammar, rules)
   decreases rules.size
   claim @sets.may_begin(symbols, @code_at(tokens, from), may_follow)
 
@@ -139,6 +156,7 @@ pub proof fn Lookahead.allows_rest(
   to: Int,
 ) {
   require @is_settled(grammar), at < grammar.rules.size
+  require is_in_a_tree(grammar, at), usage.are_in_trees(grammar, rules)
 
   spec rule = grammar.rules[at]
 

@@ -11,6 +11,29 @@ proof fn Subject.way_is_allowed(self, trees: Forest, id: Id, way: Way) {
   })
 }
 
+// A rule's nodes all go back to its start.
+proof fn Subject.keeps_rule_of(self, trees: Forest, id: Id) {
+  require @is_held_by(trees), id < trees.nodes.size
+  decreases id
+  claim if trees.nodes[id].label is :prefix(rule, _) { @keeps(rule) }
+
+  if id == leaf { return }
+  way = trees.nodes[id].ways[0]
+  @way_is_allowed(trees, id, way)
+  @keeps_rule_of(trees, way.left)
+}
+
+pub proof fn Subject.holds_only_used_rules(self, trees: Forest) {
+  require @is_held_by(trees), @scope is not :every_span(_)
+  claim usage.has_only_used_rules(@grammar, trees)
+
+  prove every id, node in trees.nodes {
+    if node.label is :prefix(rule, _) { @keeps(rule) }
+  } by {
+    @keeps_rule_of(trees, Id(id))
+  }
+}
+
 // These rules are a name's tree, or a rule and then the trees of its first symbols.
 spec fn Subject.is_tree(self, label: Label, rules: [Size], from: Size, to: Size) -> Bool {
   match label {

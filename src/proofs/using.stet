@@ -180,3 +180,14 @@ proof fn has_only_rules(grammar: Grammar, symbols: [Symbol], rules: [Size], from
     has_only_rules(grammar, grammar.rules[rules[0]].symbols + symbols[1..], rules[1..], from, to)
   }
 }
+
+// A tree of the start name, for any input, only has rules that are used.
+pub proof fn uses_every_rule(grammar: Grammar, input: Input, rules: [Size], to: Int) {
+  require input.covers(grammar, [:name(grammar.start)], rules, 0, to)
+  claim are_in_trees(grammar, rules)
+
+  input.moves(:anything, grammar, [:name(grammar.start)], rules, 0, to, 0)
+  prove every rule in rules { is_in_a_tree(grammar, rule) } by {
+    shows_use(grammar, [:name(grammar.start)], Derivation { rules, to }, rule)
+  }
+}

@@ -1,12 +1,12 @@
 // Finds every parse of some tokens by Earley's algorithm, which takes any context-free grammar.
-part proofs/parsing, proofs/progressing
+part proofs/parsing
 
 import ./faithful { Head, Subject }
 import ./forest { Entry, Forest, Id, Label, Span, Way, leaf }
 import ./grammar { Grammar }
 import ./lookahead { Lookahead }
 import ./matching
-import ./meaning { Input }
+import ./meaning
 import ./usage
 
 pub data Chart {
@@ -21,14 +21,9 @@ pub type Plan {
   rules_by_name: List<List<Size>>,
   lookahead: Lookahead,
   pub readonly matches: List<Bool>,  // By name, whether it matches something.
-  can_finish: List<Bool>,            // By rule, whether all of its names do.
 }
   claim @grammar.is_listed_in(@rules_by_name, @grammar.rules.size), @lookahead.is_settled(@grammar)
-  claim @lookahead.lists_rules(@grammar)
-  claim matching.is_exact(@grammar, @matches), @can_finish.size == @grammar.rules.size
-  claim every at, rule in @grammar.rules {
-    @can_finish[at] == meaning.matches_something(@grammar, rule.symbols)
-  }
+  claim @lookahead.lists_rules(@grammar), matching.is_exact(@grammar, @matches)
 
 pub spec fn Plan.whole(self, tokens: [Str]) -> Subject {
   Subject { grammar: @grammar, scope: :whole(tokens, @lookahead) }
@@ -39,13 +34,11 @@ pub spec fn Plan.every_span(self, tokens: [Str]) -> Subject {
 }
 
 pub fn Plan.new(grammar: Grammar) -> Plan {
-  matches = matching.by_name(grammar)
   Plan {
     grammar,
     rules_by_name: grammar.rules_by_name(),
     lookahead: Lookahead(grammar),
-    matches,
-    can_finish: matching.by_rule(grammar, matches),
+    matches: matching.by_name(grammar),
   }
 }
 
@@ -61,7 +54,7 @@ pub fn parse(plan: Plan, tokens: [Str]) -> Chart {
     every id: Id { not subject.is_node_of(result.forest, id, goal) }
   }
 
-  claim if result.root is none { meaning.is_progress(plan.grammar, tokens, result.progress) }
+  claim meaning.is_progress(plan.grammar, tokens, result.progress)
 
   start = plan.grammar.start
   var parser = Parser.new(plan, tokens)
@@ -79,7 +72,10 @@ pub fn parse(plan: Plan, tokens: [Str]) -> Chart {
   whole = Span { from: 0, to: tokens.size }
   root =
     parser.forest.nodes.find_last_where(node => node.label == :name(start) and node.span == whole)
-  progress = if root is none { parser.progress() } else { tokens.size }
+
+  // Only used rules are started, and only where they're needed, so any node begins a valid input.
+  progress = parser.forest.nodes[parser.forest.nodes.size - 1].span.to
+  proof subject.last_node_is_progress(parser.forest, tokens)
   Chart { root: root.map(at => Id(at)), progress, forest: take parser.forest }
 }
 
@@ -132,6 +128,7 @@ type Parser {
 }
   claim @next_code == @plan.lookahead.code_at(@tokens, @position)
   claim @visited == @seen.size, faithful.is_visited(@forest, @seen, @position)
+  claim @keeps_dead_ends or faithful.starts_only_awaited(@plan.grammar, @forest)
 
 fn Parser.new(plan: Plan, tokens: [Str], keeps_dead_ends: Bool = false) -> Parser {
   Parser { plan, tokens, keeps_dead_ends, next_code: plan.lookahead.code(tokens.first()) }
@@ -197,6 +194,8 @@ fn Parser.visit_item(edit self, item: Item) {
 // Starts the name's rules at this position, unless that's been done.
 fn Parser.predict(edit self, name: Size) {
   proved require has_starts(@subject(), @forest.added, @waiting)
+  proved require @keeps_dead_ends
+    or faithful.is_awaited(@plan.grammar, @forest, @forest.nodes.size, name, @position)
   claim has_starts(@subject(), @forest.added, @waiting),
     has_same_joins(old @forest.added, @forest.added)
   claim @waiting.has((@position, name)), keeps_starts(old @waiting, @waiting)
@@ -252,59 +251,4 @@ fn Parser.next_position(edit self) {
 
     @advance(item, leaf)
   }
-}
-
-// Returns the last position with an item that some parse could go through.
-fn Parser.progress(self) -> Size {
-  proved require @is_done()
-  claim meaning.is_progress(@plan.grammar, @tokens, result)
-
-  var tried = Set<(Size, Size)>()
-  for id, node in reverse @forest.nodes {
-    invariant @leads_nowhere(tried, []), @has_tried_from(tried, id)
-
-    proof @is_stuck_at(tried, id + 1, node.span.to)
-    :prefix(rule, matched) = node.label else continue
-    if @leads_to_start(Item { id: Id(id), rule, matched, from: node.span.from }, edit tried) {
-      return node.span.to
-    }
-  }
-
-  proof @is_stuck_at(tried, 0, 0)
-  proof if meaning.matches_something(@plan.grammar, [:name(@plan.grammar.start)]) {
-    meaning.begins_with_no_tokens(@plan.grammar, @tokens)
-  }
-
-  0
-}
-
-// Follows an item back through those that wait for it, by rules that can be finished. `tried` has
-// the positions and names that have led nowhere, so no later call has to follow them again.
-fn Parser.leads_to_start(self, last: Item, edit tried: Set<(Size, Size)>) -> Bool {
-  proved require @is_done(), last.id < @seen.size, @leads_nowhere(tried, [])
-  spec end = @seen[last.id].span.to
-  proved require last.is_seen(@seen, @seen.size, end)
-  claim if result {
-    meaning.can_begin(@plan.grammar, @tokens, end)
-  } else {
-    @leads_nowhere(tried, [])
-      and @has_tried(tried, last.rule, last.from)
-      and tried.has_all(old tried)
-  }
-
-  proof @subject().item_gets_to(@forest, @tokens, last.id, end)
-  var pending: List<Item> = [last]
-  while pending.pop() is some(item) {
-    invariant every each in pending { @gets_to(each, end) and each.from <= end }
-    invariant @leads_nowhere(tried, pending), tried.has_all(old tried)
-    invariant @has_tried(tried, last.rule, last.from) or pending.has(last)
-
-    if not @plan.can_finish[item.rule] { continue }
-    key = (item.from, @plan.grammar.rules[item.rule].name)
-    if key == (0, @plan.grammar.start) { return true }
-    proof @waiting_items_get_to(key, end)
-    if tried.add(key) { pending.extend(@waiting[key]) }
-  }
-
-  false
 }

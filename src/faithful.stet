@@ -3,8 +3,8 @@
 part proofs/beginning, proofs/completeness, proofs/exactness, proofs/soundness
 
 import ./count { Count }
-import ./forest { Entry, Forest, Id, Label, Span, Way, leaf }
-import ./grammar { Grammar, Symbol }
+import ./forest { Entry, Forest, Id, Label, Node, Span, Way, leaf }
+import ./grammar { Grammar, Place, Symbol }
 import ./lookahead { Lookahead }
 import ./meaning { Derivation, Goal, Input, Trees, Unbounded }
 import ./usage

@@ -42,6 +42,7 @@ pub type Forest {
   pub readonly added: ProofOnly<SpecSet<Entry>> = proof_only(SpecSet<Entry>()),
 }
   claim 0 < @nodes.size <= 1 << 32, @nodes[leaf].label == :leaf, @nodes[leaf].ways.size == 0
+  claim @nodes[leaf].span.to == 0
   claim every node in @nodes {
     every way in node.ways { way.left < @nodes.size and way.right < @nodes.size }
   }

@@ -1,13 +1,33 @@
 // A faithful forest's items show how many of a sample's tokens begin an input with a parse.
 part of faithful
 
-// If an item's rule can be finished, and the item or the name that it needs gets as far as `end`,
-// then so does the item's own name.
-pub proof fn Subject.item_gets_to(self, trees: Forest, tokens: [Str], id: Id, end: Size) {
-  require @is_held_by(trees),
-    @scope is :whole(_, _),
-    @input() == :sample(tokens),
-    id < trees.nodes.size
+// The name is the start, or one of the first `count` nodes needs it at this position.
+pub spec fn is_awaited(grammar: Grammar, trees: Forest, count: Int, name: Size, at: Size) -> Bool {
+  (name == grammar.start and at == 0)
+    or any id, node in trees.nodes { id < count and awaits_at(grammar, node, name, at) }
+}
+
+spec fn awaits_at(grammar: Grammar, node: Node, name: Size, at: Size) -> Bool {
+  node.span.to == at
+    and node.label is :prefix(rule, matched)
+    and grammar.has_place(Place { rule, at: matched, name })
+}
+
+pub spec fn starts_only_awaited(grammar: Grammar, trees: Forest) -> Bool {
+  every id, node in trees.nodes {
+    if node.label is :prefix(rule, 0) and rule < grammar.rules.size {
+      is_awaited(grammar, trees, id, grammar.rules[rule].name, node.span.to)
+    }
+  }
+}
+
+spec fn Subject.is_parsed_in(self, trees: Forest, tokens: [Str]) -> Bool {
+  @is_held_by(trees) and @scope is :whole(_, _) and @input() == :sample(tokens)
+}
+
+// If an item or the name that it needs gets as far as `end`, then so does the item's own name.
+proof fn Subject.item_gets_to(self, trees: Forest, tokens: [Str], id: Id, end: Size) {
+  require @is_parsed_in(trees, tokens), id < trees.nodes.size
 
   spec node = trees.nodes[id]
   spec input = Input.beginning(tokens, end)
@@ -17,12 +37,14 @@ pub proof fn Subject.item_gets_to(self, trees: Forest, tokens: [Str], id: Id, en
     or (@next_symbol(node.label) is some(next)
       and input.reaches(@grammar, [next], node.span.to, end))
 
-  claim if node.label is :prefix(rule, _) and @can_finish(rule) {
-    input.reaches(@grammar, [:name(@grammar.rules[rule].name)], node.span.from, end)
+  claim if node.label is :prefix(rule, _) {
+    rule < @grammar.rules.size
+      and input.reaches(@grammar, [:name(@grammar.rules[rule].name)], node.span.from, end)
   }
 
   :prefix(rule, matched) = node.label else return
-  if not @can_finish(rule) { return }
+  @keeps_rule_of(trees, id)
+  usage.used_rule_is_finishable(@grammar, rule)
   Span { from, to } = node.span
   symbols = @grammar.rules[rule].symbols
   trees.has_a_tree(id, trees.nodes.size)
@@ -39,63 +61,67 @@ pub proof fn Subject.item_gets_to(self, trees: Forest, tokens: [Str], id: Id, en
   input.reaches_by_rule(@grammar, rule, from, end)
 }
 
-pub spec fn Subject.can_finish(self, rule: Size) -> Bool {
-  rule < @grammar.rules.size and meaning.matches_something(@grammar, @grammar.rules[rule].symbols)
-}
+// If an item's name gets as far as `end`, so do those of the items that led to it, back to the
+// start.
+proof fn Subject.leads_to_start(self, trees: Forest, tokens: [Str], id: Id, rule: Size, end: Size) {
+  require @is_parsed_in(trees, tokens), starts_only_awaited(@grammar, trees), id < trees.nodes.size
+  require every each in trees.nodes { each.span.from <= each.span.to <= end }
 
-// The starts and names that have been tried, on the way back from the items that get to `end`.
-pub spec data Search { tokens: [Str], end: Size, tried: Set<(Size, Size)> }
+  spec node = trees.nodes[id]
 
-// The search has followed every item whose rule can be finished.
-pub spec fn Subject.has_followed(self, heads: [Head], search: Search) -> Bool {
-  every head in heads {
-    is_due = head.span.to >= search.end
-      or (@next_symbol(head.label) is some(:name(name)) and search.tried.has((head.span.to, name)))
-    if is_due and head.label is :prefix(rule, _) and @can_finish(rule) {
-      search.tried.has((head.span.from, @grammar.rules[rule].name))
-    }
+  require node.label is :prefix(own, _) and own == rule, rule < @grammar.rules.size
+
+  spec name = @grammar.rules[rule].name
+
+  require Input.beginning(tokens, end).reaches(@grammar, [:name(name)], node.span.from, end)
+  decreases id
+
+  claim meaning.can_begin(@grammar, tokens, end)
+
+  @way_is_allowed(trees, id, node.ways[0])
+  if node.label is not :prefix(_, 0) {
+    @leads_to_start(trees, tokens, node.ways[0].left, rule, end)
+  } else if trees.nodes[..id].find_where(each => awaits_at(@grammar, each, name, node.span.to))
+        is some(earlier)
+      and trees.nodes[earlier].label is :prefix(outer, _) {
+    @item_gets_to(trees, tokens, Id(earlier), end)
+    @leads_to_start(trees, tokens, Id(earlier), outer, end)
   }
 }
 
-pub spec fn Subject.is_searched(self, trees: Forest, search: Search) -> Bool {
-  @is_held_by(trees)
-    and @scope is :whole(_, _)
-    and @input() == :sample(search.tokens)
-    and search.end <= @size()
-    and @has_followed(heads_of(trees), search)
+spec fn gets_to(trees: Forest, end: Size) -> Bool {
+  any node in trees.nodes { node.span.to >= end }
 }
 
-proof fn Subject.tries_rule(
+proof fn Subject.follows_rule(
   self,
   trees: Forest,
-  search: Search,
+  tokens: [Str],
+  end: Size,
   done: Progress,
   rest: [Size],
   to: Int,
 ) {
   spec rule = @grammar.rules[done.rule]
-  spec input = Input.beginning(search.tokens, search.end)
+  spec input = Input.beginning(tokens, end)
 
-  require @is_searched(trees, search),
-    @reaches(trees, done),
-    @can_finish(done.rule),
-    to >= search.end
+  require @is_parsed_in(trees, tokens), end <= @size(), @reaches(trees, done), to >= end
   require input.covers(@grammar, rule.symbols[done.matched..], rest, done.to, to)
   require @keeps(done.rule), @keeps_all(rest)
   decreases (rest.size, 1 + rule.symbols.size - done.matched)
 
-  claim search.tried.has((done.from, rule.name))
+  claim gets_to(trees, end)
 
   prove heads_of(trees).has(Head {
     label: :prefix(done.rule, done.matched),
     span: Span { from: done.from, to: done.to },
   })
 
-  if done.to >= search.end { return }
+  if done.to >= end { return }
   matched = done.matched + 1
   :name(name) = rule.symbols[done.matched] else {
     @steps_alone(trees, done, :prefix(done.rule, matched), done.to + 1)
-    @tries_rule(trees, search, Progress { ..done, matched, to: done.to + 1 }, rest, to)
+    @follows_rule(trees, tokens, end, Progress { ..done, matched, to: done.to + 1 }, rest, to)
     return
   }
 
@@ -103,83 +129,108 @@ proof fn Subject.tries_rule(
   cut = meaning.extent(@grammar, [:name(name)], rest)
   middle = done.to + cut.tokens
   (inner, later) = (rest[..cut.rules], rest[cut.rules..])
-  if middle >= search.end {
-    @tries_name(trees, search, name, done.to, middle, inner)
+  if middle >= end {
+    @follows_name(trees, tokens, end, name, done.to, middle, inner)
     return
   }
 
-  if @scope is :whole(tokens, sets) {
+  if @scope is :whole(_, sets) {
     sets.allows_rest(@grammar, tokens, input, done.rule, matched, later, middle, to)
   }
 
-  meaning.beginning_agrees(
-    @grammar,
-    search.tokens,
-    search.end,
-    [:name(name)],
-    inner,
-    done.to,
-    middle,
-  )
+  meaning.beginning_agrees(@grammar, tokens, end, [:name(name)], inner, done.to, middle)
   @finds_tree(trees, name, done.to, middle, inner)
   @steps_over_name(trees, done, name, middle, inner)
-  @tries_rule(
+  @follows_rule(
     trees,
-    search,
+    tokens,
+    end,
     Progress { ..done, matched, to: middle, rules: done.rules + inner },
     later,
     to,
   )
 }
 
-proof fn Subject.tries_name(
+proof fn Subject.follows_name(
   self,
   trees: Forest,
-  search: Search,
+  tokens: [Str],
+  end: Size,
   name: Size,
   from: Size,
   to: Int,
   rules: [Size],
 ) {
-  spec input = Input.beginning(search.tokens, search.end)
+  spec input = Input.beginning(tokens, end)
 
-  require @is_searched(trees, search), @awaits(heads_of(trees), name, from), from < search.end <= to
+  require @is_parsed_in(trees, tokens),
+    end <= @size(),
+    @awaits(heads_of(trees), name, from),
+    from < end <= to
   require input.covers(@grammar, [:name(name)], rules, from, to), @keeps_all(rules)
   decreases (rules.size, 0)
 
-  claim search.tried.has((from, name))
+  claim gets_to(trees, end)
 
   rule = rules[0]
-  symbols = @grammar.rules[rule].symbols
-  if @scope is :whole(tokens, sets) {
+  if @scope is :whole(_, sets) {
     sets.allows_rest(@grammar, tokens, input, rule, 0, rules[1..], from, to)
   }
 
-  input.shows_match(@grammar, symbols, rules[1..], from, to)
   trees.leaf_holds_nothing()
   @finds_by_way(trees, :prefix(rule, 0), from, from, Way { left: leaf, right: leaf }, [], [])
-  @tries_rule(
+  @follows_rule(
     trees,
-    search,
+    tokens,
+    end,
     Progress { rule, matched: 0, from, to: from, rules: [rule] },
     rules[1..],
     to,
   )
 }
 
-// If a valid input began with the first `end` tokens, the search would have got back to the start.
-pub proof fn Subject.misses_no_beginning(self, trees: Forest, search: Search) {
-  require @is_searched(trees, search), search.end > 0, not search.tried.has((0, @grammar.start))
-  claim not meaning.can_begin(@grammar, search.tokens, search.end)
+// If a valid input began with the first `end` tokens, some node would get that far.
+proof fn Subject.misses_no_beginning(self, trees: Forest, tokens: [Str], end: Size) {
+  require @is_parsed_in(trees, tokens), 0 < end <= @size(), not gets_to(trees, end)
+  claim not meaning.can_begin(@grammar, tokens, end)
 
-  input = Input.beginning(search.tokens, search.end)
+  input = Input.beginning(tokens, end)
   prove every found: Derivation {
-    if found.to >= search.end
+    if found.to >= end
         and input.covers(@grammar, [:name(@grammar.start)], found.rules, 0, found.to) {
-      search.tried.has((0, @grammar.start))
+      gets_to(trees, end)
     }
   } by {
     usage.uses_every_rule(@grammar, input, found.rules, found.to)
-    @tries_name(trees, search, @grammar.start, 0, found.to, found.rules)
+    @follows_name(trees, tokens, end, @grammar.start, 0, found.to, found.rules)
+  }
+}
+
+pub proof fn Subject.last_node_is_progress(self, trees: Forest, tokens: [Str]) {
+  require @is_parsed_in(trees, tokens), starts_only_awaited(@grammar, trees)
+  require every node in trees.nodes { node.span.from <= node.span.to <= tokens.size }
+  require tokens.size <= Size.largest()
+
+  spec last = Id(trees.nodes.size - 1)
+  spec end = trees.nodes[last].span.to
+  claim meaning.is_progress(@grammar, tokens, end)
+
+  prove every node in trees.nodes { node.span.to <= end }
+  if end < tokens.size { @misses_no_beginning(trees, tokens, end + 1) }
+  if end == 0 {
+    if meaning.matches_something(@grammar, [:name(@grammar.start)]) {
+      meaning.begins_with_no_tokens(@grammar, tokens)
+    }
+
+    return
+  }
+
+  // A name's node ends where the item that completes it does.
+  way = trees.nodes[last].ways[0]
+  @way_is_allowed(trees, last, way)
+  item = if trees.nodes[last].label is :name(_) { way.left } else { last }
+  if trees.nodes[item].label is :prefix(rule, _) {
+    @item_gets_to(trees, tokens, item, end)
+    @leads_to_start(trees, tokens, item, rule, end)
   }
 }

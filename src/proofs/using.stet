@@ -171,13 +171,35 @@ pub proof fn uses_whole_tree(grammar: Grammar, is_used: [Bool], found: Derivatio
 proof fn has_only_rules(grammar: Grammar, symbols: [Symbol], rules: [Size], from: Int, to: Int) {
   require Input.anything.covers(grammar, symbols, rules, from, to)
   decreases (rules.size, symbols.size)
-  claim every rule in rules { rule < grammar.rules.size }
+  claim every rule in rules { is_finishable(grammar, rule) }
 
   if symbols.size == 0 { return }
   if symbols[0] is :token(_) {
     has_only_rules(grammar, symbols[1..], rules, from + 1, to)
   } else {
-    has_only_rules(grammar, grammar.rules[rules[0]].symbols + symbols[1..], rules[1..], from, to)
+    body = grammar.rules[rules[0]].symbols
+    cut = meaning.extent(grammar, body, rules[1..])
+    Input.anything.split(grammar, body, symbols[1..], rules[1..], from, to)
+    Input.anything.shows_match(grammar, body, rules[1..][..cut.rules], from, from + cut.tokens)
+    has_only_rules(grammar, body + symbols[1..], rules[1..], from, to)
+  }
+}
+
+pub spec fn is_finishable(grammar: Grammar, rule: Size) -> Bool {
+  rule < grammar.rules.size and matches_something(grammar, grammar.rules[rule].symbols)
+}
+
+pub proof fn used_rule_is_finishable(grammar: Grammar, rule: Size) {
+  require is_in_a_tree(grammar, rule)
+  claim is_finishable(grammar, rule)
+
+  start: [Symbol] = [:name(grammar.start)]
+  prove every found: Derivation {
+    if found.rules.has(rule) and Input.anything.covers(grammar, start, found.rules, 0, found.to) {
+      is_finishable(grammar, rule)
+    }
+  } by {
+    has_only_rules(grammar, start, found.rules, 0, found.to)
   }
 }
 

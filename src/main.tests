@@ -708,6 +708,26 @@ test "the tokens of unused rules are still in the grammar" with scenarios {
   })
 }
 
+test "alternatives may share a first token, or begin with a name that's empty" with scenarios {
+  with_grammar(
+    `s -> w | s w  w -> "a" | "b" | "c" "d" | "c" "f" | p "e"  p -> %empty | "g"`,
+    () => {
+      expect run_command("count g", input: "e\nc d a c f\nb g e e\nc a\na g\n") == CommandResult {
+        exit_code: 3,
+        stdout: """
+          line 1: 1 parse
+          line 2: 1 parse
+          line 3: 1 parse
+          line 4: no parse: token 2, "a", can't come here
+          line 5: no parse: the input ends too soon
+          Checked 5 inputs: 3 with one parse, 0 ambiguous, 2 with no parse.
+          {no_proof}
+          """,
+      }
+    },
+  )
+}
+
 test "cover prints each chain's first input, and one report for each cause" with scenarios {
   with_grammar(sums, () => {
     expect run_command("cover g") == CommandResult {

@@ -46,3 +46,11 @@ printf '%s\n' 'list -> "[" items "]"' 'items -> "x" | "x" "," items' 'old -> ite
 python3 -c 'print("[ " + "x , " * 7999 + "x ]")' > sample
 run_within 10 0 count lists sample
 expect_line "line 1: 1 parse"
+
+python3 -c 'print("s -> w | s w  w ->", " | ".join(f"\"w{n}\"" for n in range(50000)))' > words
+python3 -c '
+for n in range(50000): print(*(f"w{(n * 7 + at) % 50000}" for at in range(10)))' > samples
+run_within 30 0 count words samples
+expect_line "Checked 50000 inputs: 50000 with one parse, 0 ambiguous, 0 with no parse."
+run_within 30 0 cover words
+grep -qxF "Checked 200000 inputs: 200000 with one parse, 0 ambiguous, 0 with no parse." err

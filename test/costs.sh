@@ -54,3 +54,20 @@ run_within 30 0 count words samples
 expect_line "Checked 50000 inputs: 50000 with one parse, 0 ambiguous, 0 with no parse."
 run_within 30 0 cover words
 grep -qxF "Checked 200000 inputs: 200000 with one parse, 0 ambiguous, 0 with no parse." err
+
+# No token may pay for the alternatives that can't begin with it, whatever they do begin with. Nor
+# may a sample with no parse pay for them, when its blamed token is looked up.
+python3 -c '
+for n in range(50000): print(*(f"w{(n * 7 + at) % 30000}" for at in range(10)))
+print("w0 )\nw0 ?\n" * 200000, end="")' > samples
+for alternative in '"w{0}"' '"w{0}" gap' 'gap "w{0}"' 'n{0}  n{0} -> "w{0}"'; do
+  python3 -c '
+import sys
+print("s -> w | s w  gap -> %empty")
+for n in range(30000): print("w ->", sys.argv[1].format(n))
+print("w -> \"(\" s \")\"")' "$alternative" > words
+  run_within 30 3 count words samples
+  expect_line "Checked 450000 inputs: 50000 with one parse, 0 ambiguous, 400000 with no parse."
+  expect_line 'line 449999: no parse: token 2, ")", can'"'"'t come here'
+  expect_line 'line 450000: no parse: token 2, "?", isn'"'"'t in the grammar'
+done

@@ -42,6 +42,9 @@ pub fn Plan.new(grammar: Grammar) -> Plan {
   }
 }
 
+// Returns whether any of the grammar's rules has this token.
+pub fn Plan.has_token(self, token: Str) -> Bool { @lookahead.code(token) is not none }
+
 // The forest has every node that a parse of all the tokens uses, but may lack others.
 pub fn parse(plan: Plan, tokens: [Str]) -> Chart {
   spec subject = plan.whole(tokens)

@@ -67,6 +67,22 @@ test "the parser does just the work that it would do without the unused rules" {
   }
 }
 
+test "among hundreds of alternatives, all that fit are started, in the grammar's order" {
+  // A name's rules are looked at in groups, so these sizes are at and around the ends of groups.
+  size = each(255, 256, 257, 512, 700)
+  words = List.filled_by(size, at => "w{at % 300}")
+  alternatives = List.filled_by(size, at => "{["", "gap "][at % 7 % 2]}'{words[at]}'")
+  grammar = notation.read("s -> {alternatives.join(" | ")}  gap -> %empty")
+  plan = Plan(grammar)
+  for word in words.first_items(300) {
+    started = parse(plan, [word]).forest.nodes.filter_map(node => {
+      if node.label is :prefix(rule, 0) and rule < size { rule } else { none }
+    })
+
+    expect started == List<Size>.filled_by(size, at => at).filter(at => words[at] == word)
+  }
+}
+
 test "no input with a parse starts with the tokens up to the one that got stuck" {
   grammar = random_grammar(each(Shape.all), each(0..200))
   inputs = inputs_up_to(4)

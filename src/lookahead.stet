@@ -14,9 +14,16 @@ const end_code = 0
 
 pub type Lookahead {
   sets: Sets,
-  starts: List<BitSet>,       // By rule, what can come next where it starts.
-  by_name: List<List<Size>>,  // Each name's rules that are used.
+  starts: List<BitSet>,        // By rule, what can come next where it starts.
+  by_name: List<List<Group>>,  // Each name's rules that are used.
 }
+
+// Some of a name's rules, and all that can come next where one of them starts. One look at that
+// rules out the whole group, so a name with 50,000 words takes a few hundred looks at each token.
+// A table of rules by token would take fewer, but could need an entry for every pair of them.
+type Group { rules: List<Size>, starts: BitSet }
+
+const group_size = 256
 
 // Rules that no valid input uses are never started, and add nothing to the sets.
 pub fn Lookahead.new(grammar: Grammar) -> Lookahead {
@@ -34,8 +41,32 @@ pub fn Lookahead.new(grammar: Grammar) -> Lookahead {
   while sets.grow(grammar, is_used) {}
 
   starts = grammar.rules.map(rule => sets.next_at(rule.symbols, sets.follows[rule.name]))
-  by_name = grammar.rules_by_name().map(rules => rules.filter(rule => is_used[rule]))
+  by_name = grammar.rules_by_name().map(all => grouped(all.filter(rule => is_used[rule]), starts))
   Lookahead { sets, starts, by_name }
+}
+
+fn grouped(rules: [Size], starts: [BitSet]) -> List<Group> {
+  claim rules_in(result) == rules
+  claim every group in result { group.has_starts(starts) }
+
+  var groups = List<Group>(), done: Size = 0
+  while done < rules.size {
+    invariant rules_in(groups) == rules[..done]
+
+    part = rules[done..].first_items(group_size)
+    groups.push(Group(part, starts))
+    done += part.size
+  }
+
+  groups
+}
+
+fn Group.new(rules: [Size], starts: [BitSet]) -> Group {
+  claim result.rules == rules, result.has_starts(starts)
+
+  var all = BitSet.new()
+  for rule in rules { all.add_all(starts[rule]) }
+  Group { rules, starts: all }
 }
 
 // Returns the code for a token, or for the end of the input. A token that's not in the grammar has
@@ -56,7 +87,21 @@ pub fn Lookahead.rules_to_start(
   }
 
   code = next else return []
-  @by_name[name].filter(rule => @starts[rule].has(code))
+  var found = List<Size>()
+  for done, group in @by_name[name] {
+    invariant found
+      == rules_in(@by_name[name][..done]).filter(rule => has_code(@starts, rule, code))
+
+    if not group.starts.has(code) { continue }
+    spec before = found
+    for at, rule in group.rules {
+      invariant found == before + group.rules[..at].filter(each => has_code(@starts, each, code))
+
+      if @starts[rule].has(code) { found.push(rule) }
+    }
+  }
+
+  found
 }
 
 pub fn Lookahead.can_follow(self, name: Size, next: Size?) -> Bool {

@@ -91,15 +91,12 @@ pub fn matches_nothing(grammar: Grammar, name: Size) -> Text {
 fn obstacle(grammar: Grammar, tokens: [Str], reason: Obstacle) -> Text {
   match reason {
     :unmatched_start => matches_nothing(grammar, grammar.start)
-    :token(at) => blamed_token(grammar, at, tokens[at])
+    :token(at, is_known) => blamed_token(at, tokens[at], is_known)
     :early_end => "the input ends too soon"
   }
 }
 
-fn blamed_token(grammar: Grammar, at: Size, token: Str) -> Text {
-  is_known = grammar.rules.any(
-    rule => rule.symbols.any(symbol => symbol is :token(known) and known == token)
-  )
+fn blamed_token(at: Size, token: Str, is_known: Bool) -> Text {
   problem = if is_known { "can't come here" } else { "isn't in the grammar" }
   "token {at + 1}, {printf.replace_control_chars(quoted(token))}, {problem}"
 }

@@ -23,14 +23,15 @@ pub fn Verdict.ambiguity(self) -> read Ambiguity? {
 // Why an input has no parse.
 pub type Obstacle =
   | unmatched_start  // The start name matches nothing.
-  // Some valid input begins with the tokens before this one, but none goes on with it.
-  | token(at: Size)
+  // Some valid input begins with the tokens before this one, but none goes on with it. It's known
+  // if any rule has it, even an unused one.
+  | token(at: Size, is_known: Bool)
   | early_end  // Some longer input has a parse.
 
 pub spec fn Obstacle.is_true_of(self, grammar: Grammar, tokens: [Str]) -> Bool {
   match self {
     :unmatched_start => not matches_something(grammar, [:name(grammar.start)])
-    :token(at) =>
+    :token(at, _) =>
       at < tokens.size and can_begin(grammar, tokens, at) and not can_begin(grammar, tokens, at + 1)
     :early_end => can_go_on(grammar, tokens)
   }
@@ -53,7 +54,10 @@ pub fn of(plan: Plan, tokens: [Str]) -> Verdict {
   root = parsed.root else {
     proof plan.whole(tokens).no_node_means_no_tree(parsed.forest, parses)
     if not plan.matches[plan.grammar.start] { return :no_parse(:unmatched_start) }
-    if parsed.progress < tokens.size { return :no_parse(:token(parsed.progress)) }
+    if tokens.get(parsed.progress) is some(blamed) {
+      return :no_parse(:token(parsed.progress, plan.has_token(blamed)))
+    }
+
     proof meaning.unparsed_beginning_goes_on(plan.grammar, tokens)
     return :no_parse(:early_end)
   }

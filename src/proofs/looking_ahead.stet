@@ -67,14 +67,27 @@ pub spec fn is_used_for(grammar: Grammar, name: Size, rule: Size) -> Bool {
   grammar.rules.get(rule)?.name == name and is_in_a_tree(grammar, rule)
 }
 
-// Each rule that's used is listed once, under its name, and nothing else is.
+spec fn rules_in(groups: [Group]) -> [Size] { groups.flat_map(group => group.rules) }
+
+spec fn Group.has_starts(self, starts: [BitSet]) -> Bool {
+  every rule in @rules {
+    every code: Size? {
+      if has_code(starts, rule, code) { holds(@starts, code) }
+    }
+  }
+}
+
+// Each rule that's used is listed once, in one of its name's groups, and nothing else is.
 pub spec fn Lookahead.lists_rules(self, grammar: Grammar) -> Bool {
   opaque
 
-  every name, rules in @by_name {
-    rules.all_distinct(rule => rule)
-      and every rule: Size { rules.has(rule) == is_used_for(grammar, Size(name), rule) }
-  } and @by_name.size == grammar.names.size
+  @by_name.size == grammar.names.size and every name, groups in @by_name {
+    rules_in(groups).all_distinct(rule => rule)
+      and (every group in groups { group.has_starts(@starts) })
+      and every rule: Size {
+        rules_in(groups).has(rule) == is_used_for(grammar, Size(name), rule)
+      }
+  }
 }
 
 pub spec fn Lookahead.code_at(self, tokens: [Str], at: Int) -> Size? {

@@ -1,9 +1,7 @@
 # Notes
 
 ## Open questions about the spec
-- Should a run pass if `--max-tokens` skips every sample? Its ticket says that skipping isn't a
-  failure, but rule 7 says that a run that checks nothing never passes. For now rule 7 stands, and
-  such a run exits with 2.
+None.
 
 ## Rules that must always hold
 1. A count is the exact number of parse trees, however large it is.
@@ -33,6 +31,10 @@
   length, and shows the cycle.
 - Trees are always shown whole, never abbreviated. The cost of that, and of long right-recursive
   lists with a trailing comma, is accepted, so long as README.md gives both limits and the workaround.
+- So are the costs of a long `else if` chain, of names nested tens of thousands deep, and of
+  `generate` at a large length with no input, so long as README.md gives them.
+- A rule that no valid input uses has no say in which two trees or which cycle is shown, except in
+  `spans`, or in what a seed draws.
 - In grammars and samples, a line ends with LF or CR LF. A CR anywhere else is an error.
 - A name is ASCII letters, digits and `_`. One with no rule is an error, and isn't taken for a token.
 - A token can't be empty, start with a byte-order mark, or contain a space or a control character.

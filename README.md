@@ -137,6 +137,9 @@ There are no limits but time and memory. At worst, both grow with the square of 
 `lengths`, and with the cube of an input's length for the other commands. That includes `generate`
 and `cover`, which parse each input that they print. Long counts add to both.
 
+A rule that no valid input uses, from the starting name, is only paid for when the grammar is loaded,
+and adds nothing to the cost of a long input. The exception is `spans`, which counts every name.
+
 The cost of `cover` grows exponentially with the depth. Each level multiplies the chains by about the
 number of rules that can go directly inside a rule, over all of its places. That's 5 for
 examples/c.bnf, but about 80 for `e -> e "+" e | e "*" e | …` with 40 operators. All the inputs are
@@ -148,6 +151,8 @@ held in memory, to be sorted.
 | `count`, one of 16,001 tokens, if the grammar allows a trailing comma | 6 s | 7.4 GB |
 | `count`, a sum of 1,001 tokens, whose count has 297 digits | 4 s | 330 MB |
 | `count`, a sum of 2,001 tokens | 60 s | 2.3 GB |
+| `count`, 8,000 `else if`s in a row, with examples/statements.bnf | 9 s | 7.4 GB |
+| `count`, 50,000 samples of ten words, with 50,000 words as one name's alternatives | 1.4 s | 170 MB |
 | `count --max-tokens 100`, skipping a sum of 50,000,001 tokens | 0.7 s | 860 MB |
 | `generate`, examples/statements.bnf at length 1,000 | 0.4 s | 30 MB |
 | `generate`, the same at length 5,000 | 50 s | 640 MB |
@@ -156,14 +161,24 @@ held in memory, to be sorted.
 | `cover`, the same at depth 5: 85,166 inputs | 2 s | 30 MB |
 | `cover`, the same at depth 7: 2,747,808 inputs | 80 s | 1.1 GB |
 | `cover`, one name with 35 binary operators and 15 other rules: 135,196 inputs | 3 s | 30 MB |
+| `cover`, a list of those 50,000 words: 200,000 inputs | 1.6 s | 210 MB |
 
-Two kinds of grammar cost more than you might expect:
+Some things cost more than you might expect:
 - A right-recursive list, such as `items -> item | item "," items`, grows with the square of its
   length if what continues it may also follow it, as a trailing comma does. Write
   `items -> item | items "," item`, and it stays as cheap as the first row.
+- A long `else if` chain costs as much as such a list, since an `else` may also follow a statement.
 - The trees that are shown or drawn are built in full, and never abbreviated. Empty rules can make
   one huge, however short its input is. With `a -> b b`, `b -> c c` and so on down to `%empty`, 24
   levels take 1.5 GB. Write such a name's one empty tree directly, as `a -> %empty`.
+- Names that are nested tens of thousands deep are slow, even for one token. With `n0 -> n1`,
+  `n1 -> n2` and so on, 20,000 levels take 25 s, and 50,000 take minutes.
+- `generate` can take minutes to say that a large length has no input, since it first counts every
+  shorter length. For examples/sums.bnf, that's 15 s at length 8,000, and about 4 minutes at 16,000.
+- Only `count` and `cover` are quick with a long word list. With 50,000 words, `spans` takes 10 ms for
+  each token, and `generate` 1 ms. Alternatives that begin with the same token are all tried wherever
+  it comes, so write `w -> "the" noun`, and not `w -> "the" "cat" | "the" "dog" | …`. Memory grows
+  with the square of the number of words, to 2.5 GB for 200,000.
 
 ## What's proved, checked and tested
 
@@ -202,6 +217,8 @@ or doesn't crash.
   and `lengths` have no such warning.
 - `count`, `spans`, `generate` and `cover` never pass without having checked at least one input.
 - Whatever has been printed to standard output is flushed before the next parse or draw begins.
+- `count`, `lengths`, `generate` and `cover` build no part of a tree for a rule that no valid input
+  uses. That such rules cost nothing else for a long input is only tested.
 
 **Checked on every call,** with the run stopping if a check fails
 - Every ambiguous or infinite verdict comes with two trees, which differ, and are both valid for the
@@ -221,7 +238,8 @@ or doesn't crash.
   back, and checked against the text of the grammar and the sample.
 - That `generate` draws evenly, which is tested statistically, and turning a derivation into tokens.
 - That every line of the samples is read, numbered and split into tokens correctly, and the numbers
-  in the summary, which leave out skipped samples.
+  in the summary, which leave out skipped samples. The same bytes are also sent in pieces.
+- That a killed run has left its reports in a file or a pipe, and that word lists are quick.
 - Reading grammars and options, the reports' wording and the exit codes, mostly by examples.
 
 The proved counts are tested too, in case a definition is wrong: against the model, on those

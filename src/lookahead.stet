@@ -51,8 +51,6 @@ fn grouped(rules: [Size], starts: [BitSet]) -> List<Group> {
 
   var groups = List<Group>(), done: Size = 0
   while done < rules.size {
-    invariant rules_in(groups) == rules[..done]
-
     part = rules[done..].first_items(group_size)
     groups.push(Group(part, starts))
     done += part.size

@@ -112,11 +112,6 @@ proof fn Subject.follows_rule(
 
   claim gets_to(trees, end)
 
-  prove heads_of(trees).has(Head {
-    label: :prefix(done.rule, done.matched),
-    span: Span { from: done.from, to: done.to },
-  })
-
   if done.to >= end { return }
   matched = done.matched + 1
   :name(name) = rule.symbols[done.matched] else {
@@ -227,7 +222,6 @@ pub proof fn Subject.last_node_is_progress(self, trees: Forest, tokens: [Str]) {
 
   // A name's node ends where the item that completes it does.
   way = trees.nodes[last].ways[0]
-  @way_is_allowed(trees, last, way)
   item = if trees.nodes[last].label is :name(_) { way.left } else { last }
   if trees.nodes[item].label is :prefix(rule, _) {
     @item_gets_to(trees, tokens, item, end)

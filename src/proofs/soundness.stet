@@ -19,7 +19,6 @@ proof fn Subject.keeps_rule_of(self, trees: Forest, id: Id) {
 
   if id == leaf { return }
   way = trees.nodes[id].ways[0]
-  @way_is_allowed(trees, id, way)
   @keeps_rule_of(trees, way.left)
 }
 

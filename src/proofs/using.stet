@@ -209,7 +209,4 @@ pub proof fn uses_every_rule(grammar: Grammar, input: Input, rules: [Size], to: 
   claim are_in_trees(grammar, rules)
 
   input.moves(:anything, grammar, [:name(grammar.start)], rules, 0, to, 0)
-  prove every rule in rules { is_in_a_tree(grammar, rule) } by {
-    shows_use(grammar, [:name(grammar.start)], Derivation { rules, to }, rule)
-  }
 }

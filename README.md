@@ -11,9 +11,10 @@ inputs, of a chosen length or for every nesting of rules. `stet build` builds it
     item -> "x"
           | %empty
 
-Tokens are in single or double quotes, and other words are names. The grammar starts at its first
-name, or at `--start NAME`. Any context-free grammar will do, with left recursion, empty rules or
-cycles. A sample is one line of tokens with spaces between them. A blank line is the empty input.
+A grammar is plain BNF, with no `*`, `+`, `?` or precedence. Tokens are in single or double quotes,
+and other words are names. The grammar starts at its first name, or at `--start NAME`. Any
+context-free grammar will do, with left recursion, empty rules or cycles. A sample is one line of
+tokens with spaces between them. A blank line is the empty input.
 
 A name matches nothing if it has no tree for any input, not even the empty one, as when its base case
 is forgotten. Every command first warns about each such name on standard error, used or not, with the
@@ -63,7 +64,8 @@ parsing it. The exit code, and the numbers after "Checked", come from the other 
     Checked 1 input: 1 with one parse, 0 ambiguous, 0 with no parse.
     This doesn't prove that the grammar is unambiguous: other inputs may have several parses.
 
-`lengths GRAMMAR --up-to N` counts the derivations of each length.
+`lengths GRAMMAR --up-to N` counts the derivations of each length. A derivation is a parse tree, so
+an ambiguous input counts once for each of its parses.
 
     $ parses lengths examples/json.bnf --up-to 3
     length 0: 0
@@ -72,8 +74,9 @@ parsing it. The exit code, and the numbers after "Checked", come from the other 
     length 3: 5
 
 `generate GRAMMAR --length N [-n COUNT] [--seed N]` draws evenly among the derivations of one length,
-and checks each input for ambiguity. The inputs go to standard output, ready to use as samples, and
-the report goes to standard error.
+and checks each input for ambiguity. It draws 10 inputs by default, and picks a seed and prints it if
+you give none. The inputs go to standard output, ready to use as samples, and the report goes to
+standard error.
 
     $ parses generate examples/json.bnf --length 9 -n 3 --seed 1
     Derivations of length 9: 1722. Drawing with --seed 1.

@@ -2,21 +2,8 @@
 # Checks that the built program, $PROGRAM, is quick with large grammars. Each of these runs takes a
 # small part of its time limit, unless the grammar's size is paid for at every token.
 set -eu
+. "$(dirname "$0")/helpers.sh"
 examples=$(dirname "$0")/../examples
-
-# Runs the program for at most that many seconds, and checks its exit code.
-run_within() {
-  seconds=$1
-  expected_code=$2
-  shift 2
-  code=0
-  timeout "$seconds" "$PROGRAM" "$@" > out 2> err || code=$?
-  [ "$code" = "$expected_code" ] || { echo "$*: exit code $code: $(head -c 500 err)"; exit 1; }
-}
-
-expect_line() {
-  grep -qxF -- "$1" out || { echo "expected '$1', but got: $(head -c 500 out)"; exit 1; }
-}
 
 run_within 10 0 generate "$examples/c.bnf" --start ids --length 5001 -n 1 --seed 1
 python3 -c 'print("id" + " , id" * 2500)' | cmp - out

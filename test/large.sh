@@ -2,19 +2,7 @@
 # Runs long, deep and very ambiguous inputs through the built program, $PROGRAM. Python supplies the
 # inputs, and the expected counts from their closed forms.
 set -eu
-
-# Runs the program, saves what it prints in the files out and err, and checks its exit code.
-run() {
-  expected_code=$1
-  shift
-  code=0
-  "$PROGRAM" "$@" > out 2> err || code=$?
-  [ "$code" = "$expected_code" ] || { echo "$*: exit code $code: $(head -c 500 err)"; exit 1; }
-}
-
-expect_line() {
-  grep -qxF -- "$1" out || { echo "expected '$1', but got: $(head -c 500 out)"; exit 1; }
-}
+. "$(dirname "$0")/helpers.sh"
 
 catalan() { python3 -c "import math; print(math.comb(2 * $1, $1) // ($1 + 1))"; }
 

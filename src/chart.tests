@@ -1,4 +1,4 @@
-import ./model { Model, Shape, inputs_up_to, random_grammar }
+import ./model { Shape, inputs_up_to, random_grammar }
 import ./notation
 
 fn Chart.count(self) -> Text {
@@ -38,8 +38,7 @@ test "a cycle is infinite just for the inputs that can use it" {
 test "counts agree with the model" {
   grammar = random_grammar(each(Shape.all), each(0..400))
   for tokens in inputs_up_to(4) {
-    expect parse(Plan(grammar), tokens).count()
-      == Model(grammar, tokens).count((grammar.start, 0, tokens.size))
+    expect parse(Plan(grammar), tokens).count() == model.count_parses(grammar, tokens)
   }
 }
 
@@ -86,8 +85,7 @@ test "among hundreds of alternatives, all that fit are started, in the grammar's
 test "no input with a parse starts with the tokens up to the one that got stuck" {
   grammar = random_grammar(each(Shape.all), each(0..200))
   inputs = inputs_up_to(4)
-  accepted =
-    inputs.filter(tokens => Model(grammar, tokens).count((grammar.start, 0, tokens.size)) != "0")
+  accepted = inputs.filter(tokens => model.count_parses(grammar, tokens) != "0")
   for tokens in inputs {
     progress = parse(Plan(grammar), tokens).progress
     if progress == tokens.size { continue }

@@ -27,7 +27,7 @@ test "a length's count is the total of the model's counts for its inputs" {
   for length in 0..=4 {
     var total: Nat? = Nat.zero()
     for tokens in inputs_of_length(length) {
-      number = Model(grammar, tokens).number((grammar.start, 0, length))
+      number = Model(grammar, tokens).number(model.whole_input(grammar, length))
       total = if total is some(before) and number is some(more) { before.add(more) } else { none }
     }
 
@@ -35,8 +35,7 @@ test "a length's count is the total of the model's counts for its inputs" {
     if total is none {
       endless = all.endless_input(length)
       expect endless.size == length
-      expect Model(grammar, endless.map(token => token[..])).count((grammar.start, 0, length))
-        == "infinite"
+      expect model.count_parses(grammar, endless.map(token => token[..])) == "infinite"
     }
   }
 }
@@ -56,8 +55,7 @@ test "the ranks give each input once for each of its parses" {
     }
 
     for tokens in inputs_of_length(length) {
-      parses =
-        Model(grammar, tokens).count((grammar.start, 0, length)).to_int() else panic("it's finite")
+      parses = model.count_parses(grammar, tokens).to_int() else panic("it's finite")
       if parses > 0 { expected[tokens.join(" ")] = parses }
     }
 

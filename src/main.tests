@@ -640,7 +640,7 @@ test "every command first warns about just the names that match nothing" with sc
   }
 
   // A rule is listed under the line of its first symbol, which here is below its name.
-  text = grammar.rules.map(rule => grammar.rule_text(rule).replace("-> ", "->\n")).join("\n")
+  text = model.written_out(grammar).replace("-> ", "->\n")
   commands = [
     "rules g",
     "count g",
@@ -872,7 +872,7 @@ test "a depth of 0 is refused, before the grammar is read" with scenarios {
 
 test "cover's causes account for what count says of the same inputs" with scenarios {
   grammar = random_grammar(each(Shape.all), each(0..30))
-  with_grammar(grammar.rules.map(rule => grammar.rule_text(rule)).join("\n"), () => {
+  with_grammar(model.written_out(grammar), () => {
     covered = run_command("cover g --depth 2")
     if covered.stdout.is_empty() {
       expect covered.exit_code == 3 and not can_begin(grammar, grammar.rules[0].name, [])
@@ -1068,7 +1068,7 @@ test "a limit changes only the reports of the samples that are over it" with sce
   })
 
   lines = samples.map(tokens => tokens.join([" ", " \t "][rng.below(2)]) + " \n")
-  with_grammar(grammar.rules.map(rule => grammar.rule_text(rule)).join("\n"), () => {
+  with_grammar(model.written_out(grammar), () => {
     usual = sample_reports(run_command("{command} g", input: lines.join("")).stdout)
     var expected = "", kept = "", skipped = 0
     for at, tokens in samples {

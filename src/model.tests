@@ -89,6 +89,11 @@ pub fn shuffled_grammar(edit rng: Rng, name_count: Size, take bodies: List<Body>
   Grammar { names: List.filled_by(name_count, name => "n{name}"), rules }
 }
 
+// Returns a grammar's file, with one rule on each line. It doesn't say which name is the start.
+pub fn written_out(grammar: Grammar) -> Text {
+  grammar.rules.map(rule => grammar.rule_text(rule)).join("\n")
+}
+
 // Returns every sequence of a and b with this length.
 pub fn inputs_of_length(length: Size) -> List<List<Str>> {
   List.filled_by(1 << length, bits => {
@@ -102,6 +107,9 @@ pub fn inputs_up_to(length: Size) -> List<List<Str>> {
 
 // A name, and the start and end of a span.
 pub type Cell = (Size, Size, Size)
+
+// Returns the cell whose trees are the parses of an input with this many tokens.
+pub fn whole_input(grammar: Grammar, length: Size) -> Cell { (grammar.start, 0, length) }
 
 // The trees of one name over one span, by what's directly below the root: each entry has the cells
 // of the names in one rule, for one way to divide the span among its symbols.
@@ -180,6 +188,11 @@ fn divide(symbols: [Symbol], tokens: [Str], from: Size, to: Size) -> Divisions {
 pub fn Model.number(self, cell: Cell) -> Nat? { @counts.get(cell) }
 
 pub fn Model.count(self, cell: Cell) -> Text { @number(cell)?.decimal() else "infinite" }
+
+// Returns the number of parses of the tokens, as a report would write it.
+pub fn count_parses(grammar: Grammar, tokens: [Str]) -> Text {
+  Model(grammar, tokens).count(whole_input(grammar, tokens.size))
+}
 
 // Returns the cells that appear in some tree of `root`.
 pub fn Model.cells_below(self, root: Cell) -> List<Cell> {
@@ -306,7 +319,7 @@ pub fn Model.divisions_by(self, rule: Rule, tokens: [Str], cell: Cell) -> Divisi
 // Returns the chains of depth 1 to `depth` that are in some tree of the whole input.
 pub fn chains_in(grammar: Grammar, tokens: [Str], depth: Size) -> Set<Chain> {
   trees = Model(grammar, tokens)
-  cells = trees.cells_below((grammar.start, 0, tokens.size))
+  cells = trees.cells_below(whole_input(grammar, tokens.size))
 
   // For each cell, the chains that start at the top of one of its trees.
   var on_top = Map.of(cells, cell => (cell, Set<Chain>()))

@@ -1,3 +1,5 @@
+import ./model
+
 fn rules_of(text: Str) -> List<Text> {
   parsed = read(text)
   parsed.rules.map(rule => "{rule.line}: #{rule.number} {parsed.rule_text(rule)}")
@@ -63,7 +65,7 @@ table Piece | text: Str {
 
 test "any text is refused, or gives rules that read back the same" (pieces: List<Piece>) {
   parsed = read("s -> 'a' " + pieces.map(piece => piece.text).join("")) catch _ { return }
-  again = read(parsed.rules.map(rule => parsed.rule_text(rule)).join("\n"))
+  again = read(model.written_out(parsed))
   expect again.names == parsed.names
   expect again.rules.map(rule => Rule { ..rule, line: 0 })
     == parsed.rules.map(rule => Rule { ..rule, line: 0 })

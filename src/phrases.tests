@@ -1,4 +1,4 @@
-import ./model { Model, Shape, ordered_inputs, random_grammar }
+import ./model { Shape, ordered_inputs, random_grammar }
 import ./notation
 
 fn first_input(grammar: Grammar) -> Text {
@@ -26,6 +26,6 @@ test "the start name's first phrase is the first input that the model parses" {
   text = first_input(grammar)
   found = text.words().list()
   expect ordered_inputs(grammar, found.size)
-      .first_where(input => Model(grammar, input).count((grammar.start, 0, input.size)) != "0")
+      .first_where(input => model.count_parses(grammar, input) != "0")
     == found
 }

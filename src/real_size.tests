@@ -38,7 +38,7 @@ fn large_grammar(edit rng: Rng) -> Grammar {
 }
 
 fn read_back(grammar: Grammar) -> Grammar {
-  again = notation.read(grammar.rules.map(rule => grammar.rule_text(rule)).join("\n"))
+  again = notation.read(model.written_out(grammar))
   start = again.names.find(grammar.names[grammar.start]) else panic("every name is read")
   Grammar { ..again, start }
 }
@@ -80,8 +80,7 @@ test "a large grammar's sentences, and near misses, have the model's counts" {
     _ = damaged.remove(rng.below(damaged.size))
     for input in [whole, damaged] {
       tokens = input.first_items(9).map(token => token[..])
-      expect count_in(verdict.of(plan, tokens))
-        == Model(grammar, tokens).count((grammar.start, 0, tokens.size))
+      expect count_in(verdict.of(plan, tokens)) == model.count_parses(grammar, tokens)
     }
   }
 }
@@ -116,6 +115,6 @@ test "a large grammar's lengths have the counts that the model gives if all toke
   loaded = read_back(grammar)
   all = lengths.derive(loaded, 8)
   for length in 0..=8 {
-    expect "{all.count(length)}" == expected.count((grammar.start, 0, length))
+    expect "{all.count(length)}" == expected.count(model.whole_input(grammar, length))
   }
 }

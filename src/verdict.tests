@@ -53,7 +53,7 @@ test "verdicts, shortest spans and cycles agree with the model" {
   grammar = random_grammar(each(Shape.all), each(0..400))
   for tokens in inputs_up_to(4) {
     expected = Model(grammar, tokens)
-    whole = (grammar.start, 0, tokens.size)
+    whole = model.whole_input(grammar, tokens.size)
     match of(Plan(grammar), tokens) {
       :no_parse(_) => expect expected.count(whole) == "0"
       :one_parse => expect expected.count(whole) == "1"

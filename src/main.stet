@@ -371,7 +371,7 @@ fn run(options: Options) -> Outcome {
   }
 }
 
-fn main() -> u8 {
+pub fn main() -> u8 {
   options = cli.read<Options>("parses") catch e { return cli.report(e) }
   outcome = run(options) catch e {
     message = match e {

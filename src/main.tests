@@ -1,18 +1,12 @@
 // These tests run the real main on a simulated machine.
+import random
 import tasks
 import server/scenarios { CommandResult, run_command, start_command, write_file }
+import ./harness {
+  Ending, expect_read_as_shown, items_warning, lone_return, looping, looping_report, no_base_case,
+  no_proof, refusal, statements_example, sums, with_grammar,
+}
 import ./model { Shape, can_begin, random_grammar }
-
-const sums = `sum -> sum "+" sum | "n"`
-
-// Runs a test's commands on a machine where the file g holds this grammar.
-fn with_grammar(text: Str, scene: fn()) {
-  scenarios.run(main, autostart: false, files: [("g", text)], scene)
-}
-
-fn refusal(message: Str) -> CommandResult {
-  CommandResult { exit_code: 2, stderr: "parses: {message}\n" }
-}
 
 test "rules are listed with their numbers, after any byte-order mark" with scenarios {
   with_grammar("\u{feff}" + sums, () => {
@@ -35,9 +29,6 @@ test "a grammar that can't be used is refused" with scenarios {
     expect run_command("rules g --start product") == refusal("g has no rule for product")
   })
 }
-
-const no_proof =
-  "This doesn't prove that the grammar is unambiguous: other inputs may have several parses.\n"
 
 test "samples that pass aren't called a proof" with scenarios {
   with_grammar(sums, () => {
@@ -144,28 +135,6 @@ test "an ambiguous span may be empty, and repeated rules are told apart" with sc
       """
   })
 }
-
-// Only inputs that start with "(" can use its cycle.
-const looping = """
-  s -> "x" | "(" list
-  list -> item sign
-  item -> "x" | list
-  sign -> %empty | "!"
-  """
-
-const looping_report = """
-  infinite parses
-    this cycle can repeat without end over token 2:
-      list -> item sign (grammar line 2)
-      item -> list (grammar line 3)
-    shortest ambiguous span: item over token 2: x
-    reading 1: x
-      by item -> "x" (grammar line 3)
-      (item#1 "x")
-    reading 2: ‹x›
-      by item -> list (grammar line 3)
-      (item#2 (list#1 (item#1 "x") (sign#1)))
-  """
 
 test "endless parses are called infinite, and come with their cycle and two trees" with scenarios {
   with_grammar(looping, () => {
@@ -322,7 +291,6 @@ test "nothing is drawn from no derivations, or from infinitely many" with scenar
 }
 
 const json_example: [u8] = embed "../examples/json.bnf"
-const statements_example: [u8] = embed "../examples/statements.bnf"
 
 test "the example grammars do what README.md says" with scenarios {
   with_grammar(json_example.utf8_lossy(), () => {
@@ -347,8 +315,6 @@ test "the example grammars do what README.md says" with scenarios {
   })
 }
 
-const lone_return = "a carriage return with no line feed after it: end lines with LF or CR LF"
-
 test "a comment doesn't hide the rules after a lone carriage return" with scenarios {
   with_grammar("s -> 'a' # The first.\r  | 'a'\r", () => {
     expect run_command("count g", input: "a\n") == refusal("g:1:22: this is {lone_return}")
@@ -360,28 +326,6 @@ test "samples aren't joined at a lone carriage return" with scenarios {
     expect run_command("count g", input: "n +\rn\r")
       == refusal("line 1 of the samples has {lone_return}")
   })
-}
-
-table Ending | text: Str {
-  lf         | "\n"
-  cr_lf      | "\r\n"
-  cr         | "\r"
-}
-
-// Expects a file to mean just what an editor shows of it. Only a lone CR may get it refused.
-fn expect_read_as_shown(command: Str, text: Str) {
-  usual = text.replace("\r\n", "\n")
-  write_file("file", usual.replace("\r", "\n"))
-  expected = run_command(command)
-  expect expected.exit_code != 2
-
-  write_file("file", text)
-  found = run_command(command)
-  if usual.has('\r') {
-    expect found.exit_code == 2 and found.stderr.ends_with("{lone_return}\n")
-  } else {
-    expect found == expected
-  }
 }
 
 table GrammarLine | text: Str {
@@ -535,13 +479,6 @@ test "the least value that the help gives is the least that's accepted" with sce
     }
   })
 }
-
-const no_base_case = """
-  value -> "n" | "[" items "]"
-  items -> value "," items
-  """
-
-const items_warning = "parses: warning: items matches nothing (grammar line 2)\n"
 
 test "a forgotten base case gets a warning, and the first hopeless token is blamed" with scenarios {
   with_grammar(no_base_case, () => {

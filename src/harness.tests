@@ -40,6 +40,27 @@ pub const looping_report = """
       (item#2 (list#1 (item#1 "x") (sign#1)))
   """
 
+// Only inputs that start with "{" can use its cycle, which has no empty rule in it.
+pub const blocks = """
+  block -> "\{" body "}" | "skip"
+  body -> part
+  part -> "x" | body
+  """
+
+pub const blocks_report = """
+  infinite parses
+    this cycle can repeat without end over token 2:
+      body -> part (grammar line 2)
+      part -> body (grammar line 3)
+    shortest ambiguous span: part over token 2: x
+    reading 1: x
+      by part -> "x" (grammar line 3)
+      (part#1 "x")
+    reading 2: ‹x›
+      by part -> body (grammar line 3)
+      (part#2 (body#1 (part#1 "x")))
+  """
+
 pub const no_base_case = """
   value -> "n" | "[" items "]"
   items -> value "," items
@@ -50,9 +71,9 @@ pub const items_warning = "parses: warning: items matches nothing (grammar line 
 pub const statements_example: [u8] = embed "../examples/statements.bnf"
 
 pub table Ending | text: Str {
-  lf         | "\n"
-  cr_lf      | "\r\n"
-  cr         | "\r"
+  lf             | "\n"
+  cr_lf          | "\r\n"
+  cr             | "\r"
 }
 
 // Expects a file to mean just what an editor shows of it. Only a lone CR may get it refused.

@@ -3,8 +3,8 @@ import random
 import tasks
 import server/scenarios { CommandResult, run_command, start_command, write_file }
 import ./harness {
-  Ending, expect_read_as_shown, items_warning, lone_return, looping, looping_report, no_base_case,
-  no_proof, refusal, statements_example, sums, with_grammar,
+  Ending, blocks, blocks_report, expect_read_as_shown, items_warning, lone_return, looping,
+  looping_report, no_base_case, no_proof, refusal, statements_example, sums, with_grammar,
 }
 import ./model { Shape, can_begin, random_grammar }
 
@@ -1033,5 +1033,140 @@ test "a limit changes only the reports of the samples that are over it" with sce
     found = run_command("{command} g --max-tokens {limit}", input: lines.join(""))
     expect found.stdout == expected
     expect found.exit_code == without.exit_code
+  })
+}
+
+test "rules are listed in the file's order, in one spelling and without comments" with scenarios {
+  lines = [
+    "\u{feff}# Lists.",
+    `list -> list ',' item  # A comment.`,
+    `  | item`,
+    `item -> '"' "\\" | "#"`,
+    `list -> %empty`,
+  ]
+  with_grammar(lines.join("\r\n") + "\r\n", () => {
+    listed = [
+      `list#1, line 2: list -> list "," item`,
+      `list#2, line 3: list -> item`,
+      `item#1, line 4: item -> "\"" "\\"`,
+      `item#2, line 4: item -> "#"`,
+      `list#3, line 5: list -> %empty`,
+    ]
+    expect run_command("rules g") == CommandResult { stdout: listed.join("\n") + "\n" }
+  })
+}
+
+test "a sample that enters a cycle is only infinite if it has a parse" with scenarios {
+  with_grammar(blocks, () => {
+    expect run_command("count g", input: "skip\n\{ x }\n\{ x\n") == CommandResult {
+      exit_code: 1,
+      stdout: """
+        line 1: 1 parse
+        line 2: {blocks_report}
+        line 3: no parse: the input ends too soon
+        Checked 3 inputs: 1 with one parse, 1 ambiguous, 1 with no parse.
+
+        """,
+    }
+  })
+}
+
+test "a length after an infinite one may have a number" with scenarios {
+  with_grammar(blocks, () => {
+    expect run_command("lengths g --up-to 4") == CommandResult {
+      exit_code: 1,
+      stdout: """
+        length 0: 0
+        length 1: 1
+        length 2: 0
+        length 3: infinite
+        length 4: 0
+        For example, ‹\{ x }› has {blocks_report}
+
+        """,
+    }
+  })
+}
+
+test "nothing is drawn from a length whose one input is infinite" with scenarios {
+  with_grammar(blocks, () => {
+    expect run_command("generate g --length 3") == CommandResult {
+      exit_code: 1,
+      stderr: """
+        The derivations of length 3 are infinite, so there's no even draw.
+        For example, ‹\{ x }› has {blocks_report}
+
+        """,
+    }
+  })
+}
+
+test "a seed draws what it always has" with scenarios {
+  rules = """
+    sum -> sum "+" product | product
+    product -> product "*" atom | atom
+    atom -> "n" | "(" sum ")" | "f" "(" args ")"
+    args -> %empty | list
+    list -> sum | sum "," list
+    """
+  with_grammar(rules, () => {
+    expect run_command("generate g --length 12 -n 5 --seed 42") == CommandResult {
+      stdout: """
+        n * ( f ( n ) * n * n )
+        f ( n + n * n + n * n )
+        n * n + n * n * f ( n )
+        n + n + n * f ( n * n )
+        f ( ( n + n ) ) + ( n )
+
+        """,
+      stderr: """
+        Derivations of length 12: 3932. Drawing with --seed 42.
+        Checked 5 inputs: 5 with one parse, 0 ambiguous, 0 with no parse.
+        {no_proof}
+        """,
+    }
+  })
+}
+
+test "an empty span is counted at every position, and the leftmost is shown" with scenarios {
+  with_grammar("s -> gap 'a'\ngap -> %empty\n  | %empty\n", () => {
+    expect run_command("spans g", input: "a\n") == CommandResult {
+      exit_code: 1,
+      stdout: """
+        line 1: 1 token
+          gap over no tokens at the start: 2
+          gap over no tokens after token 1: 2
+          s over token 1: 2
+          shortest ambiguous span: gap over no tokens at the start
+          reading 1
+            by gap -> %empty (grammar line 2)
+            (gap#1)
+          reading 2
+            by gap -> %empty (grammar line 3)
+            (gap#2)
+
+        """,
+    }
+  })
+}
+
+test "the samples before a line that's refused keep their reports" with scenarios {
+  with_grammar(sums, () => {
+    write_file("samples", "\u{feff}n + n\r\nn # n\r\nn +\rn\r\nn\r\n")
+    expect run_command("count g samples") == CommandResult {
+      ..refusal("line 3 of the samples has {lone_return}"),
+      stdout: """
+        line 1: 1 parse
+        line 2: no parse: token 2, "#", isn't in the grammar
+
+        """,
+    }
+  })
+}
+
+test "a name with no rule is refused with its line and column" with scenarios {
+  with_grammar("list -> list ',' item | item\nitem -> 'x' | number\n", () => {
+    expect run_command("cover g")
+      == refusal("g:2:15: number has no rule: if it's a token, put it in quotes")
   })
 }

@@ -444,42 +444,6 @@ test "a sample is answered without waiting for more input" with scenarios {
   })
 }
 
-test "drawing no inputs is refused, whatever the length" with scenarios {
-  with_grammar(looping, () => {
-    // These lengths have no derivation, one, and infinitely many.
-    expect run_command("generate g --length {each(0..3)} {each("-n", "--count")} 0")
-      == refusal("--count must be at least 1, and not too large (see --help)")
-  })
-}
-
-test "the help and the refusals say that -n and --depth are at least 1" with scenarios {
-  with_grammar(sums, () => {
-    (command, option) = each(("generate g --length 3", "-n"), ("cover g", "--depth"))
-    help = run_command("{command} --help").stdout
-    expect help.lines().any(line => line.contains(option) and line.contains("at least 1"))
-
-    refused = run_command("{command} {option} {each(0, -1)}")
-    expect refused.exit_code == 2 and refused.stdout == "" and refused.stderr.contains("at least 1")
-  })
-}
-
-test "the least value that the help gives is the least that's accepted" with scenarios {
-  with_grammar(`s -> %empty | s "x"`, () => {
-    command = each("count g", "spans g", "lengths g --up-to 1", "generate g --length 1", "cover g")
-    for line in run_command("{command} --help").stdout.lines() {
-      (names, some(description)) = line.cut_text(" N ") else continue
-      option = names.words().last() else panic("an option has a name")
-      bound = description.cut_text("(at least ").1?.cut(')').0
-      least = (bound else "0").to_int() else panic("a bound is a number")
-      expect run_command("{command} {option} {least}", input: "\n").exit_code == 0
-
-      refused = run_command("{command} {option} {least - 1}", input: "\n")
-      expect refused.exit_code == 2
-      expect bound is none or refused.stderr.contains("at least {least}")
-    }
-  })
-}
-
 test "a forgotten base case gets a warning, and the first hopeless token is blamed" with scenarios {
   with_grammar(no_base_case, () => {
     expect run_command("count g", input: "[ n , n ]\n[ n ,\nn\n\nz\n") == CommandResult {
@@ -796,14 +760,6 @@ test "there's nothing to cover if the starting name matches nothing" with scenar
       == CommandResult { exit_code: 3, stderr: items_warning + nothing }
     expect run_command("cover items")
       == CommandResult { exit_code: 3, stderr: items_warning.replace("2", "1") + nothing }
-  })
-}
-
-test "a depth of 0 is refused, before the grammar is read" with scenarios {
-  with_grammar(no_base_case, () => {
-    write_file("plain", `s -> "a"`)
-    expect run_command("cover {each("plain", "g --start value", "g --start items")} --depth 0")
-      == refusal("--depth must be at least 1, and not too large (see --help)")
   })
 }
 
@@ -1168,5 +1124,48 @@ test "a name with no rule is refused with its line and column" with scenarios {
   with_grammar("list -> list ',' item | item\nitem -> 'x' | number\n", () => {
     expect run_command("cover g")
       == refusal("g:2:15: number has no rule: if it's a token, put it in quotes")
+  })
+}
+
+test "an -n or a --depth below 1 is refused, before the grammar is read" with scenarios {
+  with_grammar(no_base_case, () => {
+    write_file("looping", looping)
+    write_file("sums", sums)
+    (command, option) = if each(true, false) {
+      // These lengths have no derivation, one, and infinitely many.
+      ("generate looping --length {each(0..=3)} {each("-n", "--count")}", "--count")
+    } else {
+      ("cover {each("sums", "g --start value", "g --start items")} --depth", "--depth")
+    }
+
+    expect run_command("{command} {each(0, -1)}")
+      == refusal("{option} must be at least 1, and not too large (see --help)")
+  })
+}
+
+test "the least value that the help gives is the least that's accepted" with scenarios {
+  with_grammar(`s -> %empty | s "x"`, () => {
+    (command, expected) = each(
+      ("count g", "--max-tokens 0"),
+      ("spans g", "--max-tokens 0"),
+      ("lengths g --up-to 1", "--up-to 0"),
+      ("generate g --length 1", "--length 0 --count 1 --seed 0"),
+      ("cover g", "--depth 1"),
+    )
+    var found = List<Text>()
+    for line in run_command("{command} --help").stdout.lines() {
+      (names, some(description)) = line.cut_text(" N ") else continue
+      option = names.words().last() else panic("an option has a name")
+      bound = description.cut_text("(at least ").1?.cut(')').0
+      least = (bound else "0").to_int() else panic("a bound is a number")
+      found.push("{option} {least}")
+      expect run_command("{command} {option} {least}", input: "\n").exit_code == 0
+
+      refused = run_command("{command} {option} {least - 1}", input: "\n")
+      expect refused.exit_code == 2
+      expect bound is none or refused.stderr.contains("at least {least}")
+    }
+
+    expect found.join(" ") == expected
   })
 }

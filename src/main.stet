@@ -9,72 +9,27 @@ import ./chains
 import ./chart { Plan }
 import ./draw
 import ./grammar { Grammar }
+import ./grammar_file
 import ./lengths { Derivations }
-import ./matching
 import ./nesting
 import ./notation
 import ./options { Generate, Options, Positive }
+import ./outcome { BadInput, Outcome, write_out }
 import ./phrases { Firsts }
 import ./report
 import ./spans
 import ./verdict { Tally }
 
-table Outcome | exit_code: u8 {
-  passed      | 0
-  ambiguous   | 1
-  failed      | 2
-  no_parse    | 3
-}
-
-fn outcome_of(tally: Tally) -> Outcome {
-  if tally.ambiguous > 0 { :ambiguous } else if tally.no_parse > 0 { :no_parse } else { :passed }
-}
-
-// A mistake in what the user supplied.
-type BadInput { message: Text }
-
-const byte_order_mark = "\u{feff}"
-
-fn load_grammar(file: cli.File, start: Text?) -> Grammar {
-  text = io.read_text(file.path())
-  var loaded = notation.read(text.trim_prefix(byte_order_mark)) catch e {
-    fail BadInput { message: "{file.text()}:{e.line}:{e.column}: {e.message}" }
-  }
-
-  warn_of_unmatched_names(loaded)
-  if start is some(name) {
-    loaded.start = loaded.names.find(name)
-      else fail BadInput { message: "{file.text()} has no rule for {name}" }
-  }
-
-  loaded
-}
-
-fn warn_of_unmatched_names(grammar: Grammar) {
-  matches = matching.by_name(grammar)
-  for rule in grammar.rules {
-    if rule.number == 1 and not matches[rule.name] {
-      io.print_error(
-        "parses: warning: {report.matches_nothing(grammar, rule.name)} (grammar line {rule.line})"
-      )
-    }
-  }
-}
-
 // An editor may save an empty file with a byte-order mark, which would be read as a blank line.
 fn is_only_mark(edit input: io.Reader) -> Bool {
   // This only waits for a byte if those before it match, so a short line isn't kept waiting.
-  mark = byte_order_mark.bytes
+  mark = notation.byte_order_mark.bytes
   for at, byte in mark {
     if input.fill(at + 1) <= at or input.buffered()[at] != byte { return false }
   }
 
   input.fill(mark.size + 1) == mark.size
 }
-
-// What's printed to a file or a pipe waits in a buffer, and is lost if the run is stopped. If it
-// can't be written, the runtime says so when the program ends.
-fn write_out() { _ = Stdout.flush() }
 
 // Passes each line's number and tokens to `handle`. With no file, it reads standard input.
 fn each_sample(file: cli.FileOrDash?, handle: fn(Int, [Str])) {
@@ -150,7 +105,7 @@ fn count_samples(grammar: Grammar, samples: cli.FileOrDash?, max_tokens: Nat?) -
   if skipped > 0 { Console.print(report.skipped_total(skipped)) }
   Console.print(report.summary(tally))
   if tally.total() == 0 { fail BadInput { message: all_skipped } }
-  outcome_of(tally)
+  Outcome.from_tally(tally)
 }
 
 fn count_spans(grammar: Grammar, samples: cli.FileOrDash?, max_tokens: Nat?) -> Outcome {
@@ -251,7 +206,7 @@ fn generate(grammar: Grammar, wanted: Generate) -> Outcome {
   }
 
   io.print_error(report.summary(tally))
-  outcome_of(tally)
+  Outcome.from_tally(tally)
 }
 
 // As with generate, only the inputs go to standard output.
@@ -285,7 +240,7 @@ fn cover(grammar: Grammar, depth: Positive) -> Outcome {
   }
 
   io.print_error(report.summary(found.tally))
-  outcome_of(found.tally)
+  Outcome.from_tally(found.tally)
 }
 
 fn list_rules(grammar: Grammar) -> Outcome {
@@ -313,13 +268,13 @@ fn run(options: Options) -> Outcome {
 
   match options.command {
     :count(file, samples, wanted) =>
-      count_samples(load_grammar(file, options.start), samples, wanted.max_tokens)
+      count_samples(grammar_file.load(file, options.start), samples, wanted.max_tokens)
     :spans(file, samples, wanted) =>
-      count_spans(load_grammar(file, options.start), samples, wanted.max_tokens)
-    :lengths(file, wanted) => count_lengths(load_grammar(file, options.start), wanted.up_to)
-    :generate(file, wanted) => generate(load_grammar(file, options.start), wanted)
-    :cover(file, wanted) => cover(load_grammar(file, options.start), wanted.depth)
-    :rules(file) => list_rules(load_grammar(file, options.start))
+      count_spans(grammar_file.load(file, options.start), samples, wanted.max_tokens)
+    :lengths(file, wanted) => count_lengths(grammar_file.load(file, options.start), wanted.up_to)
+    :generate(file, wanted) => generate(grammar_file.load(file, options.start), wanted)
+    :cover(file, wanted) => cover(grammar_file.load(file, options.start), wanted.depth)
+    :rules(file) => list_rules(grammar_file.load(file, options.start))
   }
 }
 

@@ -12,6 +12,8 @@ const name_bytes = ascii_set_where(c => c is 'a'..='z' | 'A'..='Z' | '0'..='9' |
 // Some editors show this as the end of a line and others don't, so it's refused in every file.
 pub const lone_return = "a carriage return with no line feed after it: end lines with LF or CR LF"
 
+pub const byte_order_mark = "\u{feff}"
+
 // Returns the grammar, which starts at the first name that it defines.
 pub fn read(text: Str) -> Grammar {
   for at, byte in text.bytes {

@@ -84,6 +84,11 @@ fn with_tokens(heading: Str, tokens: Str) -> Text {
   if tokens.is_empty() { heading } else { "{heading}: {tokens}" }
 }
 
+// `first` is the name's first rule.
+pub fn unmatched_warning(grammar: Grammar, first: Rule) -> Text {
+  "parses: warning: {matches_nothing(grammar, first.name)} (grammar line {first.line})"
+}
+
 pub fn matches_nothing(grammar: Grammar, name: Size) -> Text {
   "{grammar.names[name]} matches nothing"
 }

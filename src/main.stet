@@ -12,44 +12,13 @@ import ./grammar { Grammar }
 import ./grammar_file
 import ./lengths { Derivations }
 import ./nesting
-import ./notation
 import ./options { Generate, Options, Positive }
 import ./outcome { BadInput, Outcome, write_out }
 import ./phrases { Firsts }
 import ./report
+import ./samples { each_sample }
 import ./spans
 import ./verdict { Tally }
-
-// An editor may save an empty file with a byte-order mark, which would be read as a blank line.
-fn is_only_mark(edit input: io.Reader) -> Bool {
-  // This only waits for a byte if those before it match, so a short line isn't kept waiting.
-  mark = notation.byte_order_mark.bytes
-  for at, byte in mark {
-    if input.fill(at + 1) <= at or input.buffered()[at] != byte { return false }
-  }
-
-  input.fill(mark.size + 1) == mark.size
-}
-
-// Passes each line's number and tokens to `handle`. With no file, it reads standard input.
-fn each_sample(file: cli.FileOrDash?, handle: fn(Int, [Str])) {
-  no_samples = BadInput { message: "there are no samples to check" }
-  var input = io.reader_or_stdin(file?.path()), line_number = 0
-  if is_only_mark(edit input) { fail no_samples }
-  input.each_line(line => {
-    line_number += 1
-    text = line.utf8()
-      else fail BadInput { message: "line {line_number} of the samples isn't UTF-8" }
-    if text.has('\r') {
-      fail BadInput { message: "line {line_number} of the samples has {notation.lone_return}" }
-    }
-
-    handle(line_number, text.words().list())
-    write_out()
-  })
-
-  if line_number == 0 { fail no_samples }
-}
 
 spec fn is_too_long(tokens: [Str], max_tokens: Nat?) -> Bool {
   max_tokens is some(limit) and tokens.size > limit.value()
@@ -73,14 +42,14 @@ fn exceeded_limit(tokens: [Str], max_tokens: Nat?) -> u64? {
 // Skipping isn't a failure, but a run that checks nothing mustn't pass.
 const all_skipped = "every sample was skipped, so nothing was checked"
 
-fn count_samples(grammar: Grammar, samples: cli.FileOrDash?, max_tokens: Nat?) -> Outcome {
+fn count_samples(grammar: Grammar, file: cli.FileOrDash?, max_tokens: Nat?) -> Outcome {
   claim if succeeds and result != :ambiguous {
     any Console.print(text) returned _ { text.ends_with(report.no_proof) }
   }
 
   plan = Plan(grammar)
   var tally = Tally {}, skipped = 0
-  each_sample(samples, (line_number, tokens) => {
+  each_sample(file, (line_number, tokens) => {
     // A sample is skipped exactly when it's too long. No other's report depends on the limit.
     claim Console.print.calls.size == 1
     claim if is_too_long(tokens, max_tokens) {
@@ -108,10 +77,10 @@ fn count_samples(grammar: Grammar, samples: cli.FileOrDash?, max_tokens: Nat?) -
   Outcome.from_tally(tally)
 }
 
-fn count_spans(grammar: Grammar, samples: cli.FileOrDash?, max_tokens: Nat?) -> Outcome {
+fn count_spans(grammar: Grammar, file: cli.FileOrDash?, max_tokens: Nat?) -> Outcome {
   plan = Plan(grammar)
   var outcome = Outcome.passed, has_checked = false
-  each_sample(samples, (line_number, tokens) => {
+  each_sample(file, (line_number, tokens) => {
     // A sample is skipped exactly when it's too long. No other's report depends on the limit.
     claim Console.print.calls.size == 1
     claim if is_too_long(tokens, max_tokens) {

@@ -17,30 +17,9 @@ import ./outcome { BadInput, Outcome, write_out }
 import ./phrases { Firsts }
 import ./report
 import ./samples { each_sample }
+import ./skipping { Skipper, is_too_long, printed_skip }
 import ./spans
 import ./verdict { Tally }
-
-spec fn is_too_long(tokens: [Str], max_tokens: Nat?) -> Bool {
-  max_tokens is some(limit) and tokens.size > limit.value()
-}
-
-// Whether a line has said that this sample was skipped, with the limit that the user gave.
-spec fn printed_skip(line_number: Int, tokens: [Str], max_tokens: Nat?) -> Bool {
-  any report.skipped(shown, limit) returned text {
-    shown == tokens
-      and max_tokens?.value() == Int(limit)
-      and Console.print("line {line_number}: {text}") called
-  }
-}
-
-// Returns the limit if the sample is over it, and so has to be skipped.
-fn exceeded_limit(tokens: [Str], max_tokens: Nat?) -> u64? {
-  limit = try max_tokens?.to_u64()  // No sample can be over a limit that doesn't fit.
-  if u64(tokens.size) > limit { limit } else { none }
-}
-
-// Skipping isn't a failure, but a run that checks nothing mustn't pass.
-const all_skipped = "every sample was skipped, so nothing was checked"
 
 fn count_samples(grammar: Grammar, file: cli.FileOrDash?, max_tokens: Nat?) -> Outcome {
   claim if succeeds and result != :ambiguous {
@@ -48,7 +27,7 @@ fn count_samples(grammar: Grammar, file: cli.FileOrDash?, max_tokens: Nat?) -> O
   }
 
   plan = Plan(grammar)
-  var tally = Tally {}, skipped = 0
+  var tally = Tally {}, skipper = Skipper {}
   each_sample(file, (line_number, tokens) => {
     // A sample is skipped exactly when it's too long. No other's report depends on the limit.
     claim Console.print.calls.size == 1
@@ -60,26 +39,21 @@ fn count_samples(grammar: Grammar, file: cli.FileOrDash?, max_tokens: Nat?) -> O
       ) called
     }
 
-    if exceeded_limit(tokens, max_tokens) is some(limit) {
-      skipped += 1
-      Console.print("line {line_number}: {report.skipped(tokens, limit)}")
-      return
-    }
-
+    if skipper.skips(line_number, tokens, max_tokens) { return }
     found = verdict.of(plan, tokens)
     tally.add(found)
-    Console.print("line {line_number}: {report.verdict(grammar, tokens, found)}")
+    Console.print(report.on_line(line_number, report.verdict(grammar, tokens, found)))
   })
 
-  if skipped > 0 { Console.print(report.skipped_total(skipped)) }
+  if skipper.skipped > 0 { Console.print(report.skipped_total(skipper.skipped)) }
   Console.print(report.summary(tally))
-  if tally.total() == 0 { fail BadInput { message: all_skipped } }
+  skipper.refuse_if_all_skipped()
   Outcome.from_tally(tally)
 }
 
 fn count_spans(grammar: Grammar, file: cli.FileOrDash?, max_tokens: Nat?) -> Outcome {
   plan = Plan(grammar)
-  var outcome = Outcome.passed, has_checked = false
+  var outcome = Outcome.passed, skipper = Skipper {}
   each_sample(file, (line_number, tokens) => {
     // A sample is skipped exactly when it's too long. No other's report depends on the limit.
     claim Console.print.calls.size == 1
@@ -91,18 +65,13 @@ fn count_spans(grammar: Grammar, file: cli.FileOrDash?, max_tokens: Nat?) -> Out
       ) called
     }
 
-    if exceeded_limit(tokens, max_tokens) is some(limit) {
-      Console.print("line {line_number}: {report.skipped(tokens, limit)}")
-      return
-    }
-
+    if skipper.skips(line_number, tokens, max_tokens) { return }
     found = spans.count_all(plan, tokens)
-    has_checked = true
     if found.shortest is not none { outcome = :ambiguous }
-    Console.print("line {line_number}: {report.span_table(grammar, tokens, found)}")
+    Console.print(report.on_line(line_number, report.span_table(grammar, tokens, found)))
   })
 
-  if not has_checked { fail BadInput { message: all_skipped } }
+  skipper.refuse_if_all_skipped()
   outcome
 }
 
@@ -170,7 +139,7 @@ fn generate(grammar: Grammar, wanted: Generate) -> Outcome {
     Console.print(tokens.join(" "))
     write_out()
     if found is not :one_parse {
-      io.print_error("line {line_number}: {report.verdict(grammar, tokens, found)}")
+      io.print_error(report.on_line(line_number, report.verdict(grammar, tokens, found)))
     }
   }
 

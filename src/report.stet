@@ -9,6 +9,9 @@ import ./spans
 import ./tree { Tree }
 import ./verdict as verdicts { Obstacle, Tally, Verdict }
 
+// Puts what's said of a sample or a generated input under the number of its line.
+pub fn on_line(line_number: Int, text: Str) -> Text { "line {line_number}: {text}" }
+
 pub fn verdict(grammar: Grammar, tokens: [Str], found: Verdict) -> Text {
   match found {
     :no_parse(reason) => "no parse: {obstacle(grammar, tokens, reason)}"
@@ -121,7 +124,7 @@ pub fn cause(
   labels = rules.map(rule => grammar.rule_label(grammar.rules[rule]))
   at = group.inputs[0]
   "cause {number}: {labels.join(", ")} ({counted(group.inputs.size, "input")})\n"
-    + "line {at + 1}: {verdict(grammar, inputs[at], group.first)}"
+    + on_line(at + 1, verdict(grammar, inputs[at], group.first))
 }
 
 pub const no_proof =

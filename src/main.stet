@@ -7,6 +7,7 @@ import system
 import ./causes
 import ./chains
 import ./chart { Plan }
+import ./commands/count_samples
 import ./draw
 import ./grammar { Grammar }
 import ./grammar_file
@@ -20,36 +21,6 @@ import ./samples { each_sample }
 import ./skipping { Skipper, is_too_long, printed_skip }
 import ./spans
 import ./verdict { Tally }
-
-fn count_samples(grammar: Grammar, file: cli.FileOrDash?, max_tokens: Nat?) -> Outcome {
-  claim if succeeds and result != :ambiguous {
-    any Console.print(text) returned _ { text.ends_with(report.no_proof) }
-  }
-
-  plan = Plan(grammar)
-  var tally = Tally {}, skipper = Skipper {}
-  each_sample(file, (line_number, tokens) => {
-    // A sample is skipped exactly when it's too long. No other's report depends on the limit.
-    claim Console.print.calls.size == 1
-    claim if is_too_long(tokens, max_tokens) {
-      verdict.of never called and printed_skip(line_number, tokens, max_tokens)
-    } else {
-      Console.print(
-        "line {line_number}: {report.verdict(grammar, tokens, verdict.of(plan, tokens))}"
-      ) called
-    }
-
-    if skipper.skips(line_number, tokens, max_tokens) { return }
-    found = verdict.of(plan, tokens)
-    tally.add(found)
-    Console.print(report.on_line(line_number, report.verdict(grammar, tokens, found)))
-  })
-
-  if skipper.skipped > 0 { Console.print(report.skipped_total(skipper.skipped)) }
-  Console.print(report.summary(tally))
-  skipper.refuse_if_all_skipped()
-  Outcome.from_tally(tally)
-}
 
 fn count_spans(grammar: Grammar, file: cli.FileOrDash?, max_tokens: Nat?) -> Outcome {
   plan = Plan(grammar)
@@ -206,7 +177,7 @@ fn run(options: Options) -> Outcome {
 
   match options.command {
     :count(file, samples, wanted) =>
-      count_samples(grammar_file.load(file, options.start), samples, wanted.max_tokens)
+      count_samples.run(grammar_file.load(file, options.start), samples, wanted.max_tokens)
     :spans(file, samples, wanted) =>
       count_spans(grammar_file.load(file, options.start), samples, wanted.max_tokens)
     :lengths(file, wanted) => count_lengths(grammar_file.load(file, options.start), wanted.up_to)

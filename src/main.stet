@@ -1,5 +1,4 @@
 // The command line, and all reading and writing. The other modules use no ports.
-import big { Nat }
 import cli
 import io
 import random
@@ -8,6 +7,8 @@ import ./causes
 import ./chains
 import ./chart { Plan }
 import ./commands/count_samples
+import ./commands/count_spans
+import ./commands/list_rules
 import ./draw
 import ./grammar { Grammar }
 import ./grammar_file
@@ -17,34 +18,8 @@ import ./options { Generate, Options, Positive }
 import ./outcome { BadInput, Outcome, write_out }
 import ./phrases { Firsts }
 import ./report
-import ./samples { each_sample }
-import ./skipping { Skipper, is_too_long, printed_skip }
 import ./spans
 import ./verdict { Tally }
-
-fn count_spans(grammar: Grammar, file: cli.FileOrDash?, max_tokens: Nat?) -> Outcome {
-  plan = Plan(grammar)
-  var outcome = Outcome.passed, skipper = Skipper {}
-  each_sample(file, (line_number, tokens) => {
-    // A sample is skipped exactly when it's too long. No other's report depends on the limit.
-    claim Console.print.calls.size == 1
-    claim if is_too_long(tokens, max_tokens) {
-      spans.count_all never called and printed_skip(line_number, tokens, max_tokens)
-    } else {
-      Console.print(
-        "line {line_number}: {report.span_table(grammar, tokens, spans.count_all(plan, tokens))}"
-      ) called
-    }
-
-    if skipper.skips(line_number, tokens, max_tokens) { return }
-    found = spans.count_all(plan, tokens)
-    if found.shortest is not none { outcome = :ambiguous }
-    Console.print(report.on_line(line_number, report.span_table(grammar, tokens, found)))
-  })
-
-  skipper.refuse_if_all_skipped()
-  outcome
-}
 
 fn count_lengths(grammar: Grammar, max_length: Size) -> Outcome {
   derivations = lengths.derive(grammar, max_length)
@@ -152,14 +127,6 @@ fn cover(grammar: Grammar, depth: Positive) -> Outcome {
   Outcome.from_tally(found.tally)
 }
 
-fn list_rules(grammar: Grammar) -> Outcome {
-  for rule in grammar.rules {
-    Console.print("{grammar.rule_label(rule)}, line {rule.line}: {grammar.rule_text(rule)}")
-  }
-
-  :passed
-}
-
 spec fn is_written_out() -> Bool {
   after Console.print(_) returned _ { Stdout.flush called }
 }
@@ -179,11 +146,11 @@ fn run(options: Options) -> Outcome {
     :count(file, samples, wanted) =>
       count_samples.run(grammar_file.load(file, options.start), samples, wanted.max_tokens)
     :spans(file, samples, wanted) =>
-      count_spans(grammar_file.load(file, options.start), samples, wanted.max_tokens)
+      count_spans.run(grammar_file.load(file, options.start), samples, wanted.max_tokens)
     :lengths(file, wanted) => count_lengths(grammar_file.load(file, options.start), wanted.up_to)
     :generate(file, wanted) => generate(grammar_file.load(file, options.start), wanted)
     :cover(file, wanted) => cover(grammar_file.load(file, options.start), wanted.depth)
-    :rules(file) => list_rules(grammar_file.load(file, options.start))
+    :rules(file) => list_rules.run(grammar_file.load(file, options.start))
   }
 }
 

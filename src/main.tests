@@ -6,51 +6,6 @@ import ./harness {
 }
 import ./model { Shape, can_begin, random_grammar }
 
-test "rules are listed with their numbers, after any byte-order mark" with scenarios {
-  with_grammar("\u{feff}" + sums, () => {
-    expect run_command("rules g") == CommandResult {
-      stdout: """
-        sum#1, line 1: sum -> sum "+" sum
-        sum#2, line 1: sum -> "n"
-
-        """,
-    }
-  })
-}
-
-test "spans are counted even if the whole sample has no parse" with scenarios {
-  with_grammar(`s -> s "+" t | t  t -> "n" | "m" | "m"`, () => {
-    expect run_command("spans g", input: "? n + n") == CommandResult {
-      stdout: """
-        line 1: 4 tokens
-          s over token 2: 1
-          t over token 2: 1
-          s over token 4: 1
-          t over token 4: 1
-          s over tokens 2-4: 1
-
-        """,
-    }
-
-    expect run_command("spans g", input: "m +") == CommandResult {
-      exit_code: 1,
-      stdout: """
-        line 1: 2 tokens
-          s over token 1: 2
-          t over token 1: 2
-          shortest ambiguous span: t over token 1: m
-          reading 1: m
-            by t -> "m" (grammar line 1)
-            (t#2 "m")
-          reading 2: m
-            by t -> "m" (grammar line 1)
-            (t#3 "m")
-
-        """,
-    }
-  })
-}
-
 test "derivations are counted by length" with scenarios {
   with_grammar(sums, () => {
     expect run_command("lengths g --up-to 5") == CommandResult {
@@ -180,27 +135,6 @@ test "the example grammars do what README.md says" with scenarios {
     expect dangling.stdout.starts_with(
       "line 1: 2 parses\n  shortest ambiguous span: statement over tokens 1-13:"
     )
-  })
-}
-
-const unused_comma = """
-  list -> "[" items "]"
-  items -> "x" | "x" "," items
-  old -> items ","
-  """
-
-test "spans still counts a name that no valid input uses" with scenarios {
-  with_grammar(unused_comma, () => {
-    expect run_command("spans g", input: "x , x\n") == CommandResult {
-      stdout: """
-        line 1: 3 tokens
-          items over token 1: 1
-          items over token 3: 1
-          old over tokens 1-2: 1
-          items over tokens 1-3: 1
-
-        """,
-    }
   })
 }
 
@@ -382,26 +316,6 @@ test "a shorter ambiguity hides a longer one, as README.md says" with scenarios 
   })
 }
 
-test "rules are listed in the file's order, in one spelling and without comments" with scenarios {
-  lines = [
-    "\u{feff}# Lists.",
-    `list -> list ',' item  # A comment.`,
-    `  | item`,
-    `item -> '"' "\\" | "#"`,
-    `list -> %empty`,
-  ]
-  with_grammar(lines.join("\r\n") + "\r\n", () => {
-    listed = [
-      `list#1, line 2: list -> list "," item`,
-      `list#2, line 3: list -> item`,
-      `item#1, line 4: item -> "\"" "\\"`,
-      `item#2, line 4: item -> "#"`,
-      `list#3, line 5: list -> %empty`,
-    ]
-    expect run_command("rules g") == CommandResult { stdout: listed.join("\n") + "\n" }
-  })
-}
-
 test "a length after an infinite one may have a number" with scenarios {
   with_grammar(blocks, () => {
     expect run_command("lengths g --up-to 4") == CommandResult {
@@ -454,28 +368,6 @@ test "a seed draws what it always has" with scenarios {
         Derivations of length 12: 3932. Drawing with --seed 42.
         Checked 5 inputs: 5 with one parse, 0 ambiguous, 0 with no parse.
         {no_proof}
-        """,
-    }
-  })
-}
-
-test "an empty span is counted at every position, and the leftmost is shown" with scenarios {
-  with_grammar("s -> gap 'a'\ngap -> %empty\n  | %empty\n", () => {
-    expect run_command("spans g", input: "a\n") == CommandResult {
-      exit_code: 1,
-      stdout: """
-        line 1: 1 token
-          gap over no tokens at the start: 2
-          gap over no tokens after token 1: 2
-          s over token 1: 2
-          shortest ambiguous span: gap over no tokens at the start
-          reading 1
-            by gap -> %empty (grammar line 2)
-            (gap#1)
-          reading 2
-            by gap -> %empty (grammar line 3)
-            (gap#2)
-
         """,
     }
   })

@@ -109,6 +109,10 @@ fn blamed_token(at: Size, token: Str, is_known: Bool) -> Text {
   "token {at + 1}, {printf.replace_control_chars(quoted(token))}, {problem}"
 }
 
+pub fn listed_rule(grammar: Grammar, rule: Rule) -> Text {
+  "{grammar.rule_label(rule)}, line {rule.line}: {grammar.rule_text(rule)}"
+}
+
 pub fn unused(grammar: Grammar, rule: Rule) -> Text {
   "No valid input uses {grammar.rule_label(rule)} (grammar line {rule.line})."
 }

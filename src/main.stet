@@ -1,97 +1,25 @@
 // The command line, and all reading and writing. The other modules use no ports.
 import cli
 import io
-import random
 import system
 import ./causes
 import ./chains
 import ./chart { Plan }
+import ./commands/count_lengths
 import ./commands/count_samples
 import ./commands/count_spans
+import ./commands/generate
 import ./commands/list_rules
 import ./draw
 import ./grammar { Grammar }
 import ./grammar_file
-import ./lengths { Derivations }
 import ./nesting
-import ./options { Generate, Options, Positive }
+import ./options { Options, Positive }
 import ./outcome { BadInput, Outcome, write_out }
 import ./phrases { Firsts }
 import ./report
 import ./spans
-import ./verdict { Tally }
-
-fn count_lengths(grammar: Grammar, max_length: Size) -> Outcome {
-  derivations = lengths.derive(grammar, max_length)
-  var first_infinite: Size? = none
-  for length in 0..=max_length {
-    count = derivations.count(length)
-    Console.print("length {length}: {count}")
-    if count is :infinite and first_infinite is none { first_infinite = length }
-  }
-
-  length = first_infinite else return :passed
-  write_out()
-  Console.print(endless_example(grammar, derivations, length))
-  :ambiguous
-}
-
-// An infinite count is a report of ambiguity, so it needs an input and two trees like any other.
-fn endless_example(grammar: Grammar, derivations: Derivations, length: Size) -> Text {
-  input = derivations.endless_input(length)
-  tokens = input.map(token => token[..])
-  found = verdict.of(Plan(grammar), tokens)
-  if tokens.size != length or found is not :infinite(_, _) {
-    panic("an infinite length's example has that length, and infinite parses")
-  }
-
-  "For example, ‹{tokens.join(" ")}› has {report.verdict(grammar, tokens, found)}"
-}
-
-// Only the inputs go to standard output, so that it can be used as a file of samples.
-fn generate(grammar: Grammar, wanted: Generate) -> Outcome {
-  claim if succeeds and result == :passed {
-    any io.print_error(text) returned _ { text.ends_with(report.no_proof) }
-  }
-
-  length = wanted.length
-  derivations = lengths.derive(grammar, length)
-  :finite(total) = derivations.count(length) else {
-    io.print_error("The derivations of length {length} are infinite, so there's no even draw.")
-    io.print_error(endless_example(grammar, derivations, length))
-    return :ambiguous
-  }
-
-  if total.is_zero() {
-    io.print_error(
-      "No input has length {length}. The lengths command shows which lengths there are."
-    )
-    return :no_parse
-  }
-
-  seed = wanted.seed else Random.bytes(8).load_le64(0)
-  io.print_error("Derivations of length {length}: {total}. Drawing with --seed {seed}.")
-  plan = Plan(grammar)
-  var rng = random.new(seed), tally = Tally {}
-  for line_number in 1..=wanted.count {
-    input = derivations.input_at(length, draw.rank_below(edit rng, total))
-    tokens = input.map(token => token[..])
-    found = verdict.of(plan, tokens)
-    if tokens.size != length or found is :no_parse(_) {
-      panic("a derivation of a length has that length, and parses")
-    }
-
-    tally.add(found)
-    Console.print(tokens.join(" "))
-    write_out()
-    if found is not :one_parse {
-      io.print_error(report.on_line(line_number, report.verdict(grammar, tokens, found)))
-    }
-  }
-
-  io.print_error(report.summary(tally))
-  Outcome.from_tally(tally)
-}
+import ./verdict
 
 // As with generate, only the inputs go to standard output.
 fn cover(grammar: Grammar, depth: Positive) -> Outcome {
@@ -147,8 +75,9 @@ fn run(options: Options) -> Outcome {
       count_samples.run(grammar_file.load(file, options.start), samples, wanted.max_tokens)
     :spans(file, samples, wanted) =>
       count_spans.run(grammar_file.load(file, options.start), samples, wanted.max_tokens)
-    :lengths(file, wanted) => count_lengths(grammar_file.load(file, options.start), wanted.up_to)
-    :generate(file, wanted) => generate(grammar_file.load(file, options.start), wanted)
+    :lengths(file, wanted) =>
+      count_lengths.run(grammar_file.load(file, options.start), wanted.up_to)
+    :generate(file, wanted) => generate.run(grammar_file.load(file, options.start), wanted)
     :cover(file, wanted) => cover(grammar_file.load(file, options.start), wanted.depth)
     :rules(file) => list_rules.run(grammar_file.load(file, options.start))
   }

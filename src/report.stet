@@ -1,7 +1,9 @@
 // Puts results into words. People count tokens from 1, and a range includes both of its ends.
+import big { Nat }
 import printf
 import ./ambiguity { Ambiguity }
 import ./causes { Group }
+import ./count { Count }
 import ./cycle { Cycle }
 import ./forest { Span }
 import ./grammar { Grammar, Rule, quoted }
@@ -107,6 +109,24 @@ fn obstacle(grammar: Grammar, tokens: [Str], reason: Obstacle) -> Text {
 fn blamed_token(at: Size, token: Str, is_known: Bool) -> Text {
   problem = if is_known { "can't come here" } else { "isn't in the grammar" }
   "token {at + 1}, {printf.replace_control_chars(quoted(token))}, {problem}"
+}
+
+pub fn length_count(length: Size, count: Count) -> Text { "length {length}: {count}" }
+
+pub fn example(grammar: Grammar, tokens: [Str], found: Verdict) -> Text {
+  "For example, ‹{tokens.join(" ")}› has {verdict(grammar, tokens, found)}"
+}
+
+pub fn no_even_draw(length: Size) -> Text {
+  "The derivations of length {length} are infinite, so there's no even draw."
+}
+
+pub fn no_input(length: Size) -> Text {
+  "No input has length {length}. The lengths command shows which lengths there are."
+}
+
+pub fn drawing(length: Size, total: Nat, seed: u64) -> Text {
+  "Derivations of length {length}: {total}. Drawing with --seed {seed}."
 }
 
 pub fn listed_rule(grammar: Grammar, rule: Rule) -> Text {

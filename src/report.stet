@@ -94,9 +94,7 @@ pub fn unmatched_warning(grammar: Grammar, first: Rule) -> Text {
   "parses: warning: {matches_nothing(grammar, first.name)} (grammar line {first.line})"
 }
 
-pub fn matches_nothing(grammar: Grammar, name: Size) -> Text {
-  "{grammar.names[name]} matches nothing"
-}
+fn matches_nothing(grammar: Grammar, name: Size) -> Text { "{grammar.names[name]} matches nothing" }
 
 fn obstacle(grammar: Grammar, tokens: [Str], reason: Obstacle) -> Text {
   match reason {
@@ -132,6 +130,12 @@ pub fn drawing(length: Size, total: Nat, seed: u64) -> Text {
 pub fn listed_rule(grammar: Grammar, rule: Rule) -> Text {
   "{grammar.rule_label(rule)}, line {rule.line}: {grammar.rule_text(rule)}"
 }
+
+pub fn nothing_to_cover(grammar: Grammar) -> Text {
+  "There is nothing to cover: {matches_nothing(grammar, grammar.start)}."
+}
+
+pub fn chain_count(depth: Size, count: Nat) -> Text { "Chains to depth {depth}: {count}." }
 
 pub fn unused(grammar: Grammar, rule: Rule) -> Text {
   "No valid input uses {grammar.rule_label(rule)} (grammar line {rule.line})."

@@ -11,6 +11,19 @@ import ./spans
 import ./tree { Tree }
 import ./verdict as verdicts { Obstacle, Tally, Verdict }
 
+// The grammar.
+
+// `first` is the name's first rule.
+pub fn unmatched_warning(grammar: Grammar, first: Rule) -> Text {
+  "parses: warning: {matches_nothing(grammar, first.name)} (grammar line {first.line})"
+}
+
+pub fn listed_rule(grammar: Grammar, rule: Rule) -> Text {
+  "{grammar.rule_label(rule)}, line {rule.line}: {grammar.rule_text(rule)}"
+}
+
+// Inputs that were checked or skipped.
+
 // Puts what's said of a sample or a generated input under the number of its line.
 pub fn on_line(line_number: Int, text: Str) -> Text { "line {line_number}: {text}" }
 
@@ -40,28 +53,85 @@ pub fn skipped(tokens: [Str], limit: u64) -> Text {
 
 pub fn skipped_total(number: Int) -> Text { "Skipped {counted(number, "input")}." }
 
+pub const no_proof =
+  "This doesn't prove that the grammar is unambiguous: other inputs may have several parses."
+
+pub fn summary(tally: Tally) -> Text {
+  // Finding no ambiguity is never presented as proof that there's none.
+  claim if tally.ambiguous == 0 { result.ends_with(no_proof) }
+
+  totals = "Checked {counted(tally.total(), "input")}: {tally.one_parse} with one parse, "
+    + "{tally.ambiguous} ambiguous, {tally.no_parse} with no parse."
+  if tally.ambiguous == 0 { totals + "\n" + no_proof } else { totals }
+}
+
+// lengths and generate.
+
+pub fn length_count(length: Size, count: Count) -> Text { "length {length}: {count}" }
+
+pub fn example(grammar: Grammar, tokens: [Str], found: Verdict) -> Text {
+  "For example, ‹{tokens.join(" ")}› has {verdict(grammar, tokens, found)}"
+}
+
+pub fn no_even_draw(length: Size) -> Text {
+  "The derivations of length {length} are infinite, so there's no even draw."
+}
+
+pub fn no_input(length: Size) -> Text {
+  "No input has length {length}. The lengths command shows which lengths there are."
+}
+
+pub fn drawing(length: Size, total: Nat, seed: u64) -> Text {
+  "Derivations of length {length}: {total}. Drawing with --seed {seed}."
+}
+
+// cover.
+
+pub fn nothing_to_cover(grammar: Grammar) -> Text {
+  "There is nothing to cover: {matches_nothing(grammar, grammar.start)}."
+}
+
+pub fn chain_count(depth: Size, count: Nat) -> Text { "Chains to depth {depth}: {count}." }
+
+pub fn unused(grammar: Grammar, rule: Rule) -> Text {
+  "No valid input uses {grammar.rule_label(rule)} (grammar line {rule.line})."
+}
+
+// Returns a cause's heading, and what count says of its first input.
+pub fn cause(
+  grammar: Grammar,
+  inputs: [List<Str>],
+  number: Int,
+  rules: [Size],
+  group: Group,
+) -> Text {
+  labels = rules.map(rule => grammar.rule_label(grammar.rules[rule]))
+  at = group.inputs[0]
+  "cause {number}: {labels.join(", ")} ({counted(group.inputs.size, "input")})\n"
+    + on_line(at + 1, verdict(grammar, inputs[at], group.first))
+}
+
+// The parts of a report.
+
+fn obstacle(grammar: Grammar, tokens: [Str], reason: Obstacle) -> Text {
+  match reason {
+    :unmatched_start => matches_nothing(grammar, grammar.start)
+    :token(at, is_known) => blamed_token(at, tokens[at], is_known)
+    :early_end => "the input ends too soon"
+  }
+}
+
+fn blamed_token(at: Size, token: Str, is_known: Bool) -> Text {
+  problem = if is_known { "can't come here" } else { "isn't in the grammar" }
+  "token {at + 1}, {printf.replace_control_chars(quoted(token))}, {problem}"
+}
+
+fn matches_nothing(grammar: Grammar, name: Size) -> Text { "{grammar.names[name]} matches nothing" }
+
 fn cycle_rules(grammar: Grammar, endless: Cycle) -> Text {
   var out = "  this cycle can repeat without end over {place(endless.span)}:"
   for rule in endless.rules { out.add("\n    {cited(grammar, grammar.rules[rule])}") }
   out
-}
-
-fn cited(grammar: Grammar, rule: Rule) -> Text {
-  "{grammar.rule_text(rule)} (grammar line {rule.line})"
-}
-
-// Unlike `with_noun`, this writes no commas, to match every other number in a report.
-fn counted(number: Int, noun: Str) -> Text {
-  if number == 1 { "1 {noun}" } else { "{number} {noun}s" }
-}
-
-fn place(span: Span) -> Text {
-  match span.to - span.from {
-    0 if span.from == 0 => "no tokens at the start"
-    0 => "no tokens after token {span.to}"
-    1 => "token {span.to}"
-    else => "tokens {span.from + 1}-{span.to}"
-  }
 }
 
 fn readings(grammar: Grammar, tokens: [Str], found: Ambiguity) -> Text {
@@ -89,80 +159,20 @@ fn with_tokens(heading: Str, tokens: Str) -> Text {
   if tokens.is_empty() { heading } else { "{heading}: {tokens}" }
 }
 
-// `first` is the name's first rule.
-pub fn unmatched_warning(grammar: Grammar, first: Rule) -> Text {
-  "parses: warning: {matches_nothing(grammar, first.name)} (grammar line {first.line})"
+fn cited(grammar: Grammar, rule: Rule) -> Text {
+  "{grammar.rule_text(rule)} (grammar line {rule.line})"
 }
 
-fn matches_nothing(grammar: Grammar, name: Size) -> Text { "{grammar.names[name]} matches nothing" }
-
-fn obstacle(grammar: Grammar, tokens: [Str], reason: Obstacle) -> Text {
-  match reason {
-    :unmatched_start => matches_nothing(grammar, grammar.start)
-    :token(at, is_known) => blamed_token(at, tokens[at], is_known)
-    :early_end => "the input ends too soon"
+fn place(span: Span) -> Text {
+  match span.to - span.from {
+    0 if span.from == 0 => "no tokens at the start"
+    0 => "no tokens after token {span.to}"
+    1 => "token {span.to}"
+    else => "tokens {span.from + 1}-{span.to}"
   }
 }
 
-fn blamed_token(at: Size, token: Str, is_known: Bool) -> Text {
-  problem = if is_known { "can't come here" } else { "isn't in the grammar" }
-  "token {at + 1}, {printf.replace_control_chars(quoted(token))}, {problem}"
-}
-
-pub fn length_count(length: Size, count: Count) -> Text { "length {length}: {count}" }
-
-pub fn example(grammar: Grammar, tokens: [Str], found: Verdict) -> Text {
-  "For example, ‹{tokens.join(" ")}› has {verdict(grammar, tokens, found)}"
-}
-
-pub fn no_even_draw(length: Size) -> Text {
-  "The derivations of length {length} are infinite, so there's no even draw."
-}
-
-pub fn no_input(length: Size) -> Text {
-  "No input has length {length}. The lengths command shows which lengths there are."
-}
-
-pub fn drawing(length: Size, total: Nat, seed: u64) -> Text {
-  "Derivations of length {length}: {total}. Drawing with --seed {seed}."
-}
-
-pub fn listed_rule(grammar: Grammar, rule: Rule) -> Text {
-  "{grammar.rule_label(rule)}, line {rule.line}: {grammar.rule_text(rule)}"
-}
-
-pub fn nothing_to_cover(grammar: Grammar) -> Text {
-  "There is nothing to cover: {matches_nothing(grammar, grammar.start)}."
-}
-
-pub fn chain_count(depth: Size, count: Nat) -> Text { "Chains to depth {depth}: {count}." }
-
-pub fn unused(grammar: Grammar, rule: Rule) -> Text {
-  "No valid input uses {grammar.rule_label(rule)} (grammar line {rule.line})."
-}
-
-// Returns a cause's heading, and what count says of its first input.
-pub fn cause(
-  grammar: Grammar,
-  inputs: [List<Str>],
-  number: Int,
-  rules: [Size],
-  group: Group,
-) -> Text {
-  labels = rules.map(rule => grammar.rule_label(grammar.rules[rule]))
-  at = group.inputs[0]
-  "cause {number}: {labels.join(", ")} ({counted(group.inputs.size, "input")})\n"
-    + on_line(at + 1, verdict(grammar, inputs[at], group.first))
-}
-
-pub const no_proof =
-  "This doesn't prove that the grammar is unambiguous: other inputs may have several parses."
-
-pub fn summary(tally: Tally) -> Text {
-  // Finding no ambiguity is never presented as proof that there's none.
-  claim if tally.ambiguous == 0 { result.ends_with(no_proof) }
-
-  totals = "Checked {counted(tally.total(), "input")}: {tally.one_parse} with one parse, "
-    + "{tally.ambiguous} ambiguous, {tally.no_parse} with no parse."
-  if tally.ambiguous == 0 { totals + "\n" + no_proof } else { totals }
+// Unlike `with_noun`, this writes no commas, to match every other number in a report.
+fn counted(number: Int, noun: Str) -> Text {
+  if number == 1 { "1 {noun}" } else { "{number} {noun}s" }
 }

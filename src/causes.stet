@@ -24,7 +24,7 @@ pub spec fn counts_once(
 ) -> Bool {
   every at: Size {
     is_ambiguous =
-      at < count and at < inputs.size and parses_of(plan.grammar, inputs[at]).has_at_least(2)
+      at < count and at < inputs.size and parses_of(plan.facts.grammar, inputs[at]).has_at_least(2)
     times_counted(by_cause, at) == if is_ambiguous { 1 } else { 0 }
   }
 }
@@ -41,7 +41,7 @@ pub fn find(plan: Plan, inputs: [List<Str>]) -> Findings {
 
     found = verdict.of(plan, tokens)
     if found is :no_parse(_) { panic("a valid input parses") }
-    prove (found is not :one_parse) == parses_of(plan.grammar, tokens).has_at_least(2)
+    prove (found is not :one_parse) == parses_of(plan.facts.grammar, tokens).has_at_least(2)
     tally.add(found)
     shown = found.ambiguity() else continue
     if edit by_cause.get(shown.top_rules) is some(group) {

@@ -1,9 +1,10 @@
+import ./facts { Facts }
 import ./notation
 
 // Returns each cause's rules, with its inputs.
 fn grouped(rules: Str, inputs: [Str]) -> List<Text> {
   grammar = notation.read(rules)
-  found = find(Plan(grammar), inputs.map(input => input.words().list()))
+  found = find(Plan(Facts(grammar)), inputs.map(input => input.words().list()))
   found.by_cause.map((cause, group) => "{cause}: {group.inputs}")
 }
 

@@ -4,7 +4,8 @@ part proofs/chaining
 
 import big { Nat }
 import ./contexts { Contexts }
-import ./grammar { Grammar, Place }
+import ./facts { Facts }
+import ./grammar { Place }
 import ./meaning { Derivation }
 import ./nesting { Chain, Route }
 import ./phrases { Firsts, Phrase, comes_before }
@@ -12,13 +13,15 @@ import ./routes { is_input_for, is_usable, leads, name_of, phrase_of }
 import ./usage
 
 // Returns the number of usable chains of depth 1 to `depth`, without listing them.
-pub fn count(grammar: Grammar, is_used: [Bool], depth: Size) -> Nat {
+pub fn count(facts: Facts, depth: Size) -> Nat {
+  grammar = facts.grammar
+
   // For each name, the chains of the current depth that start with one of its rules.
   var by_name = List.filled(grammar.names.size, Nat.zero()), total = Nat.zero()
   for done in 0..depth {
     var deeper = List.filled(grammar.names.size, Nat.zero())
     for at, rule in grammar.rules {
-      if not is_used[at] { continue }
+      if not facts.is_used[at] { continue }
       var chains = Nat.from_u64(if done == 0 { 1 } else { 0 })
       for place in grammar.places_in(at) { chains = chains.add(by_name[place.name]) }
       deeper[rule.name] = deeper[rule.name].add(chains)
@@ -35,7 +38,7 @@ pub fn count(grammar: Grammar, is_used: [Bool], depth: Size) -> Nat {
 // Returns the first valid input that has each usable chain of depth 1 to `depth`, in order and with
 // no repeats.
 pub fn first_inputs(firsts: Firsts, depth: Size) -> List<List<Str>> {
-  claim nesting.are_covering(firsts.grammar, depth, result)
+  claim nesting.are_covering(firsts.facts.grammar, depth, result)
 
   around = Contexts(firsts)
   var inputs = Set<Phrase>(), level = Level()
@@ -71,13 +74,13 @@ type Level = List<Set<Phrase>>
 fn single_rules(firsts: Firsts) -> Level {
   claim is_level(firsts, result, 1)
 
-  var level = List.filled(firsts.grammar.names.size, Set<Phrase>())
-  for at, rule in firsts.grammar.rules {
-    invariant every done, earlier in firsts.grammar.rules[..at] {
-      not firsts.is_used[done] or lists(level, earlier.name, firsts.first(earlier.symbols))
+  var level = List.filled(firsts.facts.grammar.names.size, Set<Phrase>())
+  for at, rule in firsts.facts.grammar.rules {
+    invariant every done, earlier in firsts.facts.grammar.rules[..at] {
+      not firsts.facts.is_used[done] or lists(level, earlier.name, firsts.first(earlier.symbols))
     }
 
-    if firsts.is_used[at] { level[rule.name].put(firsts.of(rule.symbols)) }
+    if firsts.facts.is_used[at] { level[rule.name].put(firsts.of(rule.symbols)) }
   }
 
   level
@@ -88,8 +91,8 @@ fn one_deeper(firsts: Firsts, level: Level, depth: ProofOnly<Size>) -> Level {
   proved require depth > 0, is_level(firsts, level, depth)
   claim is_level(firsts, result, depth + 1)
 
-  var deeper = List.filled(firsts.grammar.names.size, Set<Phrase>())
-  rules = List<Size>.filled_by(firsts.grammar.rules.size, rule => rule)
+  var deeper = List.filled(firsts.facts.grammar.names.size, Set<Phrase>())
+  rules = List<Size>.filled_by(firsts.facts.grammar.rules.size, rule => rule)
   prove every rule: Size {
     rule >= rules.size or (rules[rule] == rule and rules.has(rule))
   }
@@ -100,7 +103,7 @@ fn one_deeper(firsts: Firsts, level: Level, depth: ProofOnly<Size>) -> Level {
 
     context = contexts.within_rule(firsts, place)
     filled = level[place.name].keys().map(phrase => context.fill(phrase))
-    deeper[firsts.grammar.rules[place.rule].name].extend(filled)
+    deeper[firsts.facts.grammar.rules[place.rule].name].extend(filled)
   }
 
   proof filled_places_make_level(firsts, level, deeper, depth)

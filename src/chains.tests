@@ -1,8 +1,8 @@
+import ./grammar { Grammar }
 import ./model { Shape, chains_in, ordered_inputs, random_grammar, usable_chains }
 import ./notation
-import ./usage
 
-fn counted(grammar: Grammar, depth: Size) -> Nat { count(grammar, usage.by_rule(grammar), depth) }
+fn counted(grammar: Grammar, depth: Size) -> Nat { count(Facts(grammar), depth) }
 
 test "each place counts separately, and the count is exact however large it is" {
   sums = notation.read(`sum -> sum "+" sum | "n"`)
@@ -22,7 +22,7 @@ test "the number of chains is the number that the model lists" {
 
 fn inputs_for(rules: Str, depth: Size) -> List<Text> {
   grammar = notation.read(rules)
-  firsts = Firsts(grammar)
+  firsts = Firsts(Facts(grammar))
   first_inputs(firsts, depth).map(input => input.join(" "))
 }
 
@@ -51,7 +51,7 @@ test "the short inputs are those that have a chain that no earlier input has" {
     seen.add_all(found)
   }
 
-  firsts = Firsts(grammar)
+  firsts = Firsts(Facts(grammar))
   inputs = first_inputs(firsts, depth)
   expect inputs.filter(input => input.size <= longest).map(input => input.join(" ")) == expected
 
@@ -65,7 +65,7 @@ test "each input, however long, has a new chain, and together they have all that
   seed = each(0..60)
   grammar = random_grammar(each(Shape.all), seed)
   depth = 1 + seed % 2
-  firsts = Firsts(grammar)
+  firsts = Firsts(Facts(grammar))
   var seen = Set<model.Chain>()
   for input in first_inputs(firsts, depth) {
     found = chains_in(grammar, input, depth)

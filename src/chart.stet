@@ -1,11 +1,10 @@
 // Finds every parse of some tokens by Earley's algorithm, which takes any context-free grammar.
 part proofs/parsing
 
+import ./facts { Facts }
 import ./faithful { Head, Subject }
 import ./forest { Entry, Forest, Id, Label, Span, Way, leaf }
-import ./grammar { Grammar }
 import ./lookahead { Lookahead }
-import ./matching
 import ./meaning
 import ./usage
 
@@ -15,51 +14,43 @@ pub data Chart {
   progress: Size,  // How many of the tokens begin an input with a parse, or 0 if no input has one.
 }
 
-// What's worked out once for a grammar, and used for every input.
+// What parsing needs besides the facts. It's worked out once, and used for every input.
 pub type Plan {
-  pub readonly grammar: read Grammar,
-  rules_by_name: List<List<Size>>,
+  pub readonly facts: read Facts,
+  pub readonly tokens: Set<Text>,  // Those of every rule, even an unused one.
   lookahead: Lookahead,
-  pub readonly matches: List<Bool>,  // By name, whether it matches something.
 }
-  claim @grammar.is_listed_in(@rules_by_name, @grammar.rules.size), @lookahead.is_settled(@grammar)
-  claim @lookahead.lists_rules(@grammar), matching.is_exact(@grammar, @matches)
+  claim @lookahead.is_settled(@facts.grammar), @lookahead.lists_rules(@facts.grammar)
+
+pub fn Plan.new(facts: Facts) -> Plan {
+  tokens = facts.grammar.tokens()
+  lookahead = Lookahead(facts, tokens)
+  Plan { facts, tokens, lookahead }
+}
 
 pub spec fn Plan.whole(self, tokens: [Str]) -> Subject {
-  Subject { grammar: @grammar, scope: :whole(tokens, @lookahead) }
+  Subject { grammar: @facts.grammar, scope: :whole(tokens, @lookahead) }
 }
 
 pub spec fn Plan.every_span(self, tokens: [Str]) -> Subject {
-  Subject { grammar: @grammar, scope: :every_span(tokens) }
+  Subject { grammar: @facts.grammar, scope: :every_span(tokens) }
 }
-
-pub fn Plan.new(grammar: Grammar) -> Plan {
-  Plan {
-    grammar,
-    rules_by_name: grammar.rules_by_name(),
-    lookahead: Lookahead(grammar),
-    matches: matching.by_name(grammar),
-  }
-}
-
-// Returns whether any of the grammar's rules has this token.
-pub fn Plan.has_token(self, token: Str) -> Bool { @lookahead.code(token) is not none }
 
 // The forest has every node that a parse of all the tokens uses, but may lack others.
 pub fn parse(plan: Plan, tokens: [Str]) -> Chart {
   spec subject = plan.whole(tokens)
-  spec goal = meaning.parses_of(plan.grammar, tokens)
+  spec goal = meaning.parses_of(plan.facts.grammar, tokens)
   claim subject.is_held_by(result.forest)
-  claim usage.has_only_used_rules(plan.grammar, result.forest)
+  claim usage.has_only_used_rules(plan.facts.grammar, result.forest)
   claim if result.root is some(root) {
     subject.is_node_of(result.forest, root, goal)
   } else {
     every id: Id { not subject.is_node_of(result.forest, id, goal) }
   }
 
-  claim meaning.is_progress(plan.grammar, tokens, result.progress)
+  claim meaning.is_progress(plan.facts.grammar, tokens, result.progress)
 
-  start = plan.grammar.start
+  start = plan.facts.grammar.start
   var parser = Parser.new(plan, tokens)
   parser.predict(start)
   loop {
@@ -91,7 +82,7 @@ pub fn parse_every_span(plan: Plan, tokens: [Str]) -> Forest {
   loop {
     invariant parser.is_up_to(parser.visited), parser.has_started_before(parser.position, 0)
 
-    for name in 0..plan.grammar.names.size {
+    for name in 0..plan.facts.grammar.names.size {
       invariant parser.is_up_to(parser.visited), parser.has_started_before(parser.position, name)
 
       parser.predict(name)
@@ -131,7 +122,7 @@ type Parser {
 }
   claim @next_code == @plan.lookahead.code_at(@tokens, @position)
   claim @visited == @seen.size, faithful.is_visited(@forest, @seen, @position)
-  claim @keeps_dead_ends or faithful.starts_only_awaited(@plan.grammar, @forest)
+  claim @keeps_dead_ends or faithful.starts_only_awaited(@plan.facts.grammar, @forest)
 
 fn Parser.new(plan: Plan, tokens: [Str], keeps_dead_ends: Bool = false) -> Parser {
   Parser { plan, tokens, keeps_dead_ends, next_code: plan.lookahead.code(tokens.first()) }
@@ -179,7 +170,7 @@ fn Parser.visit_item(edit self, item: Item) {
   proved require @is_visiting(item.id, :prefix(item.rule, item.matched), item.from)
   claim @is_up_to(@visited), keeps_starts(old @waiting, @waiting)
 
-  rule = @plan.grammar.rules[item.rule]
+  rule = @plan.facts.grammar.rules[item.rule]
   match rule.symbols.get(item.matched) {
     none => if @keeps_dead_ends or @plan.lookahead.can_follow(rule.name, @next_code) {
       span = Span { from: item.from, to: @position }
@@ -198,7 +189,7 @@ fn Parser.visit_item(edit self, item: Item) {
 fn Parser.predict(edit self, name: Size) {
   proved require has_starts(@subject(), @forest.added, @waiting)
   proved require @keeps_dead_ends
-    or faithful.is_awaited(@plan.grammar, @forest, @forest.nodes.size, name, @position)
+    or faithful.is_awaited(@plan.facts.grammar, @forest, @forest.nodes.size, name, @position)
   claim has_starts(@subject(), @forest.added, @waiting),
     has_same_joins(old @forest.added, @forest.added)
   claim @waiting.has((@position, name)), keeps_starts(old @waiting, @waiting)
@@ -208,9 +199,9 @@ fn Parser.predict(edit self, name: Size) {
   @waiting[(@position, name)] = []
   span = Span { from: @position, to: @position }
   rules = if @keeps_dead_ends {
-    copy @plan.rules_by_name[name]
+    copy @plan.facts.rules_by_name[name]
   } else {
-    @plan.lookahead.rules_to_start(proof_only(@plan.grammar), name, @next_code)
+    @plan.lookahead.rules_to_start(proof_only(@plan.facts.grammar), name, @next_code)
   }
 
   for done, rule in rules {

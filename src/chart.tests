@@ -8,7 +8,7 @@ fn Chart.count(self) -> Text {
 
 fn count_of(rules: Str, input: Str) -> Text {
   grammar = notation.read(rules)
-  parse(Plan(grammar), input.words().list()).count()
+  parse(Plan(Facts(grammar)), input.words().list()).count()
 }
 
 test "a sum's parses are the Catalan numbers" {
@@ -38,7 +38,7 @@ test "a cycle is infinite just for the inputs that can use it" {
 test "counts agree with the model" {
   grammar = random_grammar(each(Shape.all), each(0..400))
   for tokens in inputs_up_to(4) {
-    expect parse(Plan(grammar), tokens).count() == model.count_parses(grammar, tokens)
+    expect parse(Plan(Facts(grammar)), tokens).count() == model.count_parses(grammar, tokens)
   }
 }
 
@@ -51,7 +51,7 @@ test "a long list takes a few nodes for each token, whichever way it recurses" {
     )
   )
   tokens = List<Str>.filled_by(2001, at => if at % 2 == 0 { "x" } else { "," })
-  parsed = parse(Plan(grammar), tokens)
+  parsed = parse(Plan(Facts(grammar)), tokens)
   expect parsed.count() == "1"
   expect parsed.forest.nodes.size < 10 * tokens.size
 }
@@ -59,7 +59,7 @@ test "a long list takes a few nodes for each token, whichever way it recurses" {
 test "the parser does just the work that it would do without the unused rules" {
   grammar = random_grammar(each(Shape.all), each(0..200))
   trimmed = model.without_unused_rules(grammar)
-  (plan, trimmed_plan) = (Plan(grammar), Plan(trimmed))
+  (plan, trimmed_plan) = (Plan(Facts(grammar)), Plan(Facts(trimmed)))
   for tokens in inputs_up_to(4) {
     expect parse(plan, tokens).forest.nodes.map(node => (node.span, node.ways))
       == parse(trimmed_plan, tokens).forest.nodes.map(node => (node.span, node.ways))
@@ -72,7 +72,7 @@ test "among hundreds of alternatives, all that fit are started, in the grammar's
   words = List.filled_by(size, at => "w{at % 300}")
   alternatives = List.filled_by(size, at => "{["", "gap "][at % 7 % 2]}'{words[at]}'")
   grammar = notation.read("s -> {alternatives.join(" | ")}  gap -> %empty")
-  plan = Plan(grammar)
+  plan = Plan(Facts(grammar))
   for word in words.first_items(300) {
     started = parse(plan, [word]).forest.nodes.filter_map(node => {
       if node.label is :prefix(rule, 0) and rule < size { rule } else { none }
@@ -87,7 +87,7 @@ test "no input with a parse starts with the tokens up to the one that got stuck"
   inputs = inputs_up_to(4)
   accepted = inputs.filter(tokens => model.count_parses(grammar, tokens) != "0")
   for tokens in inputs {
-    progress = parse(Plan(grammar), tokens).progress
+    progress = parse(Plan(Facts(grammar)), tokens).progress
     if progress == tokens.size { continue }
     expect not accepted.any(other => other.first_items(progress + 1) == tokens[..progress + 1])
   }

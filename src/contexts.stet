@@ -15,12 +15,12 @@ pub fn Context.fill(self, phrase: Phrase) -> Phrase { @left + phrase + @right }
 
 // Returns the first tokens that a used rule can have on each side of one of its names.
 pub fn within_rule(firsts: Firsts, place: Place) -> Context {
-  proved require firsts.grammar.has_place(place), firsts.uses(place.rule)
+  proved require firsts.facts.grammar.has_place(place), firsts.uses(place.rule)
   claim is_open(firsts, place)
   claim result.left == firsts.first(routes.front(firsts, place))
   claim result.right == firsts.first(routes.back(firsts, place))
 
-  symbols = firsts.grammar.rules[place.rule].symbols
+  symbols = firsts.facts.grammar.rules[place.rule].symbols
   Context { left: firsts.of(symbols[..place.at]), right: firsts.of(symbols[place.at + 1..]) }
 }
 
@@ -32,8 +32,7 @@ pub type Contexts { pub readonly firsts: read Firsts, by_name: List<List<Context
 pub fn Contexts.new(firsts: Firsts) -> Contexts {
   claim identical(result.firsts, firsts)
 
-  grammar = firsts.grammar
-  rules_by_name = grammar.rules_by_name()
+  grammar = firsts.facts.grammar
   var by_name = List.filled(grammar.names.size, List<Context>()), offers = Heap<Offer>()
   nothing = Context { left: [], right: [] }
   proof nothing.is_around_by(firsts, grammar.start, Route { places: [] })
@@ -43,7 +42,7 @@ pub fn Contexts.new(firsts: Firsts) -> Contexts {
     invariant misses_nothing(firsts, by_name, offers.items())
 
     if by_name[name].any(known => known.rules_out(context)) { continue }
-    pass_on(firsts, rules_by_name[name], context, edit offers)
+    pass_on(firsts, firsts.facts.rules_by_name[name], context, edit offers)
     by_name[name].push(context)
   }
 

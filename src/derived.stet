@@ -1,5 +1,6 @@
 // Checks the inputs that lengths and generate derive, by parsing them as samples.
 import ./chart { Plan }
+import ./facts { Facts }
 import ./lengths { Derivations }
 import ./report
 import ./verdict { Verdict }
@@ -15,11 +16,10 @@ pub fn check(plan: Plan, tokens: [Str], length: Size) -> Verdict {
 }
 
 // An infinite count is a report of ambiguity, so it needs an input and two trees like any other.
-pub fn endless_example(derivations: Derivations, length: Size) -> Text {
-  grammar = derivations.grammar
+pub fn endless_example(facts: Facts, derivations: Derivations, length: Size) -> Text {
   input = derivations.endless_input(length)
   tokens = input.map(token => token[..])
-  found = check(Plan(grammar), tokens, length)
+  found = check(Plan(facts), tokens, length)
   if found is not :infinite(_, _) { panic("an infinite length's example has infinite parses") }
-  report.example(grammar, tokens, found)
+  report.example(facts.grammar, tokens, found)
 }

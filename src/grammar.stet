@@ -87,8 +87,8 @@ pub fn Grammar.rules_using(self) -> List<List<Size>> {
 }
 
 // Returns each token once, in the order in which they first appear.
-pub fn Grammar.tokens(self) -> List<Text> {
-  claim every rule in @rules { are_listed(rule.symbols, result) }
+pub fn Grammar.tokens(self) -> Set<Text> {
+  claim every rule in @rules { are_listed(rule.symbols, result.keys()) }
 
   var tokens = Set<Text>()
   for done, rule in @rules {
@@ -102,7 +102,7 @@ pub fn Grammar.tokens(self) -> List<Text> {
     }
   }
 
-  tokens.keys()
+  tokens
 }
 
 pub spec fn are_listed(symbols: [Symbol], tokens: [Text]) -> Bool {

@@ -6,6 +6,7 @@ import big { Nat }
 import ./count { Count }
 import ./cycle
 import ./draw
+import ./facts { Facts }
 import ./faithful { Head, Subject }
 import ./forest { Entry, Forest, Id, Label, Span, Way, leaf }
 import ./grammar { Grammar }
@@ -27,21 +28,21 @@ pub type Derivations {
     root < @counts.size and @forest.is_exact(root, @counts[root])
   }
 
-pub fn derive(grammar: Grammar, max_length: Size) -> Derivations {
-  claim result.grammar == grammar, result.max_length == max_length
-  claim usage.has_only_used_rules(grammar, result.forest)
+pub fn derive(facts: Facts, max_length: Size) -> Derivations {
+  claim result.grammar == facts.grammar, result.max_length == max_length
+  claim usage.has_only_used_rules(facts.grammar, result.forest)
 
+  grammar = facts.grammar
   var builder = Builder {
     grammar,
     names: List.filled(grammar.names.size, Map<Size, Id>()),
     waiting: List.filled(grammar.names.size, List<Item>()),
   }
 
-  is_used = usage.by_rule(grammar)
   for rule in 0..grammar.rules.size {
     invariant has_starts(grammar, builder.forest.added, rule), has_only_starts(builder.forest.added)
 
-    if is_used[rule] {
+    if facts.is_used[rule] {
       builder.add(:prefix(rule, 0), Way { left: leaf, right: leaf })
     }
   }

@@ -5,7 +5,7 @@ import ./notation
 
 fn counts_of(rules: Str, max_length: Size) -> Text {
   grammar = notation.read(rules)
-  all = derive(grammar, max_length)
+  all = derive(Facts(grammar), max_length)
   List.filled_by(max_length + 1, length => "{all.count(length)}").join(" ")
 }
 
@@ -23,7 +23,7 @@ test "only the lengths that can use a cycle are infinite" {
 
 test "a length's count is the total of the model's counts for its inputs" {
   grammar = random_grammar(each(Shape.all), each(0..400))
-  all = derive(grammar, 4)
+  all = derive(Facts(grammar), 4)
   for length in 0..=4 {
     var total: Nat? = Nat.zero()
     for tokens in inputs_of_length(length) {
@@ -43,7 +43,7 @@ test "a length's count is the total of the model's counts for its inputs" {
 test "the ranks give each input once for each of its parses" {
   shape = each(Shape.all)
   grammar = random_grammar(shape, each(0..400))
-  all = derive(grammar, 4)
+  all = derive(Facts(grammar), 4)
   for length in 0..=4 {
     :finite(count) = all.count(length) else continue
 
@@ -66,8 +66,8 @@ test "the ranks give each input once for each of its parses" {
 test "unused rules add nothing to the forest, and don't change what a rank stands for" {
   grammar = random_grammar(each(Shape.all), each(0..200))
   trimmed = model.without_unused_rules(grammar)
-  expect derive(grammar, 8).forest.nodes.map(node => (node.span, node.ways))
-    == derive(trimmed, 8).forest.nodes.map(node => (node.span, node.ways))
+  expect derive(Facts(grammar), 8).forest.nodes.map(node => (node.span, node.ways))
+    == derive(Facts(trimmed), 8).forest.nodes.map(node => (node.span, node.ways))
 }
 
 // Returns ranks below the count that would collide if any of their bits were lost: the first, the
@@ -103,7 +103,7 @@ test "ranks of several words give different inputs of an unambiguous grammar" {
       `s -> t t t  t -> u u u u u  u -> d d d d d d d d d  d -> "0" | "1" | "2"`,
     )
   )
-  all = derive(grammar, 135)
+  all = derive(Facts(grammar), 135)
   :finite(count) = all.count(135) else panic("it has no cycle")
   expect count.bit_length() > 128
 
@@ -117,7 +117,7 @@ test "ranks give different trees of any grammar, at lengths whose counts outgrow
   var beyond_a_word = 0
   for seed in 0..200 {
     grammar = random_grammar(Shape.all[seed % 2], seed)
-    all = derive(grammar, 40)
+    all = derive(Facts(grammar), 40)
     :finite(count) = all.count(40) else continue
     if count.is_zero() { continue }
     if count.to_u64() is none { beyond_a_word += 1 }

@@ -5,6 +5,7 @@
 part proofs/looking_ahead
 
 import bitset { BitSet }
+import ./facts { Facts }
 import ./grammar { Grammar, Rule, Symbol }
 import ./meaning { Input }
 import ./usage { is_in_a_tree }
@@ -25,13 +26,15 @@ type Group { rules: List<Size>, starts: BitSet }
 
 const group_size = 256
 
-// Rules that no valid input uses are never started, and add nothing to the sets.
-pub fn Lookahead.new(grammar: Grammar) -> Lookahead {
-  claim result.is_settled(grammar), result.lists_rules(grammar)
+// Rules that no valid input uses are never started, and add nothing to the sets. `tokens` has
+// all of the grammar's.
+pub fn Lookahead.new(facts: Facts, tokens: Set<Text>) -> Lookahead {
+  claim result.is_settled(facts.grammar), result.lists_rules(facts.grammar)
 
-  is_used = usage.by_rule(grammar)
+  grammar = facts.grammar
+  is_used = facts.is_used
   var sets = Sets {
-    codes: token_codes(grammar),
+    codes: token_codes(tokens),
     firsts: List.filled(grammar.names.size, BitSet.new()),
     follows: List.filled(grammar.names.size, BitSet.new()),
     can_be_empty: List.filled(grammar.names.size, false),
@@ -41,7 +44,7 @@ pub fn Lookahead.new(grammar: Grammar) -> Lookahead {
   while sets.grow(grammar, is_used) {}
 
   starts = grammar.rules.map(rule => sets.next_at(rule.symbols, sets.follows[rule.name]))
-  by_name = grammar.rules_by_name().map(all => grouped(all.filter(rule => is_used[rule]), starts))
+  by_name = facts.rules_by_name.map(all => grouped(all.filter(rule => is_used[rule]), starts))
   Lookahead { sets, starts, by_name }
 }
 
@@ -108,16 +111,10 @@ pub fn Lookahead.can_follow(self, name: Size, next: Size?) -> Bool {
   next is some(code) and @sets.follows[name].has(code)
 }
 
-fn token_codes(grammar: Grammar) -> Map<Text, Size> {
+fn token_codes(tokens: Set<Text>) -> Map<Text, Size> {
   var codes = Map<Text, Size>()
-  for rule in grammar.rules {
-    for symbol in rule.symbols {
-      if symbol is :token(token) and not codes.has(token) {
-        codes[token] = end_code + 1 + codes.size
-      }
-    }
-  }
-
+  codes.reserve(tokens.size)
+  for token in tokens { codes[token] = end_code + 1 + codes.size }
   codes
 }
 

@@ -39,7 +39,7 @@ fn run(options: Options) -> Outcome {
       count_lengths.run(grammar_file.load(file, options.start), wanted.up_to)
     :generate(file, wanted) => generate.run(grammar_file.load(file, options.start), wanted)
     :cover(file, wanted) => cover.run(grammar_file.load(file, options.start), wanted.depth)
-    :rules(file) => list_rules.run(grammar_file.load(file, options.start))
+    :rules(file) => list_rules.run(grammar_file.load_without_facts(file, options.start))
   }
 }
 

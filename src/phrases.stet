@@ -5,10 +5,10 @@
 // made of each symbol's first.
 part proofs/offering
 
+import ./facts { Facts }
 import ./grammar { Grammar, Place, Rule, Symbol }
 import ./meaning { Input }
 import ./nesting { Witness, yields }
-import ./usage
 
 // Some tokens, by their ranks.
 pub type Phrase = List<u32>
@@ -18,20 +18,20 @@ pub fn comes_before(a: Phrase, b: Phrase) -> Bool {
 }
 
 pub type Firsts {
-  pub readonly grammar: read Grammar,
-  pub readonly is_used: List<Bool>,  // By rule, whether some valid input's tree has it.
-  tokens: List<Text>,                // By rank.
+  pub readonly facts: read Facts,
+  tokens: List<Text>,  // By rank.
   by_symbol: Map<Symbol, Phrase>,
 }
-  claim usage.is_exact(@grammar, @is_used), are_derived(@grammar, @tokens, @by_symbol)
-  claim is_settled(@grammar, @is_used, @by_symbol)
+  claim are_derived(@facts.grammar, @tokens, @by_symbol)
+  claim is_settled(@facts.grammar, @facts.is_used, @by_symbol)
 
 // Only follows the rules that are used, since another's first phrase might not even fit in memory.
-pub fn Firsts.new(grammar: Grammar) -> Firsts {
-  claim identical(result.grammar, grammar)
+pub fn Firsts.new(facts: Facts) -> Firsts {
+  claim identical(result.facts, facts)
 
-  is_used = usage.by_rule(grammar)
-  tokens = grammar.tokens()
+  grammar = facts.grammar
+  is_used = facts.is_used
+  tokens = grammar.tokens().into_list()
   var by_symbol = Map<Symbol, Phrase>(), offers = Heap<Offer>()
   for rank, token in tokens {
     invariant are_derived(grammar, tokens, by_symbol)
@@ -80,7 +80,7 @@ pub fn Firsts.new(grammar: Grammar) -> Firsts {
     }
   }
 
-  Firsts { grammar, is_used, tokens, by_symbol }
+  Firsts { facts, tokens, by_symbol }
 }
 
 // A phrase that one of a name's rules derives.
@@ -131,18 +131,18 @@ pub fn Firsts.spell(self, phrase: Phrase) -> List<Str> {
 // Returns the places in those of these rules that are used.
 pub fn Firsts.places_in(self, rules: [Size]) -> List<Place> {
   claim every place in result {
-    @grammar.has_place(place) and @uses(place.rule) and rules.has(place.rule)
+    @facts.grammar.has_place(place) and @uses(place.rule) and rules.has(place.rule)
   }
 
   claim every place: Place {
-    if @grammar.has_place(place) and @uses(place.rule) and rules.has(place.rule) {
+    if @facts.grammar.has_place(place) and @uses(place.rule) and rules.has(place.rule) {
       result.has(place)
     }
   }
 
   var places = List<Place>()
   for rule in rules {
-    if @is_used[rule] { places.append(@grammar.places_in(rule)) }
+    if @facts.is_used[rule] { places.append(@facts.grammar.places_in(rule)) }
   }
 
   places

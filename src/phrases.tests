@@ -2,7 +2,7 @@ import ./model { Shape, ordered_inputs, random_grammar }
 import ./notation
 
 fn first_input(grammar: Grammar) -> Text {
-  firsts = Firsts(grammar)
+  firsts = Firsts(Facts(grammar))
   firsts.spell(firsts.of([:name(grammar.start)])).join(" ")
 }
 

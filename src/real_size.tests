@@ -2,6 +2,7 @@
 // settle. Each is written out and read back, as a user's would be.
 import random { Rng }
 import ./chart { Plan }
+import ./facts { Facts }
 import ./grammar { Grammar, Symbol }
 import ./lengths
 import ./model { Body, Model, shuffled_grammar }
@@ -72,7 +73,7 @@ test "a large grammar's sentences, and near misses, have the model's counts" {
   var rng = random.new(each(0..8))
   grammar = large_grammar(edit rng)
   loaded = read_back(grammar)
-  plan = Plan(loaded)
+  plan = Plan(Facts(loaded))
   for _ in 0..20 {
     whole = sentence(edit rng, grammar, grammar.start, rng.between(1, 2))
     var damaged = copy whole
@@ -89,7 +90,7 @@ test "a large grammar's sentences, and near misses, have the model's counts" {
 test "looking ahead loses no parse of a large grammar's long sentences" {
   var rng = random.new(each(0..8))
   grammar = read_back(large_grammar(edit rng))
-  plan = Plan(grammar)
+  plan = Plan(Facts(grammar))
   for _ in 0..100 {
     input = sentence(edit rng, grammar, grammar.start, rng.between(3, 8))
     tokens = input.map(token => token[..])
@@ -113,7 +114,7 @@ test "a large grammar's lengths have the counts that the model gives if all toke
 
   expected = Model(alike, List<Str>.filled(8, "a"))
   loaded = read_back(grammar)
-  all = lengths.derive(loaded, 8)
+  all = lengths.derive(Facts(loaded), 8)
   for length in 0..=8 {
     expect "{all.count(length)}" == expected.count(model.whole_input(grammar, length))
   }

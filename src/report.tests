@@ -1,6 +1,7 @@
 // Reads reports back as a user would, with just the grammar's file and the sample to go by.
 import scan { Scanner }
 import ./chart { Plan }
+import ./facts { Facts }
 import ./model { Shape, can_begin, inputs_up_to, random_grammar }
 import ./notation
 
@@ -92,7 +93,7 @@ test "every printed ambiguity has two different valid trees for the tokens that 
   spelling = Spelling.all[seed % Spelling.all.size]
   file = file_lines(random_grammar(each(Shape.all), seed), spelling)
   grammar = notation.read(file.join("\n"))
-  plan = Plan(grammar)
+  plan = Plan(Facts(grammar))
   for input in inputs_up_to(4) {
     sample = input.map(token => if token == "a" { spelling.a } else { spelling.b })
     judged = verdict(grammar, sample, verdicts.of(plan, sample))
@@ -125,7 +126,7 @@ fn expected_reason(grammar: Grammar, sample: [Str]) -> Text {
 
 test "a sample is stuck just where it stops being the beginning of a valid input" {
   grammar = random_grammar(each(Shape.all), each(0..200))
-  plan = Plan(grammar)
+  plan = Plan(Facts(grammar))
   for sample in inputs_up_to(4) {
     judged = verdict(grammar, sample, verdicts.of(plan, sample))
     if judged.strip_prefix("no parse: ") is some(reason) {

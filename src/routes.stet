@@ -6,11 +6,11 @@ import ./nesting { Chain, Route, is_on_top, yields_under }
 import ./phrases { Firsts }
 
 spec fn symbols_of(firsts: Firsts, rule: Size) -> [Symbol] {
-  if rule < firsts.grammar.rules.size { firsts.grammar.rules[rule].symbols } else { [] }
+  if rule < firsts.facts.grammar.rules.size { firsts.facts.grammar.rules[rule].symbols } else { [] }
 }
 
 pub spec fn name_of(firsts: Firsts, rule: Size) -> Size {
-  if rule < firsts.grammar.rules.size { firsts.grammar.rules[rule].name } else { 0 }
+  if rule < firsts.facts.grammar.rules.size { firsts.facts.grammar.rules[rule].name } else { 0 }
 }
 
 pub spec fn front(firsts: Firsts, place: Place) -> [Symbol] {
@@ -24,7 +24,7 @@ pub spec fn back(firsts: Firsts, place: Place) -> [Symbol] {
 }
 
 pub spec fn is_open(firsts: Firsts, place: Place) -> Bool {
-  firsts.grammar.has_place(place)
+  firsts.facts.grammar.has_place(place)
     and firsts.uses(place.rule)
     and firsts.knows(front(firsts, place))
     and firsts.knows(back(firsts, place))
@@ -99,12 +99,12 @@ pub proof fn phrase_grows(firsts: Firsts, chain: Chain) {
 pub proof fn phrase_is_derived(firsts: Firsts, name: Size, chain: Chain) {
   require is_usable(firsts, name, chain)
   decreases chain.places.size
-  claim yields_under(firsts.grammar, name, chain, firsts.spelled(phrase_of(firsts, chain)))
+  claim yields_under(firsts.facts.grammar, name, chain, firsts.spelled(phrase_of(firsts, chain)))
 
   if chain.places.size == 0 {
     symbols = symbols_of(firsts, chain.last)
     firsts.first_is_derived(symbols)
-    nesting.yields_by_rule(firsts.grammar, chain.last, firsts.spelled(firsts.first(symbols)))
+    nesting.yields_by_rule(firsts.facts.grammar, chain.last, firsts.spelled(firsts.first(symbols)))
     return
   }
 
@@ -117,7 +117,7 @@ pub proof fn phrase_is_derived(firsts: Firsts, name: Size, chain: Chain) {
   firsts.first_is_derived(front(firsts, place))
   firsts.first_is_derived(back(firsts, place))
   phrase_is_derived(firsts, place.name, tail(chain))
-  nesting.yields_in_place(firsts.grammar, chain, left, middle, right)
+  nesting.yields_in_place(firsts.facts.grammar, chain, left, middle, right)
   phrase_grows(firsts, chain)
 }
 
@@ -129,7 +129,7 @@ pub proof fn phrase_is_shortest(
   from: Int,
   to: Int,
 ) {
-  spec grammar = firsts.grammar
+  spec grammar = firsts.facts.grammar
 
   require Input.anything.covers(grammar, [:name(name)], rules, from, to)
   require is_on_top(grammar, chain.places, chain.last, rules),
@@ -165,7 +165,7 @@ pub proof fn phrase_is_shortest(
 pub spec fn is_input_for(firsts: Firsts, name: Size, phrase: [u32], input: [u32]) -> Bool {
   opaque
 
-  start = firsts.grammar.start
+  start = firsts.facts.grammar.start
   is_valid = any route: Route {
     leads(firsts, start, route.places, name) and input == wrapped(firsts, route.places, phrase)
   }

@@ -14,7 +14,7 @@ pub data Row { name: Size, span: Span, count: Count }
 pub data Table { rows: List<Row>, shortest: Ambiguity? }
 
 pub spec fn trees_over(plan: Plan, tokens: [Str], name: Size, span: Span) -> Goal {
-  Goal { grammar: plan.grammar, input: :sample(tokens), name, from: span.from, to: span.to }
+  Goal { grammar: plan.facts.grammar, input: :sample(tokens), name, from: span.from, to: span.to }
 }
 
 // Each row has the exact count, and a name has no tree over a span that has no row for it.
@@ -36,7 +36,7 @@ pub spec fn are_exact(plan: Plan, tokens: [Str], rows: [Row]) -> Bool {
 pub fn count_all(plan: Plan, tokens: [Str]) -> Table {
   claim are_exact(plan, tokens, result.rows)
   claim (result.shortest is none) == every row in result.rows { row.count.is_one() }
-  claim if result.shortest is some(found) { found.has_two_trees(plan.grammar, tokens) }
+  claim if result.shortest is some(found) { found.has_two_trees(plan.facts.grammar, tokens) }
 
   trees = chart.parse_every_span(plan, tokens)
   var roots = List<Id>()
@@ -60,5 +60,5 @@ pub fn count_all(plan: Plan, tokens: [Str]) -> Table {
   rows.sort_by(row => (row.span.to - row.span.from, row.span.from, row.name))
   proof names_give_exact_rows(plan, tokens, trees, rows)
   if rows.all(row => row.count.is_one()) { return Table { rows, shortest: none } }
-  Table { rows, shortest: ambiguity.shortest(plan.grammar, tokens, trees, used) }
+  Table { rows, shortest: ambiguity.shortest(plan.facts.grammar, tokens, trees, used) }
 }

@@ -1,3 +1,4 @@
+import ./facts { Facts }
 import ./model { Model, Shape, inputs_up_to, random_grammar }
 
 test "every span's count, and the shortest ambiguous one, agree with the model" {
@@ -14,7 +15,7 @@ test "every span's count, and the shortest ambiguous one, agree with the model" 
       }
     }
 
-    found = count_all(Plan(grammar), tokens)
+    found = count_all(Plan(Facts(grammar)), tokens)
     expect found.rows.map(row => (row.name, row.span.from, row.span.to, "{row.count}")) == expected
     expect (found.shortest is none) == expected.all(row => row.3 == "1")
     expect found.shortest.map(shown => (shown.name, shown.span.from, shown.span.to))

@@ -42,11 +42,12 @@ pub spec fn is_exact(grammar: Grammar, is_used: [Bool]) -> Bool {
 }
 
 // Returns whether each rule is used.
-pub fn by_rule(grammar: Grammar) -> List<Bool> {
+pub fn by_rule(grammar: Grammar, rules_by_name: [List<Size>], matches: [Bool]) -> List<Bool> {
+  proved require grammar.is_listed_in(rules_by_name, grammar.rules.size)
+  proved require matching.is_exact(grammar, matches), matching.is_settled(grammar, matches)
   claim is_exact(grammar, result)
 
-  can_finish = matching.by_rule(grammar, matching.by_name(grammar))
-  rules_by_name = grammar.rules_by_name()
+  can_finish = matching.by_rule(grammar, matches)
   var is_reached = List.filled(grammar.names.size, false), pending: List<Size> = [grammar.start]
   while pending.pop() is some(name) {
     invariant is_reached.size == grammar.names.size, are_in_use(grammar, is_reached, pending)

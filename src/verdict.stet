@@ -38,7 +38,7 @@ pub spec fn Obstacle.is_true_of(self, grammar: Grammar, tokens: [Str]) -> Bool {
 }
 
 pub fn of(plan: Plan, tokens: [Str]) -> Verdict {
-  spec parses = meaning.parses_of(plan.grammar, tokens)
+  spec parses = meaning.parses_of(plan.facts.grammar, tokens)
   claim match result {
     :no_parse(_) => parses.has_exactly(0)
     :one_parse => parses.has_exactly(1)
@@ -46,19 +46,19 @@ pub fn of(plan: Plan, tokens: [Str]) -> Verdict {
     :infinite(_, _) => parses.is_infinite()
   }
 
-  claim if result is :no_parse(reason) { reason.is_true_of(plan.grammar, tokens) }
-  claim if result is :ambiguous(_, shortest) { shortest.has_two_trees(plan.grammar, tokens) }
-  claim if result is :infinite(_, shortest) { shortest.has_two_trees(plan.grammar, tokens) }
+  claim if result is :no_parse(reason) { reason.is_true_of(plan.facts.grammar, tokens) }
+  claim if result is :ambiguous(_, shortest) { shortest.has_two_trees(plan.facts.grammar, tokens) }
+  claim if result is :infinite(_, shortest) { shortest.has_two_trees(plan.facts.grammar, tokens) }
 
   parsed = chart.parse(plan, tokens)
   root = parsed.root else {
     proof plan.whole(tokens).no_node_means_no_tree(parsed.forest, parses)
-    if not plan.matches[plan.grammar.start] { return :no_parse(:unmatched_start) }
+    if not plan.facts.has_valid_input() { return :no_parse(:unmatched_start) }
     if tokens.get(parsed.progress) is some(blamed) {
-      return :no_parse(:token(parsed.progress, plan.has_token(blamed)))
+      return :no_parse(:token(parsed.progress, plan.tokens.has(blamed)))
     }
 
-    proof meaning.unparsed_beginning_goes_on(plan.grammar, tokens)
+    proof meaning.unparsed_beginning_goes_on(plan.facts.grammar, tokens)
     return :no_parse(:early_end)
   }
 
@@ -68,7 +68,7 @@ pub fn of(plan: Plan, tokens: [Str]) -> Verdict {
   proof plan.whole(tokens).count_is_exact(parsed.forest, root, parses, counts[root])
   if counts[root].is_one() { return :one_parse }
 
-  shortest = ambiguity.shortest(plan.grammar, tokens, parsed.forest, used)
+  shortest = ambiguity.shortest(plan.facts.grammar, tokens, parsed.forest, used)
   match counts[root] {
     :finite(count) => :ambiguous(count, shortest)
     :infinite => :infinite(cycle.find(parsed.forest, counts, root), shortest)

@@ -1,10 +1,11 @@
+import ./facts { Facts }
 import ./grammar { Grammar }
 import ./model { Cell, Model, Shape, inputs_up_to, random_grammar }
 import ./notation
 
 fn ambiguous_span(rules: Str, input: Str) -> Text {
   grammar = notation.read(rules)
-  :ambiguous(_, found) = of(Plan(grammar), input.words().list()) else return "none"
+  :ambiguous(_, found) = of(Plan(Facts(grammar)), input.words().list()) else return "none"
   "{grammar.names[found.name]} {found.span.from}..{found.span.to}"
 }
 
@@ -54,7 +55,7 @@ test "verdicts, shortest spans and cycles agree with the model" {
   for tokens in inputs_up_to(4) {
     expected = Model(grammar, tokens)
     whole = model.whole_input(grammar, tokens.size)
-    match of(Plan(grammar), tokens) {
+    match of(Plan(Facts(grammar)), tokens) {
       :no_parse(_) => expect expected.count(whole) == "0"
       :one_parse => expect expected.count(whole) == "1"
       :ambiguous(count, shortest) => {
@@ -72,7 +73,7 @@ test "verdicts, shortest spans and cycles agree with the model" {
 
 test "an ambiguity's top rules are all that the model has for its name and span" {
   grammar = random_grammar(each(Shape.all), each(0..200))
-  plan = Plan(grammar)
+  plan = Plan(Facts(grammar))
   for tokens in inputs_up_to(4) {
     found = of(plan, tokens)
     shown = found.ambiguity() else continue

@@ -1,12 +1,12 @@
 // The lengths command, which counts the derivations of each length.
 import ../derived
-import ../grammar { Grammar }
+import ../facts { Facts }
 import ../lengths
 import ../outcome { Outcome, write_out }
 import ../report
 
-pub fn run(grammar: Grammar, max_length: Size) -> Outcome {
-  derivations = lengths.derive(grammar, max_length)
+pub fn run(facts: Facts, max_length: Size) -> Outcome {
+  derivations = lengths.derive(facts, max_length)
   var first_infinite: Size? = none
   for length in 0..=max_length {
     count = derivations.count(length)
@@ -16,6 +16,6 @@ pub fn run(grammar: Grammar, max_length: Size) -> Outcome {
 
   length = first_infinite else return :passed
   write_out()
-  Console.print(derived.endless_example(derivations, length))
+  Console.print(derived.endless_example(facts, derivations, length))
   :ambiguous
 }

@@ -4,7 +4,7 @@ import io
 import ../causes
 import ../chains
 import ../chart { Plan }
-import ../grammar { Grammar }
+import ../facts { Facts }
 import ../nesting
 import ../options { Positive }
 import ../outcome { Outcome, write_out }
@@ -12,31 +12,31 @@ import ../phrases { Firsts }
 import ../report
 import ../verdict
 
-pub fn run(grammar: Grammar, depth: Positive) -> Outcome {
+pub fn run(facts: Facts, depth: Positive) -> Outcome {
   claim if succeeds and result == :passed {
     any io.print_error(text) returned _ { text.ends_with(report.no_proof) }
   }
 
   claim if succeeds and result == :passed { verdict.of returned _ }
 
-  plan = Plan(grammar)
-  if not plan.matches[grammar.start] {
+  grammar = facts.grammar
+  if not facts.has_valid_input() {
     io.print_error(report.nothing_to_cover(grammar))
     return :no_parse
   }
 
-  firsts = Firsts(grammar)
+  firsts = Firsts(facts)
   inputs = chains.first_inputs(firsts, depth)
   proof nesting.covering_takes_an_input(grammar, depth, inputs)
   for tokens in inputs { Console.print(tokens.join(" ")) }
   write_out()
 
-  io.print_error(report.chain_count(depth, chains.count(grammar, firsts.is_used, depth)))
+  io.print_error(report.chain_count(depth, chains.count(facts, depth)))
   for at, rule in grammar.rules {
-    if not firsts.is_used[at] { io.print_error(report.unused(grammar, rule)) }
+    if not facts.is_used[at] { io.print_error(report.unused(grammar, rule)) }
   }
 
-  found = causes.find(plan, inputs)
+  found = causes.find(Plan(facts), inputs)
   for at, cause in found.by_cause.entry_list() {
     io.print_error(report.cause(grammar, inputs, at + 1, cause.key, cause.value))
   }

@@ -99,7 +99,7 @@ spec fn below(route: Route, chain: Chain) -> Chain {
 
 // A chain below a route is a longer chain from the start name.
 proof fn route_joins_chain(firsts: Firsts, route: Route, chain: Chain) {
-  spec start = firsts.grammar.start
+  spec start = firsts.facts.grammar.start
   spec name = top_name(firsts, chain)
   claim is_usable(firsts, start, below(route, chain))
     == (leads(firsts, start, route.places, name) and is_usable(firsts, name, chain))
@@ -116,16 +116,16 @@ proof fn input_has_chain(firsts: Firsts, chain: Chain, input: [u32]) {
   require is_usable(firsts, name, chain),
     is_input_for(firsts, name, phrase_of(firsts, chain), input)
 
-  claim chain.is_tried_by(firsts.grammar, firsts.spelled(input))
+  claim chain.is_tried_by(firsts.facts.grammar, firsts.spelled(input))
 
   prove every route: Route {
-    if leads(firsts, firsts.grammar.start, route.places, name)
+    if leads(firsts, firsts.facts.grammar.start, route.places, name)
         and input == routes.wrapped(firsts, route.places, phrase_of(firsts, chain)) {
-      chain.is_tried_by(firsts.grammar, firsts.spelled(input))
+      chain.is_tried_by(firsts.facts.grammar, firsts.spelled(input))
     }
   } by {
     route_joins_chain(firsts, route, chain)
-    routes.phrase_is_derived(firsts, firsts.grammar.start, below(route, chain))
+    routes.phrase_is_derived(firsts, firsts.facts.grammar.start, below(route, chain))
   }
 }
 
@@ -137,7 +137,7 @@ proof fn tree_is_matched(
   chain: Chain,
   found: Derivation,
 ) {
-  spec grammar = firsts.grammar
+  spec grammar = firsts.facts.grammar
 
   require serves_chains(firsts, inputs, depth), chain.depth() <= depth
   require meaning.Input.anything.covers(grammar, [:name(grammar.start)], found.rules, 0, found.to)
@@ -147,7 +147,7 @@ proof fn tree_is_matched(
     input.size <= found.to and chain.is_tried_by(grammar, firsts.spelled(input))
   }
 
-  usage.uses_whole_tree(grammar, firsts.is_used, found)
+  usage.uses_whole_tree(grammar, firsts.facts.is_used, found)
   routes.phrase_is_shortest(firsts, grammar.start, below(route, chain), found.rules, 0, found.to)
   route_joins_chain(firsts, route, chain)
   (name, phrase) = (top_name(firsts, chain), phrase_of(firsts, chain))
@@ -166,7 +166,7 @@ proof fn served_chains_are_covered(
   depth: Size,
   spelled: [List<Str>],
 ) {
-  spec grammar = firsts.grammar
+  spec grammar = firsts.facts.grammar
 
   require serves_chains(firsts, inputs, depth), spelled.size == inputs.size
   require every at, input in inputs { spelled[at] == firsts.spelled(input) }

@@ -27,7 +27,9 @@ pub spec fn Firsts.first(self, symbols: [Symbol]) -> [u32] { joined(@by_symbol, 
 
 pub spec fn Firsts.spelled(self, phrase: [u32]) -> [Str] { spelled(@tokens, phrase) }
 
-pub spec fn Firsts.uses(self, rule: Size) -> Bool { rule < @is_used.size and @is_used[rule] }
+pub spec fn Firsts.uses(self, rule: Size) -> Bool {
+  rule < @facts.is_used.size and @facts.is_used[rule]
+}
 
 spec fn are_derived(grammar: Grammar, tokens: [Text], by_symbol: Map<Symbol, Phrase>) -> Bool {
   every symbol: Symbol {
@@ -146,13 +148,13 @@ proof fn offer_is_derived(
 
 pub proof fn Firsts.first_is_derived(self, symbols: [Symbol]) {
   require @knows(symbols)
-  claim yields(@grammar, symbols, @spelled(@first(symbols)))
+  claim yields(@facts.grammar, symbols, @spelled(@first(symbols)))
 
-  joined_is_derived(@grammar, @tokens, @by_symbol, symbols)
+  joined_is_derived(@facts.grammar, @tokens, @by_symbol, symbols)
 }
 
 proof fn Firsts.bounds_trees(self, symbols: [Symbol], rules: [Size], from: Int, to: Int) {
-  require Input.anything.covers(@grammar, symbols, rules, from, to)
+  require Input.anything.covers(@facts.grammar, symbols, rules, from, to)
   require every rule in rules { @uses(rule) }
   require every symbol in symbols { has_token(@by_symbol, symbol) }
   decreases (rules.size, symbols.size)
@@ -163,7 +165,7 @@ proof fn Firsts.bounds_trees(self, symbols: [Symbol], rules: [Size], from: Int, 
   if symbols[0] is :token(_) {
     @bounds_trees(symbols[1..], rules, from + 1, to)
   } else {
-    rule = @grammar.rules[rules[0]]
+    rule = @facts.grammar.rules[rules[0]]
     @bounds_trees(rule.symbols + symbols[1..], rules[1..], from, to)
   }
 }
@@ -178,11 +180,12 @@ pub proof fn Firsts.first_is_shortest(
   from: Int,
   to: Int,
 ) {
-  require rule < @grammar.rules.size, 0 <= start <= end <= @grammar.rules[rule].symbols.size
+  require rule < @facts.grammar.rules.size,
+    0 <= start <= end <= @facts.grammar.rules[rule].symbols.size
 
-  spec symbols = @grammar.rules[rule].symbols[start..end]
+  spec symbols = @facts.grammar.rules[rule].symbols[start..end]
 
-  require Input.anything.covers(@grammar, symbols, rules, from, to)
+  require Input.anything.covers(@facts.grammar, symbols, rules, from, to)
   require every each in rules { @uses(each) }
 
   claim @knows(symbols), @first(symbols).size <= to - from

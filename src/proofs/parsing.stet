@@ -152,7 +152,7 @@ spec fn keeps_starts(before: Waiting, waiting: Waiting) -> Bool {
 // Every name has been started at each earlier position, and the first `count` at this one.
 spec fn Parser.has_started_before(self, position: Int, count: Int) -> Bool {
   every key: (Size, Size) {
-    if key.1 < @plan.grammar.names.size
+    if key.1 < @plan.facts.grammar.names.size
         and (key.0 < position or (key.0 == position and key.1 < count)) {
       @waiting.has(key)
     }
@@ -164,7 +164,7 @@ proof fn Parser.is_finished(self) {
   require if @keeps_dead_ends {
     @position == @tokens.size and @has_started_before(@position + 1, 0)
   } else {
-    @scanned.size == 0 and @waiting.has((0, @plan.grammar.start))
+    @scanned.size == 0 and @waiting.has((0, @plan.facts.grammar.start))
   }
 
   claim @subject().is_held_by(@forest)

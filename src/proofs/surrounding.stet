@@ -6,7 +6,7 @@ spec fn Context.is_around(self, firsts: Firsts, name: Size) -> Bool {
   opaque
 
   any route: Route {
-    leads(firsts, firsts.grammar.start, route.places, name)
+    leads(firsts, firsts.facts.grammar.start, route.places, name)
       and @left == left_of(firsts, route.places)
       and @right == right_of(firsts, route.places)
   }
@@ -58,7 +58,7 @@ spec fn is_passed_on(
 }
 
 spec fn misses_nothing(firsts: Firsts, by_name: [List<Context>], offers: [Offer]) -> Bool {
-  has_within(by_name, offers, firsts.grammar.start, 0) and every name, known in by_name {
+  has_within(by_name, offers, firsts.facts.grammar.start, 0) and every name, known in by_name {
     every outer in known { is_passed_on(firsts, by_name, offers, Size(name), outer) }
   }
 }
@@ -70,7 +70,7 @@ spec fn Context.is_inside(self, firsts: Firsts, outer: Context, place: Place) ->
 }
 
 proof fn Context.is_around_by(self, firsts: Firsts, name: Size, route: Route) {
-  require leads(firsts, firsts.grammar.start, route.places, name)
+  require leads(firsts, firsts.facts.grammar.start, route.places, name)
   require @left == left_of(firsts, route.places), @right == right_of(firsts, route.places)
   claim @is_around(firsts, name)
 }
@@ -83,14 +83,14 @@ proof fn Context.is_around_place(self, firsts: Firsts, outer: Context, place: Pl
   claim @is_around(firsts, place.name)
 
   prove every route: Route {
-    if leads(firsts, firsts.grammar.start, route.places, name)
+    if leads(firsts, firsts.facts.grammar.start, route.places, name)
         and outer.left == left_of(firsts, route.places)
         and outer.right == right_of(firsts, route.places) {
       @is_around(firsts, place.name)
     }
   } by {
     routes.sides_join(firsts, route.places, [place])
-    routes.leads_through(firsts, firsts.grammar.start, route.places, [place], place.name)
+    routes.leads_through(firsts, firsts.facts.grammar.start, route.places, [place], place.name)
   }
 }
 
@@ -121,7 +121,7 @@ proof fn Contexts.best_is_input(self, name: Size, phrase: [u32], input: [u32]) {
   require name < @by_name.size, is_best_of(@by_name[name], phrase, input)
   claim is_input_for(@firsts, name, phrase, input)
 
-  start = @firsts.grammar.start
+  start = @firsts.facts.grammar.start
   prove every route: Route {
     if leads(@firsts, start, route.places, name) {
       input.size <= routes.wrapped(@firsts, route.places, phrase).size

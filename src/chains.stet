@@ -8,7 +8,7 @@ import ./facts { Facts }
 import ./grammar { Place }
 import ./meaning { Derivation }
 import ./nesting { Chain, Route }
-import ./phrases { Firsts, Phrase, comes_before }
+import ./phrases { Phrasebook, Phrase, comes_before }
 import ./routes { is_input_for, is_usable, leads, name_of, phrase_of }
 import ./usage
 
@@ -37,33 +37,29 @@ pub fn count(facts: Facts, depth: Size) -> Nat {
 
 // Returns the first valid input that has each usable chain of depth 1 to `depth`, in order and with
 // no repeats.
-pub fn first_inputs(firsts: Firsts, depth: Size) -> List<List<Str>> {
-  claim nesting.are_covering(firsts.facts.grammar, depth, result)
+pub fn first_inputs(book: Phrasebook, depth: Size) -> List<List<Str>> {
+  claim nesting.are_covering(book.facts.grammar, depth, result)
 
-  around = Contexts(firsts)
+  around = Contexts(book)
   var inputs = Set<Phrase>(), level = Level()
   for done in 0..depth {
-    invariant serves_chains(firsts, inputs.keys(), done)
+    invariant serves_chains(book, inputs.keys(), done)
 
-    level = if done == 0 {
-      single_rules(firsts)
-    } else {
-      one_deeper(firsts, level, proof_only(done))
-    }
+    level = if done == 0 { single_rules(book) } else { one_deeper(book, level, proof_only(done)) }
 
     if level.all(found => found.is_empty()) {
-      proof none_go_deeper(firsts, level, done + 1)
+      proof none_go_deeper(book, level, done + 1)
       break
     }
 
     add_inputs(around, level, edit inputs)
   }
 
-  prove serves_chains(firsts, inputs.keys(), depth)
+  prove serves_chains(book, inputs.keys(), depth)
   var ordered = inputs.keys()
   ordered.sort_with((a, b) => comes_before(a, b))
-  spelled = ordered.map(input => firsts.spell(input))
-  proof served_chains_are_covered(firsts, ordered, depth, spelled)
+  spelled = ordered.map(input => book.spell(input))
+  proof served_chains_are_covered(book, ordered, depth, spelled)
   spelled
 }
 
@@ -71,54 +67,54 @@ pub fn first_inputs(firsts: Firsts, depth: Size) -> List<List<Str>> {
 // Chains that share a phrase have the same input, and so do all that are built on them.
 type Level = List<Set<Phrase>>
 
-fn single_rules(firsts: Firsts) -> Level {
-  claim is_level(firsts, result, 1)
+fn single_rules(book: Phrasebook) -> Level {
+  claim is_level(book, result, 1)
 
-  var level = List.filled(firsts.facts.grammar.names.size, Set<Phrase>())
-  for at, rule in firsts.facts.grammar.rules {
-    invariant every done, earlier in firsts.facts.grammar.rules[..at] {
-      not firsts.facts.is_used[done] or lists(level, earlier.name, firsts.first(earlier.symbols))
+  var level = List.filled(book.facts.grammar.names.size, Set<Phrase>())
+  for at, rule in book.facts.grammar.rules {
+    invariant every done, earlier in book.facts.grammar.rules[..at] {
+      not book.facts.is_used[done] or lists(level, earlier.name, book.first(earlier.symbols))
     }
 
-    if firsts.facts.is_used[at] { level[rule.name].put(firsts.of(rule.symbols)) }
+    if book.facts.is_used[at] { level[rule.name].put(book.of(rule.symbols)) }
   }
 
   level
 }
 
 // Puts each of the level's chains in each place that it fits.
-fn one_deeper(firsts: Firsts, level: Level, depth: ProofOnly<Size>) -> Level {
-  proved require depth > 0, is_level(firsts, level, depth)
-  claim is_level(firsts, result, depth + 1)
+fn one_deeper(book: Phrasebook, level: Level, depth: ProofOnly<Size>) -> Level {
+  proved require depth > 0, is_level(book, level, depth)
+  claim is_level(book, result, depth + 1)
 
-  var deeper = List.filled(firsts.facts.grammar.names.size, Set<Phrase>())
-  rules = List<Size>.filled_by(firsts.facts.grammar.rules.size, rule => rule)
+  var deeper = List.filled(book.facts.grammar.names.size, Set<Phrase>())
+  rules = List<Size>.filled_by(book.facts.grammar.rules.size, rule => rule)
   prove every rule: Size {
     rule >= rules.size or (rules[rule] == rule and rules.has(rule))
   }
 
-  places = firsts.places_in(rules)
+  places = book.places_in(rules)
   for done, place in places {
-    invariant every earlier in places[..done] { has_filled(firsts, level, deeper, earlier) }
+    invariant every earlier in places[..done] { has_filled(book, level, deeper, earlier) }
 
-    context = contexts.within_rule(firsts, place)
+    context = contexts.within_rule(book, place)
     filled = level[place.name].keys().map(phrase => context.fill(phrase))
-    deeper[firsts.facts.grammar.rules[place.rule].name].extend(filled)
+    deeper[book.facts.grammar.rules[place.rule].name].extend(filled)
   }
 
-  proof filled_places_make_level(firsts, level, deeper, depth)
+  proof filled_places_make_level(book, level, deeper, depth)
   deeper
 }
 
 fn add_inputs(around: Contexts, level: Level, edit inputs: Set<Phrase>) {
   claim every input in (old inputs).keys() { inputs.keys().has(input) }
   claim every name, found in level {
-    every phrase in found.keys() { serves(around.firsts, inputs.keys(), Size(name), phrase) }
+    every phrase in found.keys() { serves(around.book, inputs.keys(), Size(name), phrase) }
   }
 
   for name, found in level {
     invariant every done, earlier in level[..name] {
-      every phrase in earlier.keys() { serves(around.firsts, inputs.keys(), Size(done), phrase) }
+      every phrase in earlier.keys() { serves(around.book, inputs.keys(), Size(done), phrase) }
     }
 
     inputs.extend(found.keys().map(phrase => around.first_input(name, phrase)))

@@ -22,8 +22,8 @@ test "the number of chains is the number that the model lists" {
 
 fn inputs_for(rules: Str, depth: Size) -> List<Text> {
   grammar = notation.read(rules)
-  firsts = Firsts(Facts(grammar))
-  first_inputs(firsts, depth).map(input => input.join(" "))
+  book = Phrasebook(Facts(grammar))
+  first_inputs(book, depth).map(input => input.join(" "))
 }
 
 test "which context comes first depends on what's in it" {
@@ -51,8 +51,8 @@ test "the short inputs are those that have a chain that no earlier input has" {
     seen.add_all(found)
   }
 
-  firsts = Firsts(Facts(grammar))
-  inputs = first_inputs(firsts, depth)
+  book = Phrasebook(Facts(grammar))
+  inputs = first_inputs(book, depth)
   expect inputs.filter(input => input.size <= longest).map(input => input.join(" ")) == expected
 
   // There are longer inputs exactly when some chain needs one.
@@ -65,9 +65,9 @@ test "each input, however long, has a new chain, and together they have all that
   seed = each(0..60)
   grammar = random_grammar(each(Shape.all), seed)
   depth = 1 + seed % 2
-  firsts = Firsts(Facts(grammar))
+  book = Phrasebook(Facts(grammar))
   var seen = Set<model.Chain>()
-  for input in first_inputs(firsts, depth) {
+  for input in first_inputs(book, depth) {
     found = chains_in(grammar, input, depth)
     expect not seen.has_all(found)
     seen.add_all(found)

@@ -3,7 +3,7 @@ part proofs/surrounding
 
 import ./grammar { Place }
 import ./nesting { Route }
-import ./phrases { Firsts, Phrase, comes_before }
+import ./phrases { Phrasebook, Phrase, comes_before }
 import ./routes { is_input_for, is_open, leads, left_of, name_of, right_of }
 
 // The tokens on each side of a name.
@@ -14,62 +14,62 @@ fn Context.size(self) -> Int { @left.size + @right.size }
 pub fn Context.fill(self, phrase: Phrase) -> Phrase { @left + phrase + @right }
 
 // Returns the first tokens that a used rule can have on each side of one of its names.
-pub fn within_rule(firsts: Firsts, place: Place) -> Context {
-  proved require firsts.facts.grammar.has_place(place), firsts.uses(place.rule)
-  claim is_open(firsts, place)
-  claim result.left == firsts.first(routes.front(firsts, place))
-  claim result.right == firsts.first(routes.back(firsts, place))
+pub fn within_rule(book: Phrasebook, place: Place) -> Context {
+  proved require book.facts.grammar.has_place(place), book.uses(place.rule)
+  claim is_open(book, place)
+  claim result.left == book.first(routes.front(book, place))
+  claim result.right == book.first(routes.back(book, place))
 
-  symbols = firsts.facts.grammar.rules[place.rule].symbols
-  Context { left: firsts.of(symbols[..place.at]), right: firsts.of(symbols[place.at + 1..]) }
+  symbols = book.facts.grammar.rules[place.rule].symbols
+  Context { left: book.of(symbols[..place.at]), right: book.of(symbols[place.at + 1..]) }
 }
 
 // A name's shortest contexts in valid inputs: the first for each number of tokens on the left. One
 // isn't enough, since whether `x "m"` or `"m" x` comes first depends on the phrase for x.
-pub type Contexts { pub readonly firsts: read Firsts, by_name: List<List<Context>> }
-  claim are_around(@firsts, @by_name, []), misses_nothing(@firsts, @by_name, [])
+pub type Contexts { pub readonly book: read Phrasebook, by_name: List<List<Context>> }
+  claim are_around(@book, @by_name, []), misses_nothing(@book, @by_name, [])
 
-pub fn Contexts.new(firsts: Firsts) -> Contexts {
-  claim identical(result.firsts, firsts)
+pub fn Contexts.new(book: Phrasebook) -> Contexts {
+  claim identical(result.book, book)
 
-  grammar = firsts.facts.grammar
+  grammar = book.facts.grammar
   var by_name = List.filled(grammar.names.size, List<Context>()), offers = Heap<Offer>()
   nothing = Context { left: [], right: [] }
-  proof nothing.is_around_by(firsts, grammar.start, Route { places: [] })
+  proof nothing.is_around_by(book, grammar.start, Route { places: [] })
   make_offer(grammar.start, nothing, edit offers)
   while offers.pop((a, b) => a.is_before(b)) is some(Offer { name, context }) {
-    invariant are_around(firsts, by_name, offers.items())
-    invariant misses_nothing(firsts, by_name, offers.items())
+    invariant are_around(book, by_name, offers.items())
+    invariant misses_nothing(book, by_name, offers.items())
 
     if by_name[name].any(known => known.rules_out(context)) { continue }
-    pass_on(firsts, firsts.facts.rules_by_name[name], context, edit offers)
+    pass_on(book, book.facts.rules_by_name[name], context, edit offers)
     by_name[name].push(context)
   }
 
-  Contexts { firsts, by_name }
+  Contexts { book, by_name }
 }
 
 // Offers a context to each name in these rules, given one for their own.
-fn pass_on(firsts: Firsts, rules: [Size], outer: Context, edit offers: Heap<Offer>) {
-  proved require every rule in rules { outer.is_around(firsts, name_of(firsts, rule)) }
-  proved require are_around(firsts, [], offers.items())
-  claim are_around(firsts, [], offers.items())
+fn pass_on(book: Phrasebook, rules: [Size], outer: Context, edit offers: Heap<Offer>) {
+  proved require every rule in rules { outer.is_around(book, name_of(book, rule)) }
+  proved require are_around(book, [], offers.items())
+  claim are_around(book, [], offers.items())
   claim every offer in (old offers).items() { offers.items().has(offer) }
   claim every place: Place {
-    if is_open(firsts, place) and rules.has(place.rule) {
-      is_passed_to(firsts, [], offers.items(), outer, place)
+    if is_open(book, place) and rules.has(place.rule) {
+      is_passed_to(book, [], offers.items(), outer, place)
     }
   }
 
-  places = firsts.places_in(rules)
+  places = book.places_in(rules)
   for done, place in places {
     invariant every earlier in places[..done] {
-      is_passed_to(firsts, [], offers.items(), outer, earlier)
+      is_passed_to(book, [], offers.items(), outer, earlier)
     }
 
-    inner = within_rule(firsts, place)
+    inner = within_rule(book, place)
     both = Context { left: outer.left + inner.left, right: inner.right + outer.right }
-    proof both.is_around_place(firsts, outer, place)
+    proof both.is_around_place(book, outer, place)
     make_offer(place.name, both, edit offers)
   }
 }
@@ -93,7 +93,7 @@ fn make_offer(name: Size, take context: Context, edit offers: Heap<Offer>) {
 
 // Returns the first valid input in which a used rule's name stands for this phrase.
 pub fn Contexts.first_input(self, name: Size, phrase: Phrase) -> Phrase {
-  claim is_input_for(@firsts, name, phrase, result)
+  claim is_input_for(@book, name, phrase, result)
 
   var first = @by_name[name][0].fill(phrase)
   for context in @by_name[name][1..] {

@@ -17,7 +17,8 @@ pub fn comes_before(a: Phrase, b: Phrase) -> Bool {
   a.size < b.size or (a.size == b.size and a < b)
 }
 
-pub type Firsts {
+// The first phrase of each token, and of each name that a valid input uses.
+pub type Phrasebook {
   pub readonly facts: read Facts,
   tokens: List<Text>,  // By rank.
   by_symbol: Map<Symbol, Phrase>,
@@ -26,7 +27,7 @@ pub type Firsts {
   claim is_settled(@facts.grammar, @facts.is_used, @by_symbol)
 
 // Only follows the rules that are used, since another's first phrase might not even fit in memory.
-pub fn Firsts.new(facts: Facts) -> Firsts {
+pub fn Phrasebook.new(facts: Facts) -> Phrasebook {
   claim identical(result.facts, facts)
 
   grammar = facts.grammar
@@ -80,7 +81,7 @@ pub fn Firsts.new(facts: Facts) -> Firsts {
     }
   }
 
-  Firsts { facts, tokens, by_symbol }
+  Phrasebook { facts, tokens, by_symbol }
 }
 
 // A phrase that one of a name's rules derives.
@@ -115,13 +116,13 @@ fn join(by_symbol: Map<Symbol, Phrase>, symbols: [Symbol]) -> Phrase {
 }
 
 // Returns the first phrase of some symbols from a rule that's used.
-pub fn Firsts.of(self, symbols: [Symbol]) -> Phrase {
+pub fn Phrasebook.of(self, symbols: [Symbol]) -> Phrase {
   claim @knows(symbols), result == @first(symbols)
 
   join(@by_symbol, symbols)
 }
 
-pub fn Firsts.spell(self, phrase: Phrase) -> List<Str> {
+pub fn Phrasebook.spell(self, phrase: Phrase) -> List<Str> {
   from self
   claim result == @spelled(phrase)
 
@@ -129,7 +130,7 @@ pub fn Firsts.spell(self, phrase: Phrase) -> List<Str> {
 }
 
 // Returns the places in those of these rules that are used.
-pub fn Firsts.places_in(self, rules: [Size]) -> List<Place> {
+pub fn Phrasebook.places_in(self, rules: [Size]) -> List<Place> {
   claim every place in result {
     @facts.grammar.has_place(place) and @uses(place.rule) and rules.has(place.rule)
   }

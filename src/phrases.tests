@@ -2,8 +2,8 @@ import ./model { Shape, ordered_inputs, random_grammar }
 import ./notation
 
 fn first_input(grammar: Grammar) -> Text {
-  firsts = Firsts(Facts(grammar))
-  firsts.spell(firsts.of([:name(grammar.start)])).join(" ")
+  book = Phrasebook(Facts(grammar))
+  book.spell(book.of([:name(grammar.start)])).join(" ")
 }
 
 test "length comes first, and then where tokens first appear, even in an unused rule" {

@@ -8,7 +8,7 @@ import ../facts { Facts }
 import ../nesting
 import ../options { Positive }
 import ../outcome { Outcome, write_out }
-import ../phrases { Firsts }
+import ../phrases { Phrasebook }
 import ../report
 import ../verdict
 
@@ -25,8 +25,8 @@ pub fn run(facts: Facts, depth: Positive) -> Outcome {
     return :no_parse
   }
 
-  firsts = Firsts(facts)
-  inputs = chains.first_inputs(firsts, depth)
+  book = Phrasebook(facts)
+  inputs = chains.first_inputs(book, depth)
   proof nesting.covering_takes_an_input(grammar, depth, inputs)
   for tokens in inputs { Console.print(tokens.join(" ")) }
   write_out()

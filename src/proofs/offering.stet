@@ -21,13 +21,13 @@ spec fn spelled(tokens: [Text], phrase: [u32]) -> [Str] {
   phrase.map(rank => token_of(tokens, rank))
 }
 
-pub spec fn Firsts.knows(self, symbols: [Symbol]) -> Bool { are_known(@by_symbol, symbols) }
+pub spec fn Phrasebook.knows(self, symbols: [Symbol]) -> Bool { are_known(@by_symbol, symbols) }
 
-pub spec fn Firsts.first(self, symbols: [Symbol]) -> [u32] { joined(@by_symbol, symbols) }
+pub spec fn Phrasebook.first(self, symbols: [Symbol]) -> [u32] { joined(@by_symbol, symbols) }
 
-pub spec fn Firsts.spelled(self, phrase: [u32]) -> [Str] { spelled(@tokens, phrase) }
+pub spec fn Phrasebook.spelled(self, phrase: [u32]) -> [Str] { spelled(@tokens, phrase) }
 
-pub spec fn Firsts.uses(self, rule: Size) -> Bool {
+pub spec fn Phrasebook.uses(self, rule: Size) -> Bool {
   rule < @facts.is_used.size and @facts.is_used[rule]
 }
 
@@ -146,14 +146,14 @@ proof fn offer_is_derived(
   }
 }
 
-pub proof fn Firsts.first_is_derived(self, symbols: [Symbol]) {
+pub proof fn Phrasebook.first_is_derived(self, symbols: [Symbol]) {
   require @knows(symbols)
   claim yields(@facts.grammar, symbols, @spelled(@first(symbols)))
 
   joined_is_derived(@facts.grammar, @tokens, @by_symbol, symbols)
 }
 
-proof fn Firsts.bounds_trees(self, symbols: [Symbol], rules: [Size], from: Int, to: Int) {
+proof fn Phrasebook.bounds_trees(self, symbols: [Symbol], rules: [Size], from: Int, to: Int) {
   require Input.anything.covers(@facts.grammar, symbols, rules, from, to)
   require every rule in rules { @uses(rule) }
   require every symbol in symbols { has_token(@by_symbol, symbol) }
@@ -171,7 +171,7 @@ proof fn Firsts.bounds_trees(self, symbols: [Symbol], rules: [Size], from: Int, 
 }
 
 // No tree of used rules is shorter than the first phrase, for any run of a rule's symbols.
-pub proof fn Firsts.first_is_shortest(
+pub proof fn Phrasebook.first_is_shortest(
   self,
   rule: Size,
   start: Int,

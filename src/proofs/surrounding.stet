@@ -2,20 +2,20 @@
 part of contexts
 
 // Some route from the start name to this one has just these tokens beside it.
-spec fn Context.is_around(self, firsts: Firsts, name: Size) -> Bool {
+spec fn Context.is_around(self, book: Phrasebook, name: Size) -> Bool {
   opaque
 
   any route: Route {
-    leads(firsts, firsts.facts.grammar.start, route.places, name)
-      and @left == left_of(firsts, route.places)
-      and @right == right_of(firsts, route.places)
+    leads(book, book.facts.grammar.start, route.places, name)
+      and @left == left_of(book, route.places)
+      and @right == right_of(book, route.places)
   }
 }
 
-spec fn are_around(firsts: Firsts, by_name: [List<Context>], offers: [Offer]) -> Bool {
-  (every offer in offers { offer.context.is_around(firsts, offer.name) })
+spec fn are_around(book: Phrasebook, by_name: [List<Context>], offers: [Offer]) -> Bool {
+  (every offer in offers { offer.context.is_around(book, offer.name) })
     and every name, known in by_name {
-      every context in known { context.is_around(firsts, Size(name)) }
+      every context in known { context.is_around(book, Size(name)) }
     }
 }
 
@@ -28,84 +28,84 @@ spec fn has_within(by_name: [List<Context>], offers: [Offer], name: Size, size: 
     }
 }
 
-spec fn width(firsts: Firsts, place: Place) -> Int {
-  firsts.first(routes.front(firsts, place)).size + firsts.first(routes.back(firsts, place)).size
+spec fn width(book: Phrasebook, place: Place) -> Int {
+  book.first(routes.front(book, place)).size + book.first(routes.back(book, place)).size
 }
 
 spec fn is_passed_to(
-  firsts: Firsts,
+  book: Phrasebook,
   by_name: [List<Context>],
   offers: [Offer],
   outer: Context,
   place: Place,
 ) -> Bool {
-  has_within(by_name, offers, place.name, outer.left.size + outer.right.size + width(firsts, place))
+  has_within(by_name, offers, place.name, outer.left.size + outer.right.size + width(book, place))
 }
 
 // The context has been passed on to each place in the name's rules.
 spec fn is_passed_on(
-  firsts: Firsts,
+  book: Phrasebook,
   by_name: [List<Context>],
   offers: [Offer],
   name: Size,
   outer: Context,
 ) -> Bool {
   every place: Place {
-    if is_open(firsts, place) and name_of(firsts, place.rule) == name {
-      is_passed_to(firsts, by_name, offers, outer, place)
+    if is_open(book, place) and name_of(book, place.rule) == name {
+      is_passed_to(book, by_name, offers, outer, place)
     }
   }
 }
 
-spec fn misses_nothing(firsts: Firsts, by_name: [List<Context>], offers: [Offer]) -> Bool {
-  has_within(by_name, offers, firsts.facts.grammar.start, 0) and every name, known in by_name {
-    every outer in known { is_passed_on(firsts, by_name, offers, Size(name), outer) }
+spec fn misses_nothing(book: Phrasebook, by_name: [List<Context>], offers: [Offer]) -> Bool {
+  has_within(by_name, offers, book.facts.grammar.start, 0) and every name, known in by_name {
+    every outer in known { is_passed_on(book, by_name, offers, Size(name), outer) }
   }
 }
 
-spec fn Context.is_inside(self, firsts: Firsts, outer: Context, place: Place) -> Bool {
-  is_open(firsts, place)
-    and @left == outer.left + firsts.first(routes.front(firsts, place))
-    and @right == firsts.first(routes.back(firsts, place)) + outer.right
+spec fn Context.is_inside(self, book: Phrasebook, outer: Context, place: Place) -> Bool {
+  is_open(book, place)
+    and @left == outer.left + book.first(routes.front(book, place))
+    and @right == book.first(routes.back(book, place)) + outer.right
 }
 
-proof fn Context.is_around_by(self, firsts: Firsts, name: Size, route: Route) {
-  require leads(firsts, firsts.facts.grammar.start, route.places, name)
-  require @left == left_of(firsts, route.places), @right == right_of(firsts, route.places)
-  claim @is_around(firsts, name)
+proof fn Context.is_around_by(self, book: Phrasebook, name: Size, route: Route) {
+  require leads(book, book.facts.grammar.start, route.places, name)
+  require @left == left_of(book, route.places), @right == right_of(book, route.places)
+  claim @is_around(book, name)
 }
 
-proof fn Context.is_around_place(self, firsts: Firsts, outer: Context, place: Place) {
-  spec name = name_of(firsts, place.rule)
+proof fn Context.is_around_place(self, book: Phrasebook, outer: Context, place: Place) {
+  spec name = name_of(book, place.rule)
 
-  require @is_inside(firsts, outer, place), outer.is_around(firsts, name)
+  require @is_inside(book, outer, place), outer.is_around(book, name)
 
-  claim @is_around(firsts, place.name)
+  claim @is_around(book, place.name)
 
   prove every route: Route {
-    if leads(firsts, firsts.facts.grammar.start, route.places, name)
-        and outer.left == left_of(firsts, route.places)
-        and outer.right == right_of(firsts, route.places) {
-      @is_around(firsts, place.name)
+    if leads(book, book.facts.grammar.start, route.places, name)
+        and outer.left == left_of(book, route.places)
+        and outer.right == right_of(book, route.places) {
+      @is_around(book, place.name)
     }
   } by {
-    routes.sides_join(firsts, route.places, [place])
-    routes.leads_through(firsts, firsts.facts.grammar.start, route.places, [place], place.name)
+    routes.sides_join(book, route.places, [place])
+    routes.leads_through(book, book.facts.grammar.start, route.places, [place], place.name)
   }
 }
 
 proof fn Contexts.bounds_routes(self, from: Size, places: [Place], to: Size, size: Int) {
-  require leads(@firsts, from, places, to), has_within(@by_name, [], from, size)
+  require leads(@book, from, places, to), has_within(@by_name, [], from, size)
   decreases places.size
   claim has_within(
     @by_name,
     [],
     to,
-    size + left_of(@firsts, places).size + right_of(@firsts, places).size,
+    size + left_of(@book, places).size + right_of(@book, places).size,
   )
 
   if places.size > 0 {
-    @bounds_routes(places[0].name, places[1..], to, size + width(@firsts, places[0]))
+    @bounds_routes(places[0].name, places[1..], to, size + width(@book, places[0]))
   }
 }
 
@@ -119,12 +119,12 @@ spec fn is_best_of(known: [Context], phrase: [u32], input: [u32]) -> Bool {
 
 proof fn Contexts.best_is_input(self, name: Size, phrase: [u32], input: [u32]) {
   require name < @by_name.size, is_best_of(@by_name[name], phrase, input)
-  claim is_input_for(@firsts, name, phrase, input)
+  claim is_input_for(@book, name, phrase, input)
 
-  start = @firsts.facts.grammar.start
+  start = @book.facts.grammar.start
   prove every route: Route {
-    if leads(@firsts, start, route.places, name) {
-      input.size <= routes.wrapped(@firsts, route.places, phrase).size
+    if leads(@book, start, route.places, name) {
+      input.size <= routes.wrapped(@book, route.places, phrase).size
     }
   } by {
     @bounds_routes(start, route.places, name, 0)

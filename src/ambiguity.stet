@@ -17,12 +17,12 @@ pub spec fn Ambiguity.has_two_trees(self, grammar: Grammar, tokens: [Str]) -> Bo
 // A name's node, and the node at which its trees part ways: itself, or a prefix of its one rule.
 type Fork { top: Id, name: Size, span: Span, at: Id }
 
-// Returns the shortest ambiguous span among the nodes in `used`, and the leftmost of those. `used`
-// comes from `Forest.used_by`, and one of its roots has to have at least two trees.
-pub fn shortest(grammar: Grammar, tokens: [Str], parses: Forest, used: [Id]) -> Ambiguity {
+// Returns the shortest ambiguous span among the reachable nodes, and the leftmost of those. They
+// come from `Forest.reachable_from`, and one of its roots has to have at least two trees.
+pub fn shortest(grammar: Grammar, tokens: [Str], parses: Forest, reachable: [Id]) -> Ambiguity {
   claim result.has_two_trees(grammar, tokens)
 
-  forks = used.filter_map(id => fork_of(parses, id))
+  forks = reachable.filter_map(id => fork_of(parses, id))
   fork = forks.min_by(each => (each.span.to - each.span.from, each.span.from, each.name))
     else panic("two parses part ways somewhere")
 

@@ -3,7 +3,7 @@ import ./notation
 
 fn Chart.count(self) -> Text {
   root = @root else return "0"
-  "{@forest.count_trees(@forest.used_by([root]))[root]}"
+  "{@forest.count_trees(@forest.reachable_from([root]))[root]}"
 }
 
 fn count_of(rules: Str, input: Str) -> Text {

@@ -5,6 +5,7 @@ import ./grammar { Place }
 import ./nesting { Route }
 import ./phrases { Phrasebook, Phrase, comes_before }
 import ./routes { is_input_for, is_open, leads, left_of, name_of, right_of }
+import ./usage
 
 // The tokens on each side of a name.
 pub data Context { left: Phrase, right: Phrase }
@@ -15,7 +16,7 @@ pub fn Context.fill(self, phrase: Phrase) -> Phrase { @left + phrase + @right }
 
 // Returns the first tokens that a used rule can have on each side of one of its names.
 pub fn within_rule(book: Phrasebook, place: Place) -> Context {
-  proved require book.facts.grammar.has_place(place), book.uses(place.rule)
+  proved require book.facts.grammar.has_place(place), usage.is_used(book.facts.grammar, place.rule)
   claim is_open(book, place)
   claim result.left == book.first(routes.front(book, place))
   claim result.right == book.first(routes.back(book, place))

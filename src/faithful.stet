@@ -92,11 +92,11 @@ pub spec fn Subject.awaits(self, heads: [Head], name: Size, at: Size) -> Bool {
 
 // The start name's trees can do without the rules that no valid input uses.
 pub spec fn Subject.keeps(self, rule: Size) -> Bool {
-  @scope is :every_span(_) or usage.is_in_a_tree(@grammar, rule)
+  @scope is :every_span(_) or usage.is_used(@grammar, rule)
 }
 
 spec fn Subject.keeps_all(self, rules: [Size]) -> Bool {
-  @scope is :every_span(_) or usage.are_in_trees(@grammar, rules)
+  @scope is :every_span(_) or usage.are_used(@grammar, rules)
 }
 
 pub spec fn Subject.lets_start(self, rule: Size, at: Size) -> Bool {

@@ -109,9 +109,9 @@ pub spec fn Forest.is_ordered(self, order: [Id]) -> Bool {
   }
 }
 
-// Returns the nodes that the roots' trees use. Each comes after the nodes that it's made of, except
+// Returns the nodes of the roots' trees. Each comes after the nodes that it's made of, except
 // for any that leads back to it.
-pub fn Forest.used_by(self, roots: [Id]) -> List<Id> {
+pub fn Forest.reachable_from(self, roots: [Id]) -> List<Id> {
   claim @is_ordered(result)
   claim every root in roots { result.has(root) }
 
@@ -202,8 +202,8 @@ pub spec fn Forest.has_numbers(self, counts: [Count], height: Int) -> Bool {
   }
 }
 
-// Counts the trees of each node in `order`, which comes from `used_by`, and returns the counts by
-// Id. Those of other nodes mean nothing.
+// Counts the trees of each node in `order`, which comes from `reachable_from`, and returns the
+// counts by Id. Those of other nodes mean nothing.
 pub fn Forest.count_trees(self, order: [Id]) -> List<Count> {
   proved require @is_ordered(order)
   claim @has_numbers(result, @nodes.size)

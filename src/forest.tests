@@ -8,7 +8,7 @@ fn forest_of(ways: [(Size, Id, Id)]) -> Forest {
   built
 }
 
-fn Forest.count_of(self, root: Id) -> Text { "{@count_trees(@used_by([root]))[root]}" }
+fn Forest.count_of(self, root: Id) -> Text { "{@count_trees(@reachable_from([root]))[root]}" }
 
 test "ways add up, and the parts of a way multiply" {
   built = forest_of([(1, 0, 0), (1, 0, 0), (2, 1, 0), (2, 0, 0), (3, 1, 2), (3, 2, 2)])
@@ -23,7 +23,7 @@ test "a count is exact beyond any machine word" {
 
 test "only the nodes that reach a cycle are infinite" {
   built = forest_of([(1, 0, 0), (2, 1, 0), (3, 2, 0), (2, 1, 3), (4, 0, 3), (5, 1, 1)])
-  counts = built.count_trees(built.used_by([Id(each(1..6)), 1, 2, 3, 4, 5]))
+  counts = built.count_trees(built.reachable_from([Id(each(1..6)), 1, 2, 3, 4, 5]))
   expect counts.map(each => "{each}") == ["1", "1", "infinite", "infinite", "infinite", "1"]
 }
 

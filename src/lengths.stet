@@ -58,7 +58,7 @@ pub fn derive(facts: Facts, max_length: Size) -> Derivations {
   proof builder.is_finished()
   proof subject_of(grammar, max_length).holds_only_used_rules(builder.forest)
   roots = builder.names[grammar.start]
-  counts = builder.forest.count_trees(builder.forest.used_by(roots.values()))
+  counts = builder.forest.count_trees(builder.forest.reachable_from(roots.values()))
   Derivations { grammar, max_length, forest: take builder.forest, roots, counts }
 }
 

@@ -8,7 +8,7 @@ import bitset { BitSet }
 import ./facts { Facts }
 import ./grammar { Grammar, Rule, Symbol }
 import ./meaning { Input }
-import ./usage { is_in_a_tree }
+import ./usage
 
 // The sets hold a code for each token of the grammar, and one for the end of the input.
 const end_code = 0

@@ -9,6 +9,7 @@ import ./facts { Facts }
 import ./grammar { Grammar, Place, Rule, Symbol }
 import ./meaning { Input }
 import ./nesting { Witness, yields }
+import ./usage
 
 // Some tokens, by their ranks.
 pub type Phrase = List<u32>
@@ -132,11 +133,15 @@ pub fn Phrasebook.spell(self, phrase: Phrase) -> List<Str> {
 // Returns the places in those of these rules that are used.
 pub fn Phrasebook.places_in(self, rules: [Size]) -> List<Place> {
   claim every place in result {
-    @facts.grammar.has_place(place) and @uses(place.rule) and rules.has(place.rule)
+    @facts.grammar.has_place(place)
+      and usage.is_used(@facts.grammar, place.rule)
+      and rules.has(place.rule)
   }
 
   claim every place: Place {
-    if @facts.grammar.has_place(place) and @uses(place.rule) and rules.has(place.rule) {
+    if @facts.grammar.has_place(place)
+        and usage.is_used(@facts.grammar, place.rule)
+        and rules.has(place.rule) {
       result.has(place)
     }
   }

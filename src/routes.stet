@@ -4,6 +4,7 @@ import ./grammar { Place, Symbol }
 import ./meaning { Input, extent }
 import ./nesting { Chain, Route, is_on_top, yields_under }
 import ./phrases { Phrasebook }
+import ./usage
 
 spec fn symbols_of(book: Phrasebook, rule: Size) -> [Symbol] {
   if rule < book.facts.grammar.rules.size { book.facts.grammar.rules[rule].symbols } else { [] }
@@ -25,7 +26,7 @@ pub spec fn back(book: Phrasebook, place: Place) -> [Symbol] {
 
 pub spec fn is_open(book: Phrasebook, place: Place) -> Bool {
   book.facts.grammar.has_place(place)
-    and book.uses(place.rule)
+    and usage.is_used(book.facts.grammar, place.rule)
     and book.knows(front(book, place))
     and book.knows(back(book, place))
 }
@@ -60,7 +61,7 @@ pub spec fn phrase_of(book: Phrasebook, chain: Chain) -> [u32] {
 
 // The chain starts with one of the name's rules, and all of its rules are used.
 pub spec fn is_usable(book: Phrasebook, name: Size, chain: Chain) -> Bool {
-  book.uses(chain.last)
+  usage.is_used(book.facts.grammar, chain.last)
     and book.knows(symbols_of(book, chain.last))
     and leads(book, name, chain.places, name_of(book, chain.last))
 }
@@ -133,7 +134,7 @@ pub proof fn phrase_is_shortest(
 
   require Input.anything.covers(grammar, [:name(name)], rules, from, to)
   require is_on_top(grammar, chain.places, chain.last, rules),
-    every rule in rules { book.uses(rule) }
+    every rule in rules { usage.is_used(book.facts.grammar, rule) }
   decreases chain.places.size
 
   claim is_usable(book, name, chain), phrase_of(book, chain).size <= to - from

@@ -48,8 +48,8 @@ pub fn count_all(plan: Plan, tokens: [Str]) -> Table {
     if node.label is :name(_) { roots.push(Id(id)) }
   }
 
-  used = trees.used_by(roots)
-  counts = trees.count_trees(used)
+  reachable = trees.reachable_from(roots)
+  counts = trees.count_trees(reachable)
   var rows = List<Row>()
   for id, node in trees.nodes {
     invariant lists_names(trees, rows, id)
@@ -60,5 +60,5 @@ pub fn count_all(plan: Plan, tokens: [Str]) -> Table {
   rows.sort_by(row => (row.span.to - row.span.from, row.span.from, row.name))
   proof names_give_exact_rows(plan, tokens, trees, rows)
   if rows.all(row => row.count.is_one()) { return Table { rows, shortest: none } }
-  Table { rows, shortest: ambiguity.shortest(plan.facts.grammar, tokens, trees, used) }
+  Table { rows, shortest: ambiguity.shortest(plan.facts.grammar, tokens, trees, reachable) }
 }

@@ -16,28 +16,26 @@ pub spec fn can_use(grammar: Grammar, symbols: [Symbol], rule: Size) -> Bool {
   }
 }
 
-// Some valid input's tree has the rule.
-pub spec fn is_in_a_tree(grammar: Grammar, rule: Size) -> Bool {
+// A rule is used if some valid input's tree has it. `Facts.is_used` holds the answer for each rule.
+pub spec fn is_used(grammar: Grammar, rule: Size) -> Bool {
   can_use(grammar, [:name(grammar.start)], rule)
 }
 
-pub spec fn are_in_trees(grammar: Grammar, rules: [Size]) -> Bool {
-  every rule in rules { is_in_a_tree(grammar, rule) }
+pub spec fn are_used(grammar: Grammar, rules: [Size]) -> Bool {
+  every rule in rules { is_used(grammar, rule) }
 }
 
 // No part of the forest belongs to a rule that no valid input uses.
 pub spec fn has_only_used_rules(grammar: Grammar, trees: Forest) -> Bool {
   every node in trees.nodes {
-    if node.label is :prefix(rule, _) { is_in_a_tree(grammar, rule) }
+    if node.label is :prefix(rule, _) { is_used(grammar, rule) }
   }
 }
 
-// `is_used` says which rules are in some valid input's tree.
-pub spec fn is_exact(grammar: Grammar, is_used: [Bool]) -> Bool {
-  is_used.size == grammar.rules.size and every rule: Size {
-    if rule < is_used.size {
-      is_used[rule] == can_use(grammar, [:name(grammar.start)], rule)
-    }
+// `answers` says of each rule whether it's used.
+pub spec fn is_exact(grammar: Grammar, answers: [Bool]) -> Bool {
+  answers.size == grammar.rules.size and every rule: Size {
+    is_used(grammar, rule) == (rule < answers.size and answers[rule])
   }
 }
 

@@ -63,12 +63,12 @@ pub fn of(plan: Plan, tokens: [Str]) -> Verdict {
   }
 
   // A span that no whole parse uses doesn't make the input ambiguous.
-  used = parsed.forest.used_by([root])
-  counts = parsed.forest.count_trees(used)
+  reachable = parsed.forest.reachable_from([root])
+  counts = parsed.forest.count_trees(reachable)
   proof plan.whole(tokens).count_is_exact(parsed.forest, root, parses, counts[root])
   if counts[root].is_one() { return :one_parse }
 
-  shortest = ambiguity.shortest(plan.facts.grammar, tokens, parsed.forest, used)
+  shortest = ambiguity.shortest(plan.facts.grammar, tokens, parsed.forest, reachable)
   match counts[root] {
     :finite(count) => :ambiguous(count, shortest)
     :infinite => :infinite(cycle.find(parsed.forest, counts, root), shortest)

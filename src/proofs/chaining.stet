@@ -146,7 +146,7 @@ proof fn tree_is_matched(
     input.size <= found.to and chain.is_tried_by(grammar, book.spelled(input))
   }
 
-  usage.uses_whole_tree(grammar, book.facts.is_used, found)
+  usage.uses_every_rule(grammar, :anything, found.rules, found.to)
   routes.phrase_is_shortest(book, grammar.start, below(route, chain), found.rules, 0, found.to)
   route_joins_chain(book, route, chain)
   (name, phrase) = (top_name(book, chain), phrase_of(book, chain))

@@ -52,7 +52,7 @@ spec fn has_starts(grammar: Grammar, added: SpecSet<Entry>, count: Int) -> Bool 
     if entry.label is :prefix(rule, 0) {
       is_start = entry.span == Span { from: 0, to: 0 }
         and entry.way == Way { left: leaf, right: leaf }
-      added.has(entry) == (is_start and rule < count and usage.is_in_a_tree(grammar, rule))
+      added.has(entry) == (is_start and rule < count and usage.is_used(grammar, rule))
     }
   }
 }

@@ -53,7 +53,7 @@ pub spec fn Lookahead.is_settled(self, grammar: Grammar) -> Bool {
   opaque
 
   has_code(@sets.follows, grammar.start, end_code) and every at, rule in grammar.rules {
-    if is_in_a_tree(grammar, Size(at)) {
+    if usage.is_used(grammar, Size(at)) {
       @sets.has_applied(rule) and every code: Size? {
         if @sets.may_begin(rule.symbols, code, has_code(@sets.follows, rule.name, code)) {
           has_code(@starts, at, code)
@@ -64,7 +64,7 @@ pub spec fn Lookahead.is_settled(self, grammar: Grammar) -> Bool {
 }
 
 pub spec fn is_used_for(grammar: Grammar, name: Size, rule: Size) -> Bool {
-  grammar.rules.get(rule)?.name == name and is_in_a_tree(grammar, rule)
+  grammar.rules.get(rule)?.name == name and usage.is_used(grammar, rule)
 }
 
 spec fn rules_in(groups: [Group]) -> [Size] { groups.flat_map(group => group.rules) }
@@ -138,7 +138,7 @@ proof fn Lookahead.foresees(
 ) {
   require @is_settled(grammar), from < to or may_follow
   require input.covers(grammar, symbols, rules, from, to), agrees_at(input, tokens, from)
-  require usage.are_in_trees(grammar, rules)
+  require usage.are_used(grammar, rules)
   decreases rules.size
   claim @sets.may_begin(symbols, @code_at(tokens, from), may_follow)
 
@@ -169,7 +169,7 @@ pub proof fn Lookahead.allows_rest(
   to: Int,
 ) {
   require @is_settled(grammar), at < grammar.rules.size
-  require is_in_a_tree(grammar, at), usage.are_in_trees(grammar, rules)
+  require usage.is_used(grammar, at), usage.are_used(grammar, rules)
 
   spec rule = grammar.rules[at]
 

@@ -27,10 +27,6 @@ pub spec fn Phrasebook.first(self, symbols: [Symbol]) -> [u32] { joined(@by_symb
 
 pub spec fn Phrasebook.spelled(self, phrase: [u32]) -> [Str] { spelled(@tokens, phrase) }
 
-pub spec fn Phrasebook.uses(self, rule: Size) -> Bool {
-  rule < @facts.is_used.size and @facts.is_used[rule]
-}
-
 spec fn are_derived(grammar: Grammar, tokens: [Text], by_symbol: Map<Symbol, Phrase>) -> Bool {
   every symbol: Symbol {
     if by_symbol.get(symbol) is some(phrase) { yields(grammar, [symbol], spelled(tokens, phrase)) }
@@ -155,7 +151,7 @@ pub proof fn Phrasebook.first_is_derived(self, symbols: [Symbol]) {
 
 proof fn Phrasebook.bounds_trees(self, symbols: [Symbol], rules: [Size], from: Int, to: Int) {
   require Input.anything.covers(@facts.grammar, symbols, rules, from, to)
-  require every rule in rules { @uses(rule) }
+  require every rule in rules { usage.is_used(@facts.grammar, rule) }
   require every symbol in symbols { has_token(@by_symbol, symbol) }
   decreases (rules.size, symbols.size)
   claim @knows(symbols), @first(symbols).size <= to - from
@@ -186,7 +182,7 @@ pub proof fn Phrasebook.first_is_shortest(
   spec symbols = @facts.grammar.rules[rule].symbols[start..end]
 
   require Input.anything.covers(@facts.grammar, symbols, rules, from, to)
-  require every each in rules { @uses(each) }
+  require every each in rules { usage.is_used(@facts.grammar, each) }
 
   claim @knows(symbols), @first(symbols).size <= to - from
 

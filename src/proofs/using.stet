@@ -160,14 +160,6 @@ proof fn closed_names_are_exact(grammar: Grammar, is_reached: [Bool]) {
   }
 }
 
-pub proof fn uses_whole_tree(grammar: Grammar, is_used: [Bool], found: Derivation) {
-  require is_exact(grammar, is_used)
-  require Input.anything.covers(grammar, [:name(grammar.start)], found.rules, 0, found.to)
-  claim every rule in found.rules { rule < is_used.size and is_used[rule] }
-
-  has_only_rules(grammar, [:name(grammar.start)], found.rules, 0, found.to)
-}
-
 proof fn has_only_rules(grammar: Grammar, symbols: [Symbol], rules: [Size], from: Int, to: Int) {
   require Input.anything.covers(grammar, symbols, rules, from, to)
   decreases (rules.size, symbols.size)
@@ -190,7 +182,7 @@ pub spec fn is_finishable(grammar: Grammar, rule: Size) -> Bool {
 }
 
 pub proof fn used_rule_is_finishable(grammar: Grammar, rule: Size) {
-  require is_in_a_tree(grammar, rule)
+  require is_used(grammar, rule)
   claim is_finishable(grammar, rule)
 
   start: [Symbol] = [:name(grammar.start)]
@@ -206,7 +198,7 @@ pub proof fn used_rule_is_finishable(grammar: Grammar, rule: Size) {
 // A tree of the start name, for any input, only has rules that are used.
 pub proof fn uses_every_rule(grammar: Grammar, input: Input, rules: [Size], to: Int) {
   require input.covers(grammar, [:name(grammar.start)], rules, 0, to)
-  claim are_in_trees(grammar, rules)
+  claim are_used(grammar, rules)
 
   input.moves(:anything, grammar, [:name(grammar.start)], rules, 0, to, 0)
 }

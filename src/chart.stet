@@ -51,7 +51,7 @@ pub fn parse(plan: Plan, tokens: [Str]) -> Chart {
   claim meaning.is_progress(plan.facts.grammar, tokens, result.progress)
 
   start = plan.facts.grammar.start
-  var parser = Parser.new(plan, tokens)
+  var parser = Parser.new(plan, tokens, :whole)
   parser.predict(start)
   loop {
     invariant parser.position <= tokens.size
@@ -78,7 +78,7 @@ pub fn parse_every_span(plan: Plan, tokens: [Str]) -> Forest {
   claim plan.every_span(tokens).is_held_by(result)
   claim every node in result.nodes { node.span.from <= node.span.to <= tokens.size }
 
-  var parser = Parser.new(plan, tokens, keeps_dead_ends: true)
+  var parser = Parser.new(plan, tokens, :every_span)
   loop {
     invariant parser.is_up_to(parser.visited), parser.has_started_before(parser.position, 0)
 
@@ -97,14 +97,21 @@ pub fn parse_every_span(plan: Plan, tokens: [Str]) -> Forest {
   take parser.forest
 }
 
+// What the parser is looking for.
+type Mode =
+  // The parses of all the tokens. It leaves out unused rules, and what the next token rules out.
+  | whole
+  // Every name's trees over every span, for spans. It leaves out nothing, not even unused rules.
+  | every_span
+
 // A node that covers the first `matched` symbols of a rule, starting at `from`.
 type Item { id: Id, rule: Size, matched: Size, from: Size }
 
 type Parser {
   plan: read Plan,
   tokens: [Str],
-  keeps_dead_ends: Bool,  // Whether to keep what the next token shows to be useless.
-  next_code: Size?,       // The lookahead's code for what's at this position.
+  mode: Mode,
+  next_code: Size?,  // The lookahead's code for what's at this position.
   forest: Forest = Forest.new(),
   position: Size = 0,
   visited: Size = 0,  // How many of the forest's nodes have been visited.
@@ -114,7 +121,7 @@ type Parser {
   // have been started there.
   waiting: Map<(Size, Size), List<Item>> = Map(),
 
-  // The nodes of the names that match nothing at this position.
+  // By name, its node over no tokens at this position, if it has an empty tree.
   empty_names: Map<Size, Id> = Map(),
 
   // The items that need the token at this position next.
@@ -122,10 +129,10 @@ type Parser {
 }
   claim @next_code == @plan.lookahead.code_at(@tokens, @position)
   claim @visited == @seen.size, faithful.is_visited(@forest, @seen, @position)
-  claim @keeps_dead_ends or faithful.starts_only_awaited(@plan.facts.grammar, @forest)
+  claim @mode == :every_span or faithful.starts_only_awaited(@plan.facts.grammar, @forest)
 
-fn Parser.new(plan: Plan, tokens: [Str], keeps_dead_ends: Bool = false) -> Parser {
-  Parser { plan, tokens, keeps_dead_ends, next_code: plan.lookahead.code(tokens.first()) }
+fn Parser.new(plan: Plan, tokens: [Str], mode: Mode) -> Parser {
+  Parser { plan, tokens, mode, next_code: plan.lookahead.code(tokens.first()) }
 }
 
 // An item and a name are joined when the later of the two is visited, so no way is added twice.
@@ -172,7 +179,7 @@ fn Parser.visit_item(edit self, item: Item) {
 
   rule = @plan.facts.grammar.rules[item.rule]
   match rule.symbols.get(item.matched) {
-    none => if @keeps_dead_ends or @plan.lookahead.can_follow(rule.name, @next_code) {
+    none => if @mode == :every_span or @plan.lookahead.can_follow(rule.name, @next_code) {
       span = Span { from: item.from, to: @position }
       @forest.add(:name(rule.name), span, Way { left: item.id, right: leaf })
     }
@@ -188,7 +195,7 @@ fn Parser.visit_item(edit self, item: Item) {
 // Starts the name's rules at this position, unless that's been done.
 fn Parser.predict(edit self, name: Size) {
   proved require has_starts(@subject(), @forest.added, @waiting)
-  proved require @keeps_dead_ends
+  proved require @mode == :every_span
     or faithful.is_awaited(@plan.facts.grammar, @forest, @forest.nodes.size, name, @position)
   claim has_starts(@subject(), @forest.added, @waiting),
     has_same_joins(old @forest.added, @forest.added)
@@ -198,7 +205,7 @@ fn Parser.predict(edit self, name: Size) {
   if @waiting.has((@position, name)) { return }
   @waiting[(@position, name)] = []
   span = Span { from: @position, to: @position }
-  rules = if @keeps_dead_ends {
+  rules = if @mode == :every_span {
     copy @plan.facts.rules_by_name[name]
   } else {
     @plan.lookahead.rules_to_start(proof_only(@plan.facts.grammar), name, @next_code)

@@ -31,7 +31,8 @@ python3 -c 'print("( " * 100000 + ") " * 100000)' > sample
 run 1 count nests sample
 expect_line "line 1: 2 parses"
 
-# The parser gets 100,000 levels past the token that's to blame, which is as deep itself.
+# The token to blame is 100,000 levels deep. The parser has to stop there, since its rule can't be
+# finished, though the next 100,000 tokens would fit that rule.
 echo 's -> "(" s ")" | "n" | "[" s never  never -> never' > unfinished
 python3 -c 'print("( " * 100000 + "[ " + "( " * 100000)' > sample
 run 3 count unfinished sample

@@ -4,7 +4,7 @@ part of chart
 type Waiting = Map<(Size, Size), List<Item>>
 
 spec fn Parser.subject(self) -> Subject {
-  if @keeps_dead_ends { @plan.every_span(@tokens) } else { @plan.whole(@tokens) }
+  if @mode == :every_span { @plan.every_span(@tokens) } else { @plan.whole(@tokens) }
 }
 
 // The parser has done all that its first `count` nodes call for, and nothing else.
@@ -161,7 +161,7 @@ spec fn Parser.has_started_before(self, position: Int, count: Int) -> Bool {
 
 proof fn Parser.is_finished(self) {
   require @is_up_to(@visited), @visited == @forest.nodes.size
-  require if @keeps_dead_ends {
+  require if @mode == :every_span {
     @position == @tokens.size and @has_started_before(@position + 1, 0)
   } else {
     @scanned.size == 0 and @waiting.has((0, @plan.facts.grammar.start))

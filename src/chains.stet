@@ -82,18 +82,14 @@ fn single_rules(book: Phrasebook) -> Level {
   level
 }
 
-// Puts each of the level's chains in each place that it fits.
+// Puts each of the level's chains in each place that it fits. Only the claims read `depth`, to say
+// which chains each level has.
 fn one_deeper(book: Phrasebook, level: Level, depth: ProofOnly<Size>) -> Level {
   proved require depth > 0, is_level(book, level, depth)
   claim is_level(book, result, depth + 1)
 
   var deeper = List.filled(book.facts.grammar.names.size, Set<Phrase>())
-  rules = List<Size>.filled_by(book.facts.grammar.rules.size, rule => rule)
-  prove every rule: Size {
-    rule >= rules.size or (rules[rule] == rule and rules.has(rule))
-  }
-
-  places = book.places_in(rules)
+  places = book.facts.used_places()
   for done, place in places {
     invariant every earlier in places[..done] { has_filled(book, level, deeper, earlier) }
 

@@ -62,7 +62,7 @@ fn pass_on(book: Phrasebook, rules: [Size], outer: Context, edit offers: Heap<Of
     }
   }
 
-  places = book.places_in(rules)
+  places = book.facts.used_places_in(rules)
   for done, place in places {
     invariant every earlier in places[..done] {
       is_passed_to(book, [], offers.items(), outer, earlier)

@@ -1,6 +1,6 @@
 // What's known about a grammar. It's worked out once, when the grammar is loaded, and everything
 // else asks here. What only parsing needs is in `chart.Plan`, so that lengths doesn't pay for it.
-import ./grammar { Grammar }
+import ./grammar { Grammar, Place }
 import ./matching
 import ./usage
 
@@ -24,3 +24,29 @@ pub fn Facts.new(take grammar: Grammar) -> Facts {
 
 // Returns false if the start name matches nothing.
 pub fn Facts.has_valid_input(self) -> Bool { @matches[@grammar.start] }
+
+pub spec fn Facts.is_used_place(self, place: Place) -> Bool {
+  @grammar.has_place(place) and usage.is_used(@grammar, place.rule)
+}
+
+// Returns the places in those of these rules that are used.
+pub fn Facts.used_places_in(self, rules: [Size]) -> List<Place> {
+  claim every place in result { @is_used_place(place) and rules.has(place.rule) }
+  claim every place: Place {
+    if @is_used_place(place) and rules.has(place.rule) { result.has(place) }
+  }
+
+  var places = List<Place>()
+  for rule in rules {
+    if @is_used[rule] { places.append(@grammar.places_in(rule)) }
+  }
+
+  places
+}
+
+// Returns the places in all the rules that are used.
+pub fn Facts.used_places(self) -> List<Place> {
+  claim every place: Place { result.has(place) == @is_used_place(place) }
+
+  @rules_by_name.flat_map(rules => @used_places_in(rules))
+}

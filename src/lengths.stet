@@ -173,7 +173,9 @@ fn Builder.next_length(edit self) {
   }
 }
 
-// Extends each item that needs this name by the name's node that makes up the new length.
+// Extends each item that needs this name by the name's node that makes up the new length. Only the
+// claims read `done`, the names that have had their turn. With it they say which ways the forest
+// has so far, which `next_length` needs to show that it adds each way exactly once.
 fn Builder.join_shorter(edit self, name: Size, done: ProofOnly<List<Size>>) {
   proved require @has_joined_names(done), not done.has(name)
   claim @has_joined_names(done + [name])

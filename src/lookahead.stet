@@ -74,7 +74,9 @@ fn Group.new(rules: [Size], starts: [BitSet]) -> Group {
 // none.
 pub fn Lookahead.code(self, next: Str?) -> Size? { @sets.codes.get(next else return end_code) }
 
-// Returns the name's rules that are used and can start here, in the grammar's order.
+// Returns the name's rules that are used and can start here, in the grammar's order. Only the
+// claims read `grammar`, to say which rules those are. `Parser.predict` needs that to show that it
+// starts every rule that a parse could use, and none twice.
 pub fn Lookahead.rules_to_start(
   self,
   grammar: ProofOnly<Grammar>,

@@ -29,7 +29,8 @@ pub data Lengths {
   up_to: Size,  // the longest length to count, in tokens
 }
 
-// A run of no inputs, or of no chains, would check nothing.
+// A run of no inputs, or of no chains, would check nothing. The top is that of Size, since a depth
+// is passed on as one. With `Size where it >= 1`, the help and the refusals would say "at least 0".
 pub type Positive = Int where 1 <= it <= 1 << 56
 
 pub data Generate {

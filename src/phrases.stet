@@ -6,7 +6,7 @@
 part proofs/offering
 
 import ./facts { Facts }
-import ./grammar { Grammar, Place, Rule, Symbol }
+import ./grammar { Grammar, Rule, Symbol }
 import ./meaning { Input }
 import ./nesting { Witness, yields }
 import ./usage
@@ -128,28 +128,4 @@ pub fn Phrasebook.spell(self, phrase: Phrase) -> List<Str> {
   claim result == @spelled(phrase)
 
   phrase.map(rank => @tokens[rank][..])
-}
-
-// Returns the places in those of these rules that are used.
-pub fn Phrasebook.places_in(self, rules: [Size]) -> List<Place> {
-  claim every place in result {
-    @facts.grammar.has_place(place)
-      and usage.is_used(@facts.grammar, place.rule)
-      and rules.has(place.rule)
-  }
-
-  claim every place: Place {
-    if @facts.grammar.has_place(place)
-        and usage.is_used(@facts.grammar, place.rule)
-        and rules.has(place.rule) {
-      result.has(place)
-    }
-  }
-
-  var places = List<Place>()
-  for rule in rules {
-    if @facts.is_used[rule] { places.append(@facts.grammar.places_in(rule)) }
-  }
-
-  places
 }

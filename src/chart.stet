@@ -1,6 +1,7 @@
 // Finds every parse of some tokens by Earley's algorithm, which takes any context-free grammar.
 part proofs/parsing
 
+import ./agenda { Agenda, Item, has_advanced, lists_scanned }
 import ./facts { Facts }
 import ./faithful { Head, Subject }
 import ./forest { Entry, Forest, Id, Label, Span, Way, leaf }
@@ -54,23 +55,23 @@ pub fn parse(plan: Plan, tokens: [Str]) -> Chart {
   var parser = Parser.new(plan, tokens, :whole)
   parser.predict(start)
   loop {
-    invariant parser.position <= tokens.size
+    invariant parser.agenda.position <= tokens.size
 
     parser.visit_new_nodes()
-    if parser.scanned.is_empty() { break }
+    if parser.agenda.scanned.is_empty() { break }
     parser.next_position()
   }
 
   proof parser.is_finished()
-  proof subject.holds_only_used_rules(parser.forest)
+  trees = parser.agenda.into_forest()
+  proof subject.holds_only_used_rules(trees)
   whole = Span { from: 0, to: tokens.size }
-  root =
-    parser.forest.nodes.find_last_where(node => node.label == :name(start) and node.span == whole)
+  root = trees.nodes.find_last_where(node => node.label == :name(start) and node.span == whole)
 
   // Only used rules are started, and only where they're needed, so any node begins a valid input.
-  progress = parser.forest.nodes[parser.forest.nodes.size - 1].span.to
-  proof subject.last_node_is_progress(parser.forest, tokens)
-  Chart { root: root.map(at => Id(at)), progress, forest: take parser.forest }
+  progress = trees.nodes[trees.nodes.size - 1].span.to
+  proof subject.last_node_is_progress(trees, tokens)
+  Chart { root: root.map(at => Id(at)), progress, forest: trees }
 }
 
 // Returns a forest with a node for each name over each span that it matches.
@@ -80,21 +81,23 @@ pub fn parse_every_span(plan: Plan, tokens: [Str]) -> Forest {
 
   var parser = Parser.new(plan, tokens, :every_span)
   loop {
-    invariant parser.is_up_to(parser.visited), parser.has_started_before(parser.position, 0)
+    invariant parser.is_up_to(parser.agenda.visited),
+      parser.has_started_before(parser.agenda.position, 0)
 
     for name in 0..plan.facts.grammar.names.size {
-      invariant parser.is_up_to(parser.visited), parser.has_started_before(parser.position, name)
+      invariant parser.is_up_to(parser.agenda.visited),
+        parser.has_started_before(parser.agenda.position, name)
 
       parser.predict(name)
     }
 
     parser.visit_new_nodes()
-    if parser.position == tokens.size { break }
+    if parser.agenda.position == tokens.size { break }
     parser.next_position()
   }
 
   proof parser.is_finished()
-  take parser.forest
+  parser.agenda.into_forest()
 }
 
 // What the parser is looking for.
@@ -104,18 +107,13 @@ type Mode =
   // Every name's trees over every span, for spans. It leaves out nothing, not even unused rules.
   | every_span
 
-// A node that covers the first `matched` symbols of a rule, starting at `from`.
-type Item { id: Id, rule: Size, matched: Size, from: Size }
-
+// agenda.stet says how this differs from the builder in lengths.stet.
 type Parser {
   plan: read Plan,
   tokens: [Str],
   mode: Mode,
   next_code: Size?,  // The lookahead's code for what's at this position.
-  forest: Forest = Forest.new(),
-  position: Size = 0,
-  visited: Size = 0,  // How many of the forest's nodes have been visited.
-  seen: ProofOnly<List<Head>> = proof_only([]),  // Their labels and spans.
+  agenda: Agenda = Agenda(),
 
   // By position and name, the items that need that name next. A name has an entry once its rules
   // have been started there.
@@ -123,13 +121,9 @@ type Parser {
 
   // By name, its node over no tokens at this position, if it has an empty tree.
   empty_names: Map<Size, Id> = Map(),
-
-  // The items that need the token at this position next.
-  scanned: List<Item> = [],
 }
-  claim @next_code == @plan.lookahead.code_at(@tokens, @position)
-  claim @visited == @seen.size, faithful.is_visited(@forest, @seen, @position)
-  claim @mode == :every_span or faithful.starts_only_awaited(@plan.facts.grammar, @forest)
+  claim @next_code == @plan.lookahead.code_at(@tokens, @agenda.position)
+  claim @mode == :every_span or faithful.starts_only_awaited(@plan.facts.grammar, @agenda.forest)
 
 fn Parser.new(plan: Plan, tokens: [Str], mode: Mode) -> Parser {
   Parser { plan, tokens, mode, next_code: plan.lookahead.code(tokens.first()) }
@@ -137,17 +131,15 @@ fn Parser.new(plan: Plan, tokens: [Str], mode: Mode) -> Parser {
 
 // An item and a name are joined when the later of the two is visited, so no way is added twice.
 fn Parser.visit_new_nodes(edit self) {
-  proved require @is_up_to(@visited)
-  claim @is_up_to(@visited), @visited == @forest.nodes.size, keeps_starts(old @waiting, @waiting)
+  proved require @is_up_to(@agenda.visited)
+  claim @is_up_to(@agenda.visited), @agenda.is_done(), keeps_starts(old @waiting, @waiting)
 
-  while @visited < @forest.nodes.size {
-    invariant @is_up_to(@visited), keeps_starts(old @waiting, @waiting)
+  while not @agenda.is_done() {
+    invariant @is_up_to(@agenda.visited), keeps_starts(old @waiting, @waiting)
 
-    id = Id(@visited)
-    from = @forest.nodes[id].span.from
-    @visited += 1
-    @seen = proof_only(@seen + [faithful.heads_of(@forest)[id]])
-    match @forest.nodes[id].label {
+    id = @agenda.visit_next()
+    from = @agenda.forest.nodes[id].span.from
+    match @agenda.forest.nodes[id].label {
       :leaf => {}
       :name(name) => @visit_name(id, name, from)
       :prefix(rule, matched) => @visit_item(Item { id, rule, matched, from })
@@ -157,54 +149,54 @@ fn Parser.visit_new_nodes(edit self) {
 
 fn Parser.visit_name(edit self, id: Id, name: Size, from: Size) {
   proved require @is_visiting(id, :name(name), from)
-  claim @is_up_to(@visited)
+  claim @is_up_to(@agenda.visited)
 
-  if from == @position { @empty_names[name] = id }
+  if from == @agenda.position { @empty_names[name] = id }
   for at in 0..@waiting[(from, name)].size {
     invariant has_advanced(
-      old @forest.added,
-      @forest.added,
+      old @agenda.forest.added,
+      @agenda.forest.added,
       @waiting[(from, name)][..at],
       id,
-      @position,
+      @agenda.position,
     )
 
-    @advance(@waiting[(from, name)][at], id)
+    @agenda.advance(@waiting[(from, name)][at], id)
   }
 }
 
 fn Parser.visit_item(edit self, item: Item) {
   proved require @is_visiting(item.id, :prefix(item.rule, item.matched), item.from)
-  claim @is_up_to(@visited), keeps_starts(old @waiting, @waiting)
+  claim @is_up_to(@agenda.visited), keeps_starts(old @waiting, @waiting)
 
   rule = @plan.facts.grammar.rules[item.rule]
   match rule.symbols.get(item.matched) {
     none => if @mode == :every_span or @plan.lookahead.can_follow(rule.name, @next_code) {
-      span = Span { from: item.from, to: @position }
-      @forest.add(:name(rule.name), span, Way { left: item.id, right: leaf })
+      @agenda.add(:name(rule.name), item.from, Way { left: item.id, right: leaf })
     }
-    some(:token(token)) => if @tokens.get(@position) == token { @scanned.push(item) }
+    some(:token(token)) => if @tokens.get(@agenda.position) == token { @agenda.scan(item) }
     some(:name(name)) => {
       @predict(name)
-      @waiting[(@position, name)].push(item)
-      if @empty_names.get(name) is some(empty) { @advance(item, empty) }
+      @waiting[(@agenda.position, name)].push(item)
+      if @empty_names.get(name) is some(empty) { @agenda.advance(item, empty) }
     }
   }
 }
 
 // Starts the name's rules at this position, unless that's been done.
 fn Parser.predict(edit self, name: Size) {
-  proved require has_starts(@subject(), @forest.added, @waiting)
+  proved require has_starts(@subject(), @agenda.forest.added, @waiting)
   proved require @mode == :every_span
-    or faithful.is_awaited(@plan.facts.grammar, @forest, @forest.nodes.size, name, @position)
-  claim has_starts(@subject(), @forest.added, @waiting),
-    has_same_joins(old @forest.added, @forest.added)
-  claim @waiting.has((@position, name)), keeps_starts(old @waiting, @waiting)
+    or faithful.is_awaited(
+      @plan.facts.grammar, @agenda.forest, @agenda.forest.nodes.size, name, @agenda.position,
+    )
+  claim has_starts(@subject(), @agenda.forest.added, @waiting),
+    has_same_joins(old @agenda.forest.added, @agenda.forest.added)
+  claim @waiting.has((@agenda.position, name)), keeps_starts(old @waiting, @waiting)
   claim every key: (Size, Size) { items_at(@waiting, key) == items_at(old @waiting, key) }
 
-  if @waiting.has((@position, name)) { return }
-  @waiting[(@position, name)] = []
-  span = Span { from: @position, to: @position }
+  if @waiting.has((@agenda.position, name)) { return }
+  @waiting[(@agenda.position, name)] = []
   rules = if @mode == :every_span {
     copy @plan.facts.rules_by_name[name]
   } else {
@@ -212,44 +204,23 @@ fn Parser.predict(edit self, name: Size) {
   }
 
   for done, rule in rules {
-    invariant has_started(@subject(), old @forest.added, @forest.added, rules[..done], @position)
+    invariant has_started(
+      @subject(),
+      old @agenda.forest.added,
+      @agenda.forest.added,
+      rules[..done],
+      @agenda.position,
+    )
 
-    @forest.add(:prefix(rule, 0), span, Way { left: leaf, right: leaf })
+    @agenda.add(:prefix(rule, 0), @agenda.position, Way { left: leaf, right: leaf })
   }
-}
-
-// Extends the item by its next symbol, which ends at this position and has the node `last`.
-fn Parser.advance(edit self, item: Item, last: Id) {
-  proved require item.from <= @position
-  proved require every entry: Entry {
-    not (@forest.added.has(entry) and item.leads_to(entry, last, @position))
-  }
-
-  claim every entry: Entry {
-    @forest.added.has(entry)
-      == ((old @forest.added).has(entry) or item.leads_to(entry, last, @position))
-  }
-
-  span = Span { from: item.from, to: @position }
-  @forest.add(:prefix(item.rule, item.matched + 1), span, Way { left: item.id, right: last })
 }
 
 fn Parser.next_position(edit self) {
-  proved require @is_up_to(@visited), @visited == @forest.nodes.size
-  claim @is_up_to(@visited), @position == old @position + 1
+  proved require @is_up_to(@agenda.visited), @agenda.is_done()
+  claim @is_up_to(@agenda.visited), @agenda.position == old @agenda.position + 1
 
-  @position += 1
-  @next_code = @plan.lookahead.code(@tokens.get(@position))
+  @agenda.next_position()
+  @next_code = @plan.lookahead.code(@tokens.get(@agenda.position))
   @empty_names.clear()
-  for done, item in replace(edit @scanned, []) {
-    invariant has_advanced(
-      old @forest.added,
-      @forest.added,
-      (old @scanned)[..done],
-      leaf,
-      @position,
-    )
-
-    @advance(item, leaf)
-  }
 }

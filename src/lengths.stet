@@ -3,6 +3,7 @@
 part proofs/deriving
 
 import big { Nat }
+import ./agenda { Agenda, Item, has_advanced, lists_scanned }
 import ./count { Count }
 import ./cycle
 import ./draw
@@ -36,30 +37,32 @@ pub fn derive(facts: Facts, max_length: Size) -> Derivations {
   var builder = Builder {
     grammar,
     names: List.filled(grammar.names.size, Map<Size, Id>()),
-    waiting: List.filled(grammar.names.size, List<Item>()),
+    waiting: List.filled(grammar.names.size, List<Waiter>()),
   }
 
   for rule in 0..grammar.rules.size {
-    invariant has_starts(grammar, builder.forest.added, rule), has_only_starts(builder.forest.added)
+    invariant has_starts(grammar, builder.agenda.forest.added, rule),
+      has_only_starts(builder.agenda.forest.added)
 
     if facts.is_used[rule] {
-      builder.add(:prefix(rule, 0), Way { left: leaf, right: leaf })
+      builder.agenda.add(:prefix(rule, 0), 0, Way { left: leaf, right: leaf })
     }
   }
 
   builder.visit_new_nodes()
   for length in 0..max_length {
-    invariant builder.length == length, builder.is_caught_up()
+    invariant builder.agenda.position == length, builder.is_caught_up()
 
     builder.next_length()
     builder.visit_new_nodes()
   }
 
   proof builder.is_finished()
-  proof subject_of(grammar, max_length).holds_only_used_rules(builder.forest)
+  proof subject_of(grammar, max_length).holds_only_used_rules(builder.agenda.forest)
   roots = builder.names[grammar.start]
-  counts = builder.forest.count_trees(builder.forest.reachable_from(roots.values()))
-  Derivations { grammar, max_length, forest: take builder.forest, roots, counts }
+  trees = builder.agenda.into_forest()
+  counts = trees.count_trees(trees.reachable_from(roots.values()))
+  Derivations { grammar, max_length, forest: trees, roots, counts }
 }
 
 // Returns how many derivations have exactly this many tokens. An ambiguous input has several.
@@ -126,43 +129,33 @@ pub fn Derivations.endless_input(self, length: Size) -> List<Text> {
   tree.tokens_of(@grammar, cycle.tree_through(@forest, @counts, @roots[length]))
 }
 
-// A node that covers the first `matched` symbols of a rule with `length` tokens.
-type Item { id: Id, rule: Size, matched: Size, length: Size }
+// Every item starts at 0, so it's kept with its length, which says what a name has to add to it.
+type Waiter { item: Item, length: Size }
 
+// The agenda's position is the length that has been reached. agenda.stet says how this differs from
+// the parser.
 type Builder {
   grammar: read Grammar,
-  forest: Forest = Forest.new(),
-  length: Size = 0,
-  visited: Size = 0,  // How many of the forest's nodes have been visited.
-  seen: ProofOnly<List<Head>> = proof_only([]),  // Their labels and spans.
+  agenda: Agenda = Agenda(),
 
   // For each name, its nodes by length.
   names: List<Map<Size, Id>>,
 
   // For each name, the items that need it next, shortest first.
-  waiting: List<List<Item>>,
+  waiting: List<List<Waiter>>,
 
   // The names that have such items, so that the others cost nothing at each length.
   awaited: Set<Size> = Set(),
-
-  // The items of this length that need a token next.
-  scanned: List<Item> = [],
 }
-  claim @visited == @seen.size, faithful.is_visited(@forest, @seen, @length)
-  claim @names.size == @waiting.size, every node in @forest.nodes { node.span.from == 0 }
-  claim every name, items in @waiting { items.is_empty() or @awaited.has(Size(name)) }
+  claim @names.size == @waiting.size, every node in @agenda.forest.nodes { node.span.from == 0 }
+  claim every name, waiters in @waiting { waiters.is_empty() or @awaited.has(Size(name)) }
 
 // Moves on by one token, and adds the ways whose parts are both shorter than the new length.
 fn Builder.next_length(edit self) {
   proved require @is_caught_up()
-  claim @is_up_to(@visited), @length == old @length + 1
+  claim @is_up_to(@agenda.visited), @agenda.position == old @agenda.position + 1
 
-  @length += 1
-  for done, item in replace(edit @scanned, []) {
-    invariant has_advanced(old @forest.added, @forest.added, (old @scanned)[..done], leaf, @length)
-
-    @advance(item, leaf)
-  }
+  @agenda.next_position()
 
   // The order of the names is that of the ways, and so decides what a seed draws.
   names = @awaited.keys().sorted()
@@ -182,84 +175,67 @@ fn Builder.join_shorter(edit self, name: Size, done: ProofOnly<List<Size>>) {
 
   for at in 0..@waiting[name].size {
     invariant has_filled(
-      old @forest.added,
-      @forest.added,
+      old @agenda.forest.added,
+      @agenda.forest.added,
       @waiting[name][..at],
       @names[name],
-      @length,
+      @agenda.position,
     )
 
-    item = @waiting[name][at]
-    if @names[name].get(@length - item.length) is some(last) { @advance(item, last) }
+    Waiter { item, length } = @waiting[name][at]
+    if @names[name].get(@agenda.position - length) is some(last) { @agenda.advance(item, last) }
   }
 }
 
 // Adds the ways in which one part has the whole length, and the other is empty. An item and a name
 // are joined when the later of the two is visited, so no way is added twice.
 fn Builder.visit_new_nodes(edit self) {
-  proved require @is_up_to(@visited)
+  proved require @is_up_to(@agenda.visited)
   claim @is_caught_up()
 
-  while @visited < @forest.nodes.size {
-    invariant @is_up_to(@visited)
+  while not @agenda.is_done() {
+    invariant @is_up_to(@agenda.visited)
 
-    id = Id(@visited)
-    @visited += 1
-    @seen = proof_only(@seen + [faithful.heads_of(@forest)[id]])
-    match @forest.nodes[id].label {
+    id = @agenda.visit_next()
+    match @agenda.forest.nodes[id].label {
       :leaf => {}
       :name(name) => @visit_name(id, name)
-      :prefix(rule, matched) => @visit_item(Item { id, rule, matched, length: @length })
+      :prefix(rule, matched) => @visit_item(Item { id, rule, matched, from: 0 })
     }
   }
 }
 
 fn Builder.visit_name(edit self, id: Id, name: Size) {
   proved require @is_visiting(id, :name(name))
-  claim @is_up_to(@visited)
+  claim @is_up_to(@agenda.visited)
 
-  @names[name][@length] = id
-  empty_count = @waiting[name].partition_point(item => item.length == 0)
+  @names[name][@agenda.position] = id
+  empty_count = @waiting[name].partition_point(waiter => waiter.length == 0)
   for at in 0..empty_count {
-    invariant has_advanced(old @forest.added, @forest.added, @waiting[name][..at], id, @length)
+    invariant has_advanced(
+      old @agenda.forest.added,
+      @agenda.forest.added,
+      @waiting[name][..at].map(waiter => waiter.item),
+      id,
+      @agenda.position,
+    )
 
-    @advance(@waiting[name][at], id)
+    @agenda.advance(@waiting[name][at].item, id)
   }
 }
 
 fn Builder.visit_item(edit self, item: Item) {
-  proved require @is_visiting(item.id, :prefix(item.rule, item.matched)), item.length == @length
-  claim @is_up_to(@visited)
+  proved require @is_visiting(item.id, :prefix(item.rule, item.matched)), item.from == 0
+  claim @is_up_to(@agenda.visited)
 
   rule = @grammar.rules[item.rule]
   match rule.symbols.get(item.matched) {
-    none => @add(:name(rule.name), Way { left: item.id, right: leaf })
-    some(:token(_)) => @scanned.push(item)
+    none => @agenda.add(:name(rule.name), 0, Way { left: item.id, right: leaf })
+    some(:token(_)) => @agenda.scan(item)
     some(:name(name)) => {
       @awaited.add(name)
-      @waiting[name].push(item)
-      if @names[name].get(0) is some(empty) { @advance(item, empty) }
+      @waiting[name].push(Waiter { item, length: @agenda.position })
+      if @names[name].get(0) is some(empty) { @agenda.advance(item, empty) }
     }
   }
-}
-
-// Extends the item by its next symbol, whose node is `last`.
-fn Builder.advance(edit self, item: Item, last: Id) {
-  proved require every entry: Entry {
-    not (@forest.added.has(entry) and item.leads_to(entry, last, @length))
-  }
-
-  claim every entry: Entry {
-    @forest.added.has(entry)
-      == ((old @forest.added).has(entry) or item.leads_to(entry, last, @length))
-  }
-
-  @add(:prefix(item.rule, item.matched + 1), Way { left: item.id, right: last })
-}
-
-fn Builder.add(edit self, label: Label, way: Way) {
-  proved require label != :leaf
-  proved require not @forest.added.has(Entry { label, span: Span { from: 0, to: @length }, way })
-
-  @forest.add(label, Span { from: 0, to: @length }, way)
 }

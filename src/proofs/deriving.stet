@@ -7,39 +7,40 @@ spec fn subject_of(grammar: Grammar, max_length: Size) -> Subject {
 
 // The builder has done all that its first `count` nodes call for, and nothing else.
 spec fn Builder.is_up_to(self, count: Int) -> Bool {
-  subject = subject_of(@grammar, @length)
-  has_starts(@grammar, @forest.added, @grammar.rules.size)
-    and subject.has_joins(@forest.added, @seen, count, @length)
-    and lists_waiting(subject, @waiting, @seen, count)
-    and lists_scanned(subject, @scanned, @seen, count, @length)
-    and lists_names(@names, @seen, count)
+  subject = subject_of(@grammar, @agenda.position)
+  has_starts(@grammar, @agenda.forest.added, @grammar.rules.size)
+    and subject.has_joins(@agenda.forest.added, @agenda.seen, count, @agenda.position)
+    and lists_waiting(subject, @waiting, @agenda.seen, count)
+    and lists_scanned(subject, @agenda.scanned, @agenda.seen, count, @agenda.position)
+    and lists_names(@names, @agenda.seen, count)
 }
 
-spec fn Builder.is_caught_up(self) -> Bool {
-  @visited == @forest.nodes.size and @is_up_to(@visited)
-}
+spec fn Builder.is_caught_up(self) -> Bool { @agenda.is_done() and @is_up_to(@agenda.visited) }
 
 spec fn Builder.is_visiting(self, id: Id, label: Label) -> Bool {
-  @seen.size == id + 1 and @seen[id] == head_of(label, @length) and @is_up_to(id)
+  @agenda.seen.size == id + 1
+    and @agenda.seen[id] == head_of(label, @agenda.position)
+    and @is_up_to(id)
 }
 
 // Partway into a new length, it has the ways that end in a token or one of these names.
 spec fn Builder.has_joined_names(self, done: [Size]) -> Bool {
-  subject = subject_of(@grammar, @length)
+  subject = subject_of(@grammar, @agenda.position)
   has_joins = every entry: Entry {
-    is_later = entry.span.to == @length
-      and @seen.get(entry.way.right)?.label is some(:name(name))
+    is_later = entry.span.to == @agenda.position
+      and @agenda.seen.get(entry.way.right)?.label is some(:name(name))
       and not done.has(name)
-    is_due = entry.span.to <= @length and subject.allows(@seen, entry) and not is_later
-    entry.label is :prefix(_, 0) or @forest.added.has(entry) == is_due
+    is_due =
+      entry.span.to <= @agenda.position and subject.allows(@agenda.seen, entry) and not is_later
+    entry.label is :prefix(_, 0) or @agenda.forest.added.has(entry) == is_due
   }
 
   has_joins
-    and has_starts(@grammar, @forest.added, @grammar.rules.size)
-    and lists_waiting(subject, @waiting, @seen, @seen.size)
-    and lists_names(@names, @seen, @seen.size)
-    and @scanned.size == 0
-    and every head in @seen { head.span.to < @length }
+    and has_starts(@grammar, @agenda.forest.added, @grammar.rules.size)
+    and lists_waiting(subject, @waiting, @agenda.seen, @agenda.seen.size)
+    and lists_names(@names, @agenda.seen, @agenda.seen.size)
+    and @agenda.scanned.size == 0
+    and every head in @agenda.seen { head.span.to < @agenda.position }
 }
 
 spec fn head_of(label: Label, length: Size) -> Head {
@@ -61,47 +62,22 @@ spec fn has_only_starts(added: SpecSet<Entry>) -> Bool {
   every entry: Entry { entry.label is :prefix(_, 0) or not added.has(entry) }
 }
 
-spec fn Item.is_seen(self, seen: [Head], count: Int) -> Bool {
-  @id < count and seen.get(@id) == head_of(:prefix(@rule, @matched), @length)
-}
-
-spec fn lists_waiting(subject: Subject, waiting: [List<Item>], seen: [Head], count: Int) -> Bool {
-  has_only_those = every name, items in waiting {
-    every at, item in items {
-      item.is_seen(seen, count)
-        and subject.next_symbol(seen[item.id].label) is some(:name(needed))
+spec fn lists_waiting(subject: Subject, waiting: [List<Waiter>], seen: [Head], count: Int) -> Bool {
+  has_only_those = every name, waiters in waiting {
+    every at, waiter in waiters {
+      waiter.item.from == 0
+        and waiter.item.is_seen(seen, count, waiter.length)
+        and subject.next_symbol(seen[waiter.item.id].label) is some(:name(needed))
         and needed == name
         and every earlier in 0..at {
-          items[earlier].id < item.id and items[earlier].length <= item.length
+          waiters[earlier].item.id < waiter.item.id and waiters[earlier].length <= waiter.length
         }
     }
   }
 
   has_only_those and every id, head in seen {
     if id < count and subject.next_symbol(head.label) is some(:name(name)) {
-      name < waiting.size and any item in waiting[name] { item.id == id }
-    }
-  }
-}
-
-spec fn takes_token(subject: Subject, head: Head, length: Size) -> Bool {
-  head.span.to == length and subject.next_symbol(head.label) is some(:token(_))
-}
-
-spec fn lists_scanned(
-  subject: Subject,
-  scanned: [Item],
-  seen: [Head],
-  count: Int,
-  length: Size,
-) -> Bool {
-  has_only_those = scanned.all_distinct(item => item.id) and every item in scanned {
-    item.is_seen(seen, count) and takes_token(subject, seen[item.id], length)
-  }
-
-  has_only_those and every id, head in seen {
-    if id < count and takes_token(subject, head, length) {
-      any item in scanned { item.id == id }
+      name < waiting.size and any waiter in waiting[name] { waiter.item.id == id }
     }
   }
 }
@@ -128,38 +104,17 @@ spec fn lists_names(names: [Map<Size, Id>], seen: [Head], count: Int) -> Bool {
   }
 }
 
-// The entry extends the item by the node `last`, to this length.
-spec fn Item.leads_to(self, entry: Entry, last: Id, length: Size) -> Bool {
-  entry.label is :prefix(rule, matched)
-    and rule == @rule
-    and matched == @matched + 1
-    and entry.span == Span { from: 0, to: length }
-    and entry.way == Way { left: @id, right: last }
-}
-
-spec fn has_advanced(
-  before: SpecSet<Entry>,
-  added: SpecSet<Entry>,
-  items: [Item],
-  last: Id,
-  length: Size,
-) -> Bool {
-  every entry: Entry {
-    is_new = any item in items { item.leads_to(entry, last, length) }
-    added.has(entry) == (before.has(entry) or is_new)
-  }
-}
-
 spec fn has_filled(
   before: SpecSet<Entry>,
   added: SpecSet<Entry>,
-  items: [Item],
+  waiters: [Waiter],
   by_length: Map<Size, Id>,
   length: Size,
 ) -> Bool {
   every entry: Entry {
-    is_new = any item in items {
-      by_length.get(length - item.length) is some(last) and item.leads_to(entry, last, length)
+    is_new = any waiter in waiters {
+      by_length.get(length - waiter.length) is some(last)
+        and waiter.item.leads_to(entry, last, length)
     }
 
     added.has(entry) == (before.has(entry) or is_new)
@@ -167,9 +122,9 @@ spec fn has_filled(
 }
 
 proof fn Builder.is_finished(self) {
-  spec subject = subject_of(@grammar, @length)
+  spec subject = subject_of(@grammar, @agenda.position)
 
   require @is_caught_up()
 
-  claim faithful.heads_of(@forest) == @seen, subject.is_held_by(@forest)
+  claim faithful.heads_of(@agenda.forest) == @agenda.seen, subject.is_held_by(@agenda.forest)
 }

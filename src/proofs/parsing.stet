@@ -9,16 +9,16 @@ spec fn Parser.subject(self) -> Subject {
 
 // The parser has done all that its first `count` nodes call for, and nothing else.
 spec fn Parser.is_up_to(self, count: Int) -> Bool {
-  has_starts(@subject(), @forest.added, @waiting)
-    and @subject().has_joins(@forest.added, @seen, count, @position)
-    and lists_waiting(@subject(), @waiting, @seen, count)
-    and lists_scanned(@subject(), @scanned, @seen, count, @position)
-    and lists_empty_names(@empty_names, @seen, count, @position)
+  has_starts(@subject(), @agenda.forest.added, @waiting)
+    and @subject().has_joins(@agenda.forest.added, @agenda.seen, count, @agenda.position)
+    and lists_waiting(@subject(), @waiting, @agenda.seen, count)
+    and lists_scanned(@subject(), @agenda.scanned, @agenda.seen, count, @agenda.position)
+    and lists_empty_names(@empty_names, @agenda.seen, count, @agenda.position)
 }
 
 spec fn Parser.is_visiting(self, id: Id, label: Label, from: Size) -> Bool {
-  @seen.size == id + 1
-    and @seen[id] == Head { label, span: Span { from, to: @position } }
+  @agenda.seen.size == id + 1
+    and @agenda.seen[id] == Head { label, span: Span { from, to: @agenda.position } }
     and @is_up_to(id)
 }
 
@@ -39,11 +39,6 @@ spec fn has_starts(subject: Subject, added: SpecSet<Entry>, waiting: Waiting) ->
   }
 }
 
-spec fn Item.is_seen(self, seen: [Head], count: Int, to: Size) -> Bool {
-  @id < count
-    and seen.get(@id) == Head { label: :prefix(@rule, @matched), span: Span { from: @from, to } }
-}
-
 spec fn items_at(waiting: Waiting, key: (Size, Size)) -> [Item] { waiting.get(key) else [] }
 
 spec fn lists_waiting(subject: Subject, waiting: Waiting, seen: [Head], count: Int) -> Bool {
@@ -56,30 +51,6 @@ spec fn lists_waiting(subject: Subject, waiting: Waiting, seen: [Head], count: I
   has_only_those and every id, head in seen {
     if id < count and subject.next_symbol(head.label) is some(:name(name)) {
       any item in items_at(waiting, (head.span.to, name)) { item.id == id }
-    }
-  }
-}
-
-spec fn takes_token(subject: Subject, head: Head, position: Size) -> Bool {
-  head.span.to == position
-    and subject.next_symbol(head.label) is some(:token(token))
-    and subject.input().takes(position, token)
-}
-
-spec fn lists_scanned(
-  subject: Subject,
-  scanned: [Item],
-  seen: [Head],
-  count: Int,
-  position: Size,
-) -> Bool {
-  has_only_those = scanned.all_distinct(item => item.id) and every item in scanned {
-    item.is_seen(seen, count, position) and takes_token(subject, seen[item.id], position)
-  }
-
-  has_only_those and every id, head in seen {
-    if id < count and takes_token(subject, head, position) {
-      any item in scanned { item.id == id }
     }
   }
 }
@@ -99,28 +70,6 @@ spec fn lists_empty_names(
     if id < count and head.span == span and head.label is :name(name) {
       empty_names.get(name) is some(found) and found == id
     }
-  }
-}
-
-// The entry extends the item by the node `last`, up to `position`.
-spec fn Item.leads_to(self, entry: Entry, last: Id, position: Size) -> Bool {
-  entry.label is :prefix(rule, matched)
-    and rule == @rule
-    and matched == @matched + 1
-    and entry.span == Span { from: @from, to: position }
-    and entry.way == Way { left: @id, right: last }
-}
-
-spec fn has_advanced(
-  before: SpecSet<Entry>,
-  added: SpecSet<Entry>,
-  items: [Item],
-  last: Id,
-  position: Size,
-) -> Bool {
-  every entry: Entry {
-    added.has(entry)
-      == (before.has(entry) or any item in items { item.leads_to(entry, last, position) })
   }
 }
 
@@ -160,22 +109,22 @@ spec fn Parser.has_started_before(self, position: Int, count: Int) -> Bool {
 }
 
 proof fn Parser.is_finished(self) {
-  require @is_up_to(@visited), @visited == @forest.nodes.size
+  require @is_up_to(@agenda.visited), @agenda.is_done()
   require if @mode == :every_span {
-    @position == @tokens.size and @has_started_before(@position + 1, 0)
+    @agenda.position == @tokens.size and @has_started_before(@agenda.position + 1, 0)
   } else {
-    @scanned.size == 0 and @waiting.has((0, @plan.facts.grammar.start))
+    @agenda.scanned.size == 0 and @waiting.has((0, @plan.facts.grammar.start))
   }
 
-  claim @subject().is_held_by(@forest)
+  claim @subject().is_held_by(@agenda.forest)
 
   prove every entry: Entry {
-    if @forest.added.has(entry) { @subject().allows(@seen, entry) }
+    if @agenda.forest.added.has(entry) { @subject().allows(@agenda.seen, entry) }
   }
 
   prove every entry: Entry {
-    if @subject().allows(@seen, entry) and @subject().needs(@seen, entry) {
-      @forest.added.has(entry)
+    if @subject().allows(@agenda.seen, entry) and @subject().needs(@agenda.seen, entry) {
+      @agenda.forest.added.has(entry)
     }
   }
 }

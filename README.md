@@ -1,10 +1,50 @@
 # parses
 
-Counts exactly how many ways a grammar can parse an input, locates the ambiguity, and generates test
-inputs, of a chosen length or for every nesting of rules. `stet build` builds it as tmp/main, and
-`stet release -o out/parses` makes a release. The examples below call it `parses`.
+This command is for people who write grammars, and need to know when one text has several readings.
+You give it a grammar and some sample inputs. It counts exactly how many ways each sample parses, and
+shows where two readings part ways. It can also generate test inputs, and check those.
+
+## Counting a sample's parses
+
+Run `stet build` at the top of the checkout. That writes the program to tmp/main, which all the
+examples here call. To make a release named `parses`, run `stet release -o out/parses`.
+
+The grammar in examples/sums.bnf doesn't say which way a sum groups.
+
+    $ cat examples/sums.bnf
+    # Nothing says which way a sum groups.
+    sum -> sum "+" sum | "n"
+
+So `count` finds several parses for a longer sum, and exits with 1.
+
+    $ echo 'n + n + n + n' | tmp/main count examples/sums.bnf
+    line 1: 5 parses
+      shortest ambiguous span: sum over tokens 1-5: n + n + n
+      reading 1: ‹n + n› + ‹n›
+        by sum -> sum "+" sum (grammar line 2)
+        (sum#1 (sum#1 (sum#2 "n") "+" (sum#2 "n")) "+" (sum#2 "n"))
+      reading 2: ‹n› + ‹n + n›
+        by sum -> sum "+" sum (grammar line 2)
+        (sum#1 (sum#2 "n") "+" (sum#1 (sum#2 "n") "+" (sum#2 "n")))
+    Checked 1 input: 0 with one parse, 1 ambiguous, 0 with no parse.
+
+The report shows the shortest run of tokens, or span, that has two readings. The marks ‹ and › show
+how each reading groups those tokens, and below that are its top rule and its whole tree. In a tree,
+`sum#2` means the second rule for `sum`.
+
+`count GRAMMAR [SAMPLES]` reads the samples from a file, or else from standard input. If a cycle of
+rules gives a sample endless parses, it calls them infinite, and also shows the cycle.
+
+For a sample with no parse, it blames the first token at which the sample stops being the beginning
+of a valid input. It says that "the input ends too soon" if adding tokens could give a parse. If the
+starting name matches nothing, it says just that, for every sample.
+
+Samples that pass never prove that a grammar is unambiguous. To look further, try `generate` and
+`cover`, which are described below.
 
 ## Grammars and samples
+
+A grammar's file looks like this.
 
     # A comment.
     list -> list "," item | item
@@ -22,63 +62,46 @@ line of its first rule. A warning doesn't change the exit code.
 
     parses: warning: items matches nothing (grammar line 2)
 
-## Commands
+## The other commands
 
-`count GRAMMAR [SAMPLES]` counts each sample's parses, from a file or standard input. For an
-ambiguous one, it shows the shortest span where two readings part ways, and a tree for each. If the
-parses are infinite, it also shows the cycle of rules.
+### Listing the rules
 
-    $ echo 'n + n + n + n' | parses count examples/sums.bnf
-    line 1: 5 parses
-      shortest ambiguous span: sum over tokens 1-5: n + n + n
-      reading 1: ‹n + n› + ‹n›
-        by sum -> sum "+" sum (grammar line 2)
-        (sum#1 (sum#1 (sum#2 "n") "+" (sum#2 "n")) "+" (sum#2 "n"))
-      reading 2: ‹n› + ‹n + n›
-        by sum -> sum "+" sum (grammar line 2)
-        (sum#1 (sum#2 "n") "+" (sum#1 (sum#2 "n") "+" (sum#2 "n")))
-    Checked 1 input: 0 with one parse, 1 ambiguous, 0 with no parse.
+`rules GRAMMAR` lists the rules with the labels that trees use.
 
-For a sample with no parse, it blames the first token at which the sample stops being the beginning
-of a valid input. It says that "the input ends too soon" if adding tokens could give a parse. If the
-starting name matches nothing, it says just that, for every sample.
+    $ tmp/main rules examples/sums.bnf
+    sum#1, line 2: sum -> sum "+" sum
+    sum#2, line 2: sum -> "n"
 
-`rules GRAMMAR` lists the rules with the labels that trees use: `sum#2` is the second one for `sum`.
+### Counting every span
 
 `spans GRAMMAR [SAMPLES]` counts each name's trees over every span, even those that no parse of the
 whole sample uses.
 
-    $ echo 'n + n +' | parses spans examples/sums.bnf
+    $ echo 'n + n +' | tmp/main spans examples/sums.bnf
     line 1: 4 tokens
       sum over token 1: 1
       sum over token 3: 1
       sum over tokens 1-3: 1
 
-With `--max-tokens N`, `count` and `spans` skip each sample that has more than N tokens, without
-parsing it. The exit code, and the numbers after "Checked", come from the other samples.
-
-    $ printf 'n\nn + n + n + n\n' | parses count examples/sums.bnf --max-tokens 5
-    line 1: 1 parse
-    line 2: skipped: 7 tokens, over the limit of 5
-    Skipped 1 input.
-    Checked 1 input: 1 with one parse, 0 ambiguous, 0 with no parse.
-    This doesn't prove that the grammar is unambiguous: other inputs may have several parses.
+### Counting by length
 
 `lengths GRAMMAR --up-to N` counts the derivations of each length. A derivation is a parse tree, so
 an ambiguous input counts once for each of its parses.
 
-    $ parses lengths examples/json.bnf --up-to 3
+    $ tmp/main lengths examples/json.bnf --up-to 3
     length 0: 0
     length 1: 5
     length 2: 2
     length 3: 5
+
+### Generating inputs of one length
 
 `generate GRAMMAR --length N [-n COUNT] [--seed N]` draws evenly among the derivations of one length,
 and checks each input for ambiguity. It draws 10 inputs by default, and picks a seed and prints it if
 you give none. The inputs go to standard output, ready to use as samples, and the report goes to
 standard error.
 
-    $ parses generate examples/json.bnf --length 9 -n 3 --seed 1
+    $ tmp/main generate examples/json.bnf --length 9 -n 3 --seed 1
     Derivations of length 9: 1722. Drawing with --seed 1.
     [ [ null ] , string , true ]
     [ true , false , true , string ]
@@ -89,6 +112,8 @@ standard error.
 Take that last line seriously. examples/statements.bnf has a dangling `else`. With
 `-n 1000 --seed 1`, no input of length 20 shows it, and 100 of length 21 do. So try several lengths.
 
+### Covering every nesting of rules
+
 `cover GRAMMAR [--depth N]` tries every rule inside every other, and lists each problem once. A chain
 is a rule, then a rule for one of the names in it, and so on, with each place counted separately. Its
 depth is its number of rules, and it's usable if a valid input's tree has it. For each usable chain
@@ -96,7 +121,7 @@ of depth 1 to N, which is 3 by default, `cover` takes the first valid input that
 inputs come first, and then tokens rank by where they first appear in the grammar's rules. The inputs
 go to standard output, each once and in that order, and the report goes to standard error.
 
-    $ parses cover examples/sums.bnf
+    $ tmp/main cover examples/sums.bnf
     n
     n + n
     n + n + n
@@ -105,7 +130,12 @@ go to standard output, each once and in that order, and the report goes to stand
     cause 1: sum#1 (2 inputs)
     line 3: 2 parses
       shortest ambiguous span: sum over tokens 1-5: n + n + n
-      …
+      reading 1: ‹n + n› + ‹n›
+        by sum -> sum "+" sum (grammar line 2)
+        (sum#1 (sum#1 (sum#2 "n") "+" (sum#2 "n")) "+" (sum#2 "n"))
+      reading 2: ‹n› + ‹n + n›
+        by sum -> sum "+" sum (grammar line 2)
+        (sum#1 (sum#2 "n") "+" (sum#1 (sum#2 "n") "+" (sum#2 "n")))
     Checked 4 inputs: 2 with one parse, 2 ambiguous, 0 with no parse.
 
 An ambiguous input's cause is the set of rules that can be at the top of a tree for the name and span
@@ -117,6 +147,10 @@ One ambiguity can hide another, since an input only counts under its shortest am
 Two problems with the same top rules also share a cause. So run it again after each fix. A clean run
 is still no proof: an ambiguity may need a deeper chain, or other tokens than the first.
 
+## Running it in a build
+
+The exit code says what was found.
+
 | Exit code | Meaning |
 |-|-|
 | 0 | No ambiguity was found in what was tried |
@@ -124,6 +158,16 @@ is still no proof: an ambiguity may need a deeper chain, or other tokens than th
 | 2 | The command line is wrong, a file can't be read or understood, or there's nothing to check |
 | 3 | No ambiguity was found, but a sample has no parse, or there's no input to generate or cover |
 | 101, 102 | Standard output couldn't be written, the program met a bug, or memory ran out |
+
+With `--max-tokens N`, `count` and `spans` skip each sample that has more than N tokens, without
+parsing it. The exit code, and the numbers after "Checked", come from the other samples.
+
+    $ printf 'n\nn + n + n + n\n' | tmp/main count examples/sums.bnf --max-tokens 5
+    line 1: 1 parse
+    line 2: skipped: 7 tokens, over the limit of 5
+    Skipped 1 input.
+    Checked 1 input: 1 with one parse, 0 ambiguous, 0 with no parse.
+    This doesn't prove that the grammar is unambiguous: other inputs may have several parses.
 
 `count` and `spans` refuse samples with no lines at all, `generate` refuses `-n 0`, and `cover`
 refuses `--depth 0`. So `generate … | count` fails if `generate` draws nothing. A run in which
@@ -134,7 +178,7 @@ before it draws the next, also to a file or a pipe. So if a time limit stops `co
 first sample with no report is the one that it was working on. `cover` writes all of its inputs first,
 and its causes only once it has checked them all.
 
-## Size
+## Time and memory
 
 There are no limits but time and memory. At worst, both grow with the square of the length for
 `lengths`, and with the cube of an input's length for the other commands. That includes `generate`
@@ -185,18 +229,18 @@ Some things cost more than you might expect:
 
 ## What's proved, checked and tested
 
-Trees are counted in a packed forest, which shares their common parts (src/forest.stet). The claims
-on counts don't take the forest on trust. They use src/meaning.stet, which defines a tree as a
-leftmost derivation, and a count as the number of different ones. src/faithful.stet says what a
-forest has to contain for the two to agree, src/nesting.stet says when a tree has a chain, and
-src/proofs/ has the reasons.
+In short, the counts are proved exact, and the two trees that show an ambiguity are checked on every
+call. It's only tested that the span that's shown is the shortest, and that draws are even. To check
+all of this, run `stet prove --thorough`, and then `stet test --thorough --scripts`.
 
 The proofs start from the grammar, tokens and options as they were read. Unless a rule below says
 "prints", they stop before the answer is put into words. So reading, wording and exit codes are only
 tested, even that an ambiguity gives exit code 1. No proof says that a run finishes, fits in memory,
 or doesn't crash.
 
-**Proved,** for any grammar and input
+### Proved
+
+These rules are proved for any grammar and input.
 - A sample's verdict is right: no parse, one parse, exactly so many, or infinitely many. So endless
   parses never get a number, and nothing else is called infinite.
 - The reason for "no parse" is true. Some valid input begins with the tokens before a blamed one, and
@@ -223,27 +267,40 @@ or doesn't crash.
 - `count`, `lengths`, `generate` and `cover` build no part of a tree for a rule that no valid input
   uses. That such rules cost nothing else for a long input is only tested.
 
-**Checked on every call,** with the run stopping if a check fails
+Trees are counted in a packed forest, which shares their common parts (src/forest.stet). The claims
+on counts don't take the forest on trust. They use src/meaning.stet, which defines a tree as a
+leftmost derivation, and a count as the number of different ones. src/faithful.stet says what a
+forest has to contain for the two to agree, src/nesting.stet says when a tree has a chain, and
+src/proofs/ has the reasons.
+
+### Checked on every call
+
+The program checks these as it runs, and stops if a check fails.
 - Every ambiguous or infinite verdict comes with two trees, which differ, and are both valid for the
   span that's shown. The check itself is proved to accept exactly the valid trees.
 - A generated input has the length that was asked for, and parses. Each of `cover`'s inputs parses.
 - The example for an infinite length has that length, and infinitely many parses.
 
-**Only tested**
-- That the ambiguous span that's shown is the shortest, how ties are broken, and which cycle is shown.
-  These are compared with a slow model, on hundreds of random grammars of up to six names, and every
-  input of up to four tokens.
-- Which of the shortest inputs `cover` takes, that it prints no others, and their order. On random
-  grammars, those of up to five tokens are compared with a search through every input.
-- The number of chains, and which rules make up a cause. Both are compared with the model.
-- Whether a blamed token "can't come here" or "isn't in the grammar", and its printed number.
-- That the two trees still differ and are valid once printed. Reports on random grammars are read
-  back, and checked against the text of the grammar and the sample.
-- That `generate` draws evenly, which is tested statistically, and turning a derivation into tokens.
-- That every line of the samples is read, numbered and split into tokens correctly, and the numbers
-  in the summary, which leave out skipped samples. The same bytes are also sent in pieces.
-- That a killed run has left its reports in a file or a pipe, and that word lists are quick.
-- Reading grammars and options, the reports' wording and the exit codes, mostly by examples.
+### Only tested
+
+- The ambiguous span that's shown, the breaking of ties and the cycle that's shown are compared with a
+  slow model. That's done on hundreds of random grammars of up to six names, and every input of up to
+  four tokens.
+- On random grammars, `cover`'s inputs of up to five tokens are compared with a search through every
+  input. That tests which of the shortest it takes, that it prints no others, and their order.
+- The number of chains, and the rules that make up a cause, are compared with the model.
+- Tests check a blamed token's printed number, and whether it "can't come here" or "isn't in the
+  grammar".
+- Reports on random grammars are read back, and checked against the text of the grammar and the
+  sample. That tests that the two trees still differ and are valid once printed.
+- The evenness of `generate`'s draws is tested statistically. Turning a derivation into tokens is only
+  tested too.
+- Tests check that every line of the samples is read, numbered and split into tokens correctly, also
+  when its bytes arrive in pieces. They check the summary's numbers, which leave out skipped samples.
+- Scripts check that a killed run has left its reports in a file or a pipe, that word lists are quick,
+  and that the examples on this page print what's shown.
+- The reading of grammars and options, the reports' wording and the exit codes are mostly tested by
+  examples.
 
 The proved counts are tested too, in case a definition is wrong: against the model, on those
 grammars and on ones with 48 names and over 128 tokens, and against the Catalan numbers. The

@@ -81,15 +81,5 @@ pub fn Agenda.next_position(edit self) {
   claim has_advanced(old @forest.added, @forest.added, old @scanned, leaf, @position)
 
   @position += 1
-  for done, item in replace(edit @scanned, []) {
-    invariant has_advanced(
-      old @forest.added,
-      @forest.added,
-      (old @scanned)[..done],
-      leaf,
-      @position,
-    )
-
-    @advance(item, leaf)
-  }
+  for item in replace(edit @scanned, []) { @advance(item, leaf) }
 }

@@ -92,8 +92,6 @@ pub fn Grammar.tokens(self) -> Set<Text> {
 
   var tokens = Set<Text>()
   for done, rule in @rules {
-    invariant every earlier in @rules[..done] { are_listed(earlier.symbols, tokens.keys()) }
-
     for at, symbol in rule.symbols {
       invariant every earlier in @rules[..done] { are_listed(earlier.symbols, tokens.keys()) }
       invariant are_listed(rule.symbols[..at], tokens.keys())

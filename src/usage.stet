@@ -56,7 +56,6 @@ pub fn by_rule(grammar: Grammar, rules_by_name: [List<Size>], matches: [Bool]) -
 
     if replace(edit is_reached[name], true) { continue }
     for done, rule in rules_by_name[name] {
-      invariant are_in_use(grammar, is_reached, pending)
       invariant every at, each in grammar.rules {
         is_due = each.name != name or rules_by_name[name][..done].has(Size(at))
         if can_finish[at] and is_reached[each.name] and is_due {

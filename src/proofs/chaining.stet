@@ -146,6 +146,7 @@ proof fn tree_is_matched(
     input.size <= found.to and chain.is_tried_by(grammar, book.spelled(input))
   }
 
+  // The tree has only used rules, so the chain's phrase is no longer than its input.
   usage.uses_every_rule(grammar, :anything, found.rules, found.to)
   routes.phrase_is_shortest(book, grammar.start, below(route, chain), found.rules, 0, found.to)
   route_joins_chain(book, route, chain)

@@ -119,10 +119,6 @@ proof fn Parser.is_finished(self) {
   claim @subject().is_held_by(@agenda.forest)
 
   prove every entry: Entry {
-    if @agenda.forest.added.has(entry) { @subject().allows(@agenda.seen, entry) }
-  }
-
-  prove every entry: Entry {
     if @subject().allows(@agenda.seen, entry) and @subject().needs(@agenda.seen, entry) {
       @agenda.forest.added.has(entry)
     }

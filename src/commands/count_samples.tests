@@ -228,3 +228,63 @@ test "alternatives may share a first token, or begin with a name that's empty" w
     },
   )
 }
+
+test "a long word list has its own words, and none that only look like them" with scenarios {
+  words = List.filled_by(300, at => "'w{at}'")
+  with_grammar("s -> w | s w  w -> {words.join(" | ")}", () => {
+    samples = "w299 w0 w255 w256\nw29 w300\nw1 w01\nw\n"
+    expect run_command("count g", input: samples) == CommandResult {
+      exit_code: 3,
+      stdout: """
+        line 1: 1 parse
+        line 2: no parse: token 2, "w300", isn't in the grammar
+        line 3: no parse: token 2, "w01", isn't in the grammar
+        line 4: no parse: token 1, "w", isn't in the grammar
+        Checked 4 inputs: 1 with one parse, 0 ambiguous, 3 with no parse.
+        {no_proof}
+        """,
+    }
+  })
+}
+
+test "words differ by an accent, a capital or the last of many letters" with scenarios {
+  rules = """
+    s -> w | s w
+    w -> "cafe" | "café" | "internationalization_a" | "internationalization_b"
+    """
+  with_grammar(rules, () => {
+    samples = "café cafe internationalization_b\nCafe\ncafe internationalization_c\n"
+    expect run_command("count g", input: samples) == CommandResult {
+      exit_code: 3,
+      stdout: """
+        line 1: 1 parse
+        line 2: no parse: token 1, "Cafe", isn't in the grammar
+        line 3: no parse: token 2, "internationalization_c", isn't in the grammar
+        Checked 3 inputs: 1 with one parse, 0 ambiguous, 2 with no parse.
+        {no_proof}
+        """,
+    }
+  })
+}
+
+test "a word that --start leaves out is still in the grammar" with scenarios {
+  rules = """
+    s -> verb nouns
+    verb -> "run" | "fish"
+    nouns -> noun | nouns noun
+    noun -> "fish" | "cat"
+    """
+  with_grammar(rules, () => {
+    samples = "fish cat fish\ncat run\ncat dog\n"
+    expect run_command("count g --start nouns", input: samples) == CommandResult {
+      exit_code: 3,
+      stdout: """
+        line 1: 1 parse
+        line 2: no parse: token 2, "run", can't come here
+        line 3: no parse: token 2, "dog", isn't in the grammar
+        Checked 3 inputs: 1 with one parse, 0 ambiguous, 2 with no parse.
+        {no_proof}
+        """,
+    }
+  })
+}

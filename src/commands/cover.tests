@@ -92,6 +92,20 @@ test "covering every chain isn't called a proof" with scenarios {
   })
 }
 
+test "a word ranks by where it first appears, even in a rule that isn't used" with scenarios {
+  with_grammar(`old -> "pear"  s -> w  w -> "plum" | "apple" | "pear"`, () => {
+    expect run_command("cover g --depth 2 --start s") == CommandResult {
+      stdout: "pear\nplum\napple\n",
+      stderr: """
+        Chains to depth 2: 7.
+        No valid input uses old#1 (grammar line 1).
+        Checked 3 inputs: 3 with one parse, 0 ambiguous, 0 with no parse.
+        {no_proof}
+        """,
+    }
+  })
+}
+
 test "unused rules are listed after the warnings, and don't fail the run" with scenarios {
   rules = """
     file -> value "eof"

@@ -220,7 +220,9 @@ fn Parser.next_position(edit self) {
   proved require @is_up_to(@agenda.visited), @agenda.is_done()
   claim @is_up_to(@agenda.visited), @agenda.position == old @agenda.position + 1
 
+  // The lookup comes first for speed. With a long word list it misses the cache, as did the match
+  // of the token before, and the processor can only overlap those waits if little lies between.
+  @next_code = @plan.lookahead.code(@tokens.get(@agenda.position + 1))
   @agenda.next_position()
-  @next_code = @plan.lookahead.code(@tokens.get(@agenda.position))
   @empty_names.clear()
 }

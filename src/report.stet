@@ -18,7 +18,8 @@ pub fn unmatched_warning(grammar: Grammar, first: Rule) -> Text {
   "parses: warning: {matches_nothing(grammar, first.name)} (grammar line {first.line})"
 }
 
-pub fn listed_rule(grammar: Grammar, rule: Rule) -> Text {
+// This is inline because a call for each rule slows the listing of a long word list by 1 or 2%.
+pub inline fn listed_rule(grammar: Grammar, rule: Rule) -> Text {
   "{grammar.rule_label(rule)}, line {rule.line}: {grammar.rule_text(rule)}"
 }
 
